@@ -1,0 +1,22 @@
+// Steps shared by the tests that run the real server on a simulated network, disk and clock.
+import json
+import server/scenarios { Reply, TestClient, as_user }
+import ./main
+
+const maintainer_token = "a-long-token-for-the-tests"
+
+pub fn with_server(scene: fn()) {
+  scenarios.run(main.main, settings: ["MAINTAINER_TOKENS=mia:{maintainer_token}"], scene)
+}
+
+pub fn maintainer() -> TestClient {
+  as_user("mia").with_header("authorization", "Bearer {maintainer_token}")
+}
+
+pub fn register(name: Str, organization: Str) -> Reply {
+  body = json.object().put("name", name).put("organization", organization).finish()
+  maintainer().post("/builders", body)
+}
+
+// A refusal's status and code, such as "409 name_taken".
+pub fn refusal(reply: Reply) -> Text { "{reply.status()} {reply.text_at("error")}" }
