@@ -7,9 +7,14 @@ import server/http { Request, Response }
 import server/verbs { Verbs }
 import ./access { Maintainer }
 import ./names { Name }
+import ./paging
 import ./state { database, Builder }
 
-pub fn add_routes(edit router: http.Router<Text>) { router.write("POST /builders", register) }
+pub fn add_routes(edit router: http.Router<Text>) {
+  router.write("POST /builders", register)
+  router.read("GET /builders", list)
+  router.write("DELETE /builders/:name", revoke)
+}
 
 data NewBuilder is Json { name: Name, organization: Name }
 data BuilderView is Json { name: Text, organization: Text, is_revoked: Bool }
@@ -31,4 +36,25 @@ fn register(caller: Maintainer, request: Request, new: NewBuilder) -> Response {
   })
 
   response.with_token("token", token)
+}
+
+data BuilderPage is Json { builders: List<BuilderView>, next: Text? }
+
+fn list(_: Maintainer, request: Request, wanted: paging.Wanted) -> BuilderPage {
+  database.read(request, state => {
+    page = state.builders.all().page(wanted.from, wanted.limit, (name, row) => view(name, row))
+    BuilderPage { builders: page.items, next: page.next }
+  })
+}
+
+// The row stays, so that the name on an old upload can't come to mean someone else.
+fn revoke(caller: Maintainer, request: Request, name: Name) -> Response {
+  database.write(request, caller, (state, tx) => {
+    tx.allow_when_full()
+    if not state.builders.update(name, builder => { builder.token_hash = none }) {
+      fail error.not_found()
+    }
+
+    http.empty(204)
+  })
 }

@@ -1,5 +1,5 @@
 import server/scenarios { anonymous, count_writes_containing, power_loss, start }
-import ./scenes { refusal, with_server }
+import ./scenes { maintainer, new_builder, refusal, with_server }
 
 with scenarios
 
@@ -30,5 +30,35 @@ test "an organization can't be spelled a second way" {
 test "a stranger can't register a builder" {
   with_server(() => {
     expect anonymous().post("/builders", `{"name":"eve","organization":"evil"}`).status() == 401
+  })
+}
+
+test "a builder isn't a maintainer, even if it has one's name" {
+  with_server(() => {
+    mia = new_builder("mia", "acme")
+    expect mia.post("/builders", `{"name":"eve","organization":"evil"}`).status() == 403
+    expect mia.delete("/builders/mia").status() == 403
+  })
+}
+
+test "a revoked builder can't sign in, and keeps its name" {
+  with_server(() => {
+    ann = new_builder("ann", "acme")
+    expect ann.get("/builders").status() == 403
+    expect maintainer().delete("/builders/ann").status() == 204
+    expect ann.get("/builders").status() == 401
+    expect refusal(scenes.register("ann", "other")) == "409 name_taken"
+    expect maintainer().delete("/builders/nobody").status() == 404
+  })
+}
+
+test "builders are listed in pages" {
+  with_server(() => {
+    for name in ["bo", "ann"] { _ = new_builder(name, "acme") }
+    _ = maintainer().delete("/builders/bo")
+    first = maintainer().get("/builders?limit=1")
+    expect first.json_at("builders") == `[{"name":"ann","organization":"acme","is_revoked":false}]`
+    expect maintainer().get("/builders?from={first.text_at("next")}").body
+      == `{"builders":[{"name":"bo","organization":"acme","is_revoked":true}]}`
   })
 }

@@ -18,5 +18,10 @@ pub fn register(name: Str, organization: Str) -> Reply {
   maintainer().post("/builders", body)
 }
 
+// Registers a builder, and returns a client that has its token.
+pub fn new_builder(name: Str, organization: Str) -> TestClient {
+  as_user(name).with_login(register(name, organization), token_at: "token")
+}
+
 // A refusal's status and code, such as "409 name_taken".
 pub fn refusal(reply: Reply) -> Text { "{reply.status()} {reply.text_at("error")}" }
