@@ -1,5 +1,6 @@
 // Counts agreement among the builders of one release on one platform, and decides what may be
 // downloaded. Here a file is only a name, which stands for one exact sequence of bytes.
+import server/store
 
 // How many organizations have to agree. One alone would be agreeing with nobody.
 pub type Required = Int where 2 <= it
@@ -18,6 +19,8 @@ pub type Tally { pub readonly required: Required, pub readonly votes: List<Vote>
       if (old self).is_agreed(vote.file) { @votes.has(vote) }
     }
   }
+
+pub Tally is store.Row
 
 pub fn Tally.new(required: Required) -> Tally { Tally { required } }
 

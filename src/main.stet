@@ -9,10 +9,12 @@ import server/http
 import server/saved_state
 import ./access
 import ./builders
+import ./releases
 import ./state { database, maintainer_role }
 
 fn add_routes(edit router: http.Router<Text>) {
   builders.add_routes(edit router)
+  releases.add_routes(edit router)
   router.health("/healthz", () => true)
 }
 

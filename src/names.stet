@@ -6,6 +6,10 @@ pub type Name = Text
   where is_name(it),
     "must be 1 to 100 lower-case letters, digits or . _ + -, and begin with a letter or a digit"
 
+pub type Version = Text
+  where is_word(it),
+    "must be 1 to 100 letters, digits or . _ + -, and begin with a letter or a digit"
+
 fn is_name(text: Str) -> Bool { is_word(text) and text == text.lower_ascii() }
 
 fn is_word(text: Str) -> Bool {

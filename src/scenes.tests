@@ -23,5 +23,13 @@ pub fn new_builder(name: Str, organization: Str) -> TestClient {
   as_user(name).with_login(register(name, organization), token_at: "token")
 }
 
+// Declares a release for the platforms linux and mac.
+pub fn declare(version: Str, required: Int = 2) -> Reply {
+  platforms: List<Text> = ["linux", "mac"]
+  release = json.object().put("version", version).put("source", "commit 4f2a")
+  maintainer()
+    .post("/releases", release.put("platforms", platforms).put("required", required).finish())
+}
+
 // A refusal's status and code, such as "409 name_taken".
 pub fn refusal(reply: Reply) -> Text { "{reply.status()} {reply.text_at("error")}" }

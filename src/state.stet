@@ -2,6 +2,7 @@
 import error
 import server/saved_state { Tx }
 import server/store
+import ./agreement { Tally }
 import ./names { Name }
 
 pub const builder_role = 1
@@ -23,8 +24,24 @@ BuilderIndexes is store.Indexes<Text, Builder> {
   }
 }
 
+// Says which published source to build, such as a repository and a commit.
+pub type Source = Text
+  where not it.is_blank() and it.size <= 2_000, "must be 1 to 2,000 bytes, and not blank"
+
+pub data Release { source: Source, declared_at: Moment }
+pub data ReleaseIndexes { declared_at: store.Index<Moment> }
+
+ReleaseIndexes is store.Indexes<Text, Release> {
+  fn add_keys(edit self, _version: Text, release: Release) { @declared_at.add(release.declared_at) }
+}
+
+// A version and a platform, which together should have one file.
+pub type Target = (Text, Text)
+
 pub type State {
   pub builders: store.Table<Text, Builder, store.InMemory, BuilderIndexes> = store.Table(),
+  pub releases: store.Table<Text, Release, store.InMemory, ReleaseIndexes> = store.Table(),
+  pub tallies: store.Table<Target, Tally> = store.Table(),
 }
 
 pub State is store.Tables
@@ -39,7 +56,7 @@ pub State is saved_state.Stored {
   }
 
   fn rules(before: State, after: State, edit tx: Tx) {
-    State { builders } = after
+    State { builders, releases, tallies: _ } = after
 
     by_maintainer = tx.role == maintainer_role
     only_maintainers = builders.all_changes(before.builders, (_, _, _) => by_maintainer)
@@ -51,5 +68,12 @@ pub State is saved_state.Stored {
     })
 
     tx.guard_rule("a builder keeps its organization", stays_put)
+
+    // Builders vouched for the source as it was declared, so a release is never edited.
+    declared = releases.all_changes(before.releases, (_, was, now) => {
+      by_maintainer and (was is none or now is none)
+    })
+
+    tx.guard_rule("a release stays as a maintainer declared it", declared)
   }
 }

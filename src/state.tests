@@ -4,7 +4,12 @@
 fn sample() -> State {
   var state = State {}
   for name in ["a", "b", "c"] { register(edit state, "{name}1", name) }
+  declare(edit state, "1.0", "commit 4f2a")
   state
+}
+
+fn declare(edit state: State, version: Str, source: Source) {
+  state.releases.put(version, Release { source, declared_at: Moment.epoch() })
 }
 
 fn register(edit state: State, name: Str, organization: Name) {
@@ -24,6 +29,10 @@ fn as_maintainer(make_edit: fn(edit State)) -> Text? {
   broken_rule("mia", maintainer_role, make_edit)
 }
 
+fn as_builder(name: Str, make_edit: fn(edit State)) -> Text? {
+  broken_rule(builder_id(name), builder_role, make_edit)
+}
+
 test "only a maintainer changes the builders" {
   expect as_maintainer(state => register(edit state, "d1", "d")) is none
   expect broken_rule("", 0, state => register(edit state, "d1", "d"))
@@ -34,4 +43,11 @@ test "a builder keeps its organization" {
   rule = "a builder keeps its organization"
   expect as_maintainer(state => register(edit state, "a1", "d")) == rule
   expect as_maintainer(state => state.builders.remove("a1")) == rule
+}
+
+test "a release stays as a maintainer declared it" {
+  rule = "a release stays as a maintainer declared it"
+  expect as_maintainer(state => declare(edit state, "2.0", "other")) is none
+  expect as_maintainer(state => declare(edit state, "1.0", "other")) == rule
+  expect as_builder("a1", state => declare(edit state, "2.0", "other")) == rule
 }

@@ -1,0 +1,87 @@
+// The routes by which maintainers declare releases, and anyone sees how far each has got.
+import error
+import json { Json }
+import server/http { Anyone, Request, Response }
+import server/verbs { Verbs }
+import ./access { Maintainer }
+import ./agreement { Required, Tally }
+import ./names { Name, Version }
+import ./paging
+import ./state { database, Release, Source, State }
+
+pub fn add_routes(edit router: http.Router<Text>) {
+  router.write("POST /releases", declare)
+  router.read("GET /releases", list)
+  router.read("GET /releases/:version", show)
+}
+
+pub type Stage = pending | confirmed | disputed
+
+pub data PlatformView is Json { platform: Text, status: Stage, required: Int, builds: Int }
+
+// Anyone may see this, so it says nothing about a file that isn't confirmed.
+pub fn platform_view(platform: Str, tally: Tally) -> PlatformView {
+  status: Stage = match tally.status() {
+    :pending => :pending
+    :confirmed(_) => :confirmed
+    :disputed => :disputed
+  }
+
+  PlatformView { platform, status, required: tally.required, builds: tally.votes.size }
+}
+
+data ReleaseView is Json {
+  version: Text,
+  source: Text,
+  declared_at: Moment,
+  platforms: List<PlatformView>,
+}
+
+fn view(state: State, version: Str, release: Release) -> ReleaseView {
+  var platforms = List<PlatformView>()
+  for row in state.tallies.all().under(version) {
+    platforms.push(platform_view(row.key().1, row.value()))
+  }
+
+  ReleaseView { version, source: release.source, declared_at: release.declared_at, platforms }
+}
+
+type Platforms = List<Name>
+  where 1 <= it.size <= 100 and Set.of(it).size == it.size, "must list 1 to 100 different platforms"
+
+data NewRelease is Json {
+  version: Version,
+  source: Source,
+  platforms: Platforms,
+  required: Required = 2,
+}
+
+fn declare(caller: Maintainer, request: Request, new: NewRelease) -> Response {
+  database.write(request, caller, (state, tx) => {
+    if state.releases.has(new.version) {
+      fail error.conflict("That version has already been declared.", code: "version_taken")
+    }
+
+    release = Release { source: new.source, declared_at: tx.now }
+    state.releases.insert(new.version, release)
+    for platform in new.platforms {
+      state.tallies.insert((new.version, platform), Tally(new.required))
+    }
+
+    http.json_of(201, view(state, new.version, release))
+  })
+}
+
+data ReleasePage is Json { releases: List<ReleaseView>, next: Text? }
+
+fn list(_: Anyone, request: Request, wanted: paging.Wanted) -> ReleasePage {
+  database.read(request, state => {
+    newest_first = state.releases.all_by(it => it.declared_at).reversed()
+    page = newest_first.page(wanted.from, wanted.limit, (version, row) => view(state, version, row))
+    ReleasePage { releases: page.items, next: page.next }
+  })
+}
+
+fn show(_: Anyone, request: Request, version: Version) -> ReleaseView {
+  database.read(request, state => view(state, version, error.found(state.releases.get(version))))
+}

@@ -1,0 +1,61 @@
+import server/scenarios { anonymous, wait }
+import ./scenes { maintainer, new_builder, refusal, with_server }
+
+with scenarios
+
+test "anyone can see a release, whose platforms start out pending" {
+  with_server(() => {
+    expect scenes.declare("1.0-RC1", required: 3).status() == 201
+    release = anonymous().get("/releases/1.0-RC1")
+    expect release.text_at("source") == "commit 4f2a"
+    expect release.int_at("platforms.size") == 2
+    expect release.json_at("platforms.0")
+      == `{"platform":"linux","status":"pending","required":3,"builds":0}`
+    expect anonymous().get("/releases/1.0").status() == 404
+  })
+}
+
+test "a release can't be declared again with a lower requirement" {
+  with_server(() => {
+    _ = scenes.declare("1.0", required: 3)
+    expect refusal(scenes.declare("1.0", required: 2)) == "409 version_taken"
+  })
+}
+
+test "a release needs two organizations, a source and a list of different platforms" {
+  with_server(() => {
+    for (field, body) in [
+      ("required", `{"version":"1","source":"s","platforms":["linux"],"required":1}`),
+      ("source", `{"version":"1","source":" ","platforms":["linux"]}`),
+      ("platforms", `{"version":"1","source":"s","platforms":[]}`),
+      ("platforms", `{"version":"1","source":"s","platforms":["linux","linux"]}`),
+      ("version", `{"version":"../1","source":"s","platforms":["linux"]}`),
+    ] {
+      reply = maintainer().post("/releases", body)
+      expect reply.status() == 400 and reply.text_at("field") == field
+    }
+  })
+}
+
+test "only a maintainer declares a release" {
+  with_server(() => {
+    body = `{"version":"1","source":"s","platforms":["linux"]}`
+    expect anonymous().post("/releases", body).status() == 401
+    expect new_builder("ann", "acme").post("/releases", body).status() == 403
+    expect maintainer().post("/releases", body).int_at("platforms.0.required") == 2
+  })
+}
+
+test "releases are listed in pages, newest first" {
+  with_server(() => {
+    for version in ["1.9", "1.10"] {
+      _ = scenes.declare(version)
+      wait(1s)
+    }
+
+    first = anonymous().get("/releases?limit=1")
+    expect first.int_at("releases.size") == 1 and first.text_at("releases.0.version") == "1.10"
+    second = anonymous().get("/releases?from={first.text_at("next")}")
+    expect second.text_at("releases.0.version") == "1.9"
+  })
+}
