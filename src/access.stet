@@ -1,12 +1,26 @@
 // Who is calling. Maintainers' tokens come from a setting, builders' are issued when they're
 // registered, and users need none.
 import codec
+import error
 import server/auth
 import server/config
 import server/http
+import server/verbs
 import ./state { builder_id, builder_role, database, maintainer_role }
 
 pub type Maintainer = http.Staff<Text>
+
+// A registered builder. A maintainer isn't one, since it belongs to no organization.
+pub check Uploader { pub readonly by: http.SignedIn<Text>, pub readonly name: Text }
+
+pub Uploader is verbs.Caller<Text> {
+  checks = ["builder"]
+  fn admit(take by: http.SignedIn<Text>, _given: (), edit _tx: verbs.NoDatabase) -> Uploader {
+    if by.role != builder_role { fail error.forbidden() }
+    name: Text = by.id.strip_prefix(builder_id("")) else panic("sign_in gave a builder another id")
+    Uploader { by, name }
+  }
+}
 
 pub fn sign_in(maintainers: config.Tokens, request: http.SignInRequest) -> auth.SignIn<Text> {
   if auth.verify_token(request.bearer(), maintainers) is some(maintainer) {

@@ -11,10 +11,12 @@ import ./access
 import ./builders
 import ./releases
 import ./state { database, maintainer_role }
+import ./uploads
 
 fn add_routes(edit router: http.Router<Text>) {
   builders.add_routes(edit router)
   releases.add_routes(edit router)
+  uploads.add_routes(edit router)
   router.health("/healthz", () => true)
 }
 
@@ -27,7 +29,8 @@ pub fn main() {
 
   // Check the settings first, since opening the data may upgrade it, and that can't be undone.
   http_config.validate(host)
-  with saved_state.Store = database.open() {
+  with saved_state.Store = database.open(saved_state.Options { files: uploads.quotas }) {
+    uploads.discard_unfinished()
     cores.each(config.core_count(port), _ => {
       http.serve(
         host,

@@ -1,5 +1,6 @@
 // Steps shared by the tests that run the real server on a simulated network, disk and clock.
 import json
+import multipart
 import server/scenarios { Reply, TestClient, as_user }
 import ./main
 
@@ -29,6 +30,30 @@ pub fn declare(version: Str, required: Int = 2) -> Reply {
   release = json.object().put("version", version).put("source", "commit 4f2a")
   maintainer()
     .post("/releases", release.put("platforms", platforms).put("required", required).finish())
+}
+
+pub fn send_form(client: TestClient, parts: [multipart.Part], target: Str = "1.0/linux") -> Reply {
+  form = multipart.encode(parts) catch _ { panic("the test's form can't be encoded") }
+  sender = client.with_header("content-type", form.content_type)
+  sender.call_with_bytes("PUT", "/releases/{target}/build", form.body)
+}
+
+pub fn upload(
+  client: TestClient,
+  contents: [u8],
+  environment: Str = `{"cc":"gcc"}`,
+  target: Str = "1.0/linux",
+) -> Reply {
+  send_form(
+    client,
+    [:file("file", "tool", "", contents), :field("environment", environment)],
+    target,
+  )
+}
+
+// Uploads a build of 1.0 for linux, and returns that platform's status.
+pub fn status_after(client: TestClient, contents: [u8]) -> Text {
+  upload(client, contents).text_at("status")
 }
 
 // A refusal's status and code, such as "409 name_taken".

@@ -1,8 +1,10 @@
 // The stored data, and the rules that every change to it has to follow.
 import error
+import server/attachments { File }
 import server/saved_state { Tx }
 import server/store
 import ./agreement { Tally }
+import ./environments { Environment }
 import ./names { Name }
 
 pub const builder_role = 1
@@ -38,17 +40,40 @@ ReleaseIndexes is store.Indexes<Text, Release> {
 // A version and a platform, which together should have one file.
 pub type Target = (Text, Text)
 
+// What a builder sent along with its file.
+pub data Build { environment: Environment, uploaded_at: Moment }
+
 pub type State {
   pub builders: store.Table<Text, Builder, store.InMemory, BuilderIndexes> = store.Table(),
   pub releases: store.Table<Text, Release, store.InMemory, ReleaseIndexes> = store.Table(),
   pub tallies: store.Table<Target, Tally> = store.Table(),
+  // One copy of each file that has a vote, by version, platform and SHA-256.
+  pub candidates: store.Table<(Text, Text, Text), File> = store.Table(),
+  // One for each vote, by version, platform and builder.
+  pub builds: store.Table<(Text, Text, Text), Build> = store.Table(),
+  // Files that have been received, but not yet counted (see uploads.stet).
+  pub arrivals: store.Table<Text, File> = store.Table(),
 }
 
 pub State is store.Tables
 
 pub const database = saved_state.Database<State>.new()
 
+// Saves a tally, and drops the candidates and builds that it no longer has a vote for.
+pub fn State.save_tally(edit self, target: Target, tally: Tally) {
+  @tallies.put(target, tally)
+  for key in @candidates.all().under(target).keys() {
+    if not tally.votes.any(vote => vote.file == key.2) { @candidates.remove(key) }
+  }
+
+  for key in @builds.all().under(target).keys() {
+    if not tally.votes.any(vote => vote.builder == key.2) { @builds.remove(key) }
+  }
+}
+
 pub State is saved_state.Stored {
+  keeps_files = true
+
   // A builder may be revoked after its request has signed in, as during a long upload.
   fn check_caller(self, user: saved_state.AppUser, _now: Moment) {
     hash = user.key_hash else return
@@ -56,7 +81,7 @@ pub State is saved_state.Stored {
   }
 
   fn rules(before: State, after: State, edit tx: Tx) {
-    State { builders, releases, tallies: _ } = after
+    State { builders, releases, tallies, candidates, builds: _, arrivals: _ } = after
 
     by_maintainer = tx.role == maintainer_role
     only_maintainers = builders.all_changes(before.builders, (_, _, _) => by_maintainer)
@@ -75,5 +100,23 @@ pub State is saved_state.Stored {
     })
 
     tx.guard_rule("a release stays as a maintainer declared it", declared)
+
+    own_votes = tallies.all_changes(before.tallies, (_, was, now) => {
+      tally = now else return true
+      tally.votes.all(vote => {
+        if was is some(earlier) and earlier.votes.has(vote) { return true }
+        tx.user_id == builder_id(vote.builder)
+          and builders.get(vote.builder)?.organization == vote.organization
+      })
+    })
+
+    tx.guard_rule("a builder votes only in its own name", own_votes)
+
+    same_bytes = candidates.all_changes(before.candidates, ((_, _, sha256), was, now) => {
+      file = now else return true
+      was is none and file.sha256 == sha256
+    })
+
+    tx.guard_rule("a candidate's bytes never change", same_bytes)
   }
 }

@@ -1,5 +1,6 @@
 // These tests break each rule in `State.rules` on purpose. The routes never do, so nothing else
 // would notice if a rule were weakened or removed.
+import ./agreement { Vote }
 
 fn sample() -> State {
   var state = State {}
@@ -50,4 +51,26 @@ test "a release stays as a maintainer declared it" {
   expect as_maintainer(state => declare(edit state, "2.0", "other")) is none
   expect as_maintainer(state => declare(edit state, "1.0", "other")) == rule
   expect as_builder("a1", state => declare(edit state, "2.0", "other")) == rule
+}
+
+fn cast(edit state: State, builder: Str, organization: Str, file: Str) {
+  var tally = state.tallies.get(("1.0", "linux")) else Tally(2)
+  expect tally.cast(Vote { builder, organization, file })
+  state.tallies.put(("1.0", "linux"), tally)
+}
+
+test "a builder votes only in its own name" {
+  rule = "a builder votes only in its own name"
+  expect as_builder("c1", state => cast(edit state, "c1", "c", "x")) is none
+  expect as_builder("c1", state => cast(edit state, "c1", "d", "x")) == rule
+  expect as_builder("a1", state => cast(edit state, "c1", "c", "x")) == rule
+  expect as_maintainer(state => cast(edit state, "c1", "c", "x")) == rule
+}
+
+test "a candidate's bytes never change" {
+  (good, bad) = (attachments.fake_file("good"), attachments.fake_file("bad"))
+  key = ("1.0", "linux", good.sha256)
+  expect as_builder("a1", state => state.candidates.put(key, good)) is none
+  expect as_builder("a1", state => state.candidates.put(key, bad))
+    == "a candidate's bytes never change"
 }

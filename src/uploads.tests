@@ -1,0 +1,75 @@
+import server/scenarios { anonymous, becomes_true, count_files_containing }
+import ./scenes { declare, maintainer, new_builder, refusal, send_form, status_after, with_server }
+
+with scenarios
+
+test "identical uploads are confirmed once they come from two organizations" {
+  with_server(() => {
+    _ = declare("1.0")
+    (a1, a2, b1) = (new_builder("a1", "a"), new_builder("a2", "a"), new_builder("b1", "b"))
+    for builder in [a1, a1, a2] { expect status_after(builder, "the tool") == "pending" }
+    expect status_after(b1, "the tool") == "confirmed"
+    expect anonymous().get("/releases/1.0").int_at("platforms.0.builds") == 3
+    expect becomes_true(1m, () => count_files_containing("the tool") == 1)
+  })
+}
+
+test "uploads that differ at all don't agree" {
+  with_server(() => {
+    _ = declare("1.0")
+    for at, contents in ["the tool", "the tooL", "the tool\n", "the tool\r\n", "the too"] {
+      expect status_after(new_builder("b{at}", "o{at}"), contents) == "pending"
+    }
+  })
+}
+
+test "an upload counts only for its own version and platform" {
+  with_server(() => {
+    for version in ["1.0", "2.0"] { _ = declare(version) }
+    for at, target in ["1.0/linux", "1.0/mac", "2.0/linux"] {
+      reply = scenes.upload(new_builder("b{at}", "o{at}"), "the tool", target: target)
+      expect reply.text_at("status") == "pending"
+    }
+  })
+}
+
+test "a builder can replace its upload until that has reached agreement" {
+  with_server(() => {
+    _ = declare("1.0")
+    (a1, b1) = (new_builder("a1", "a"), new_builder("b1", "b"))
+    expect status_after(a1, "the tool") == "pending" and status_after(b1, "a slip") == "pending"
+    expect status_after(b1, "the tool") == "confirmed"
+    expect refusal(scenes.upload(b1, "a slip")) == "409 already_agreed"
+    expect status_after(b1, "the tool") == "confirmed"
+    expect becomes_true(1m, () => count_files_containing("a slip") == 0)
+  })
+}
+
+test "only a builder uploads, and only for a declared version and platform" {
+  with_server(() => {
+    _ = declare("1.0")
+    expect scenes.upload(anonymous(), "x").status() == 401
+    expect scenes.upload(maintainer(), "x").status() == 403
+    a1 = new_builder("a1", "a")
+    for target in ["2.0/linux", "1.0/bsd"] {
+      expect scenes.upload(a1, "x", target: target).status() == 404
+    }
+  })
+}
+
+test "an upload needs a file and an environment, and a refused one leaves nothing behind" {
+  with_server(() => {
+    _ = declare("1.0")
+    a1 = new_builder("a1", "a")
+    expect refusal(scenes.upload(a1, "")) == "400 empty_file"
+    expect refusal(send_form(a1, [:field("environment", `{"cc":"gcc"}`)])) == "400 no_file"
+    expect refusal(send_form(a1, [:file("file", "tool", "", "the tool")])) == "400 bad_environment"
+    for environment in ["", `{}`, `{"jobs":4}`, `["gcc"]`, `{"cc":"gcc","cc":"tcc"}`] {
+      expect refusal(scenes.upload(a1, "the tool", environment)) == "400 bad_environment"
+    }
+
+    expect a1.put("/releases/1.0/linux/build", "the tool", :text).status() == 415
+    expect anonymous().get("/releases/1.0").int_at("platforms.0.builds") == 0
+    expect becomes_true(1m, () => count_files_containing("the tool") == 0)
+  })
+}
