@@ -12,7 +12,10 @@ pub type Status = pending | confirmed(Text) | disputed
 
 pub type Tally { pub readonly required: Required, pub readonly votes: List<Vote> = [] }
   // A builder has one vote.
-  claim @votes.all_distinct(vote => vote.builder)
+  // allow(slow-guard): there are only as many votes as the builders that maintainers register
+  claim every i in 0..@votes.size {
+    every j in 0..i { @votes[i].builder != @votes[j].builder }
+  }
   // Agreement can't be taken back, so no builder can end a dispute or swap a confirmed file.
   claim every method {
     @required == old @required and every vote in old @votes {

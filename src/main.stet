@@ -9,6 +9,7 @@ import server/http
 import server/saved_state
 import ./access
 import ./builders
+import ./downloads
 import ./releases
 import ./state { database, maintainer_role }
 import ./uploads
@@ -17,6 +18,7 @@ fn add_routes(edit router: http.Router<Text>) {
   builders.add_routes(edit router)
   releases.add_routes(edit router)
   uploads.add_routes(edit router)
+  downloads.add_routes(edit router)
   router.health("/healthz", () => true)
 }
 

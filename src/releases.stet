@@ -17,17 +17,29 @@ pub fn add_routes(edit router: http.Router<Text>) {
 
 pub type Stage = pending | confirmed | disputed
 
-pub data PlatformView is Json { platform: Text, status: Stage, required: Int, builds: Int }
+pub data ConfirmedFile { sha256: Text, organizations: List<Text> }
+
+pub data PlatformView is Json {
+  platform: Text,
+  status: Stage,
+  required: Int,
+  builds: Int,
+  file: ConfirmedFile?,
+}
 
 // Anyone may see this, so it says nothing about a file that isn't confirmed.
 pub fn platform_view(platform: Str, tally: Tally) -> PlatformView {
+  var file: ConfirmedFile? = none
   status: Stage = match tally.status() {
     :pending => :pending
-    :confirmed(_) => :confirmed
     :disputed => :disputed
+    :confirmed(sha256) => {
+      file = ConfirmedFile { sha256, organizations: tally.organizations(sha256) }
+      :confirmed
+    }
   }
 
-  PlatformView { platform, status, required: tally.required, builds: tally.votes.size }
+  PlatformView { platform, status, required: tally.required, builds: tally.votes.size, file }
 }
 
 data ReleaseView is Json {

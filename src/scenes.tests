@@ -1,7 +1,9 @@
 // Steps shared by the tests that run the real server on a simulated network, disk and clock.
+import codec
 import json
 import multipart
-import server/scenarios { Reply, TestClient, as_user }
+import sha256
+import server/scenarios { Reply, TestClient, anonymous, as_user }
 import ./main
 
 const maintainer_token = "a-long-token-for-the-tests"
@@ -55,6 +57,19 @@ pub fn upload(
 pub fn status_after(client: TestClient, contents: [u8]) -> Text {
   upload(client, contents).text_at("status")
 }
+
+// Declares 1.0, and makes uploads for linux. In "a1=good", a new builder a1, of the organization a,
+// uploads the bytes "good".
+pub fn declare_and_upload(uploads: Str) {
+  expect declare("1.0").status() == 201
+  for word in uploads.words() {
+    _ = status_after(new_builder(word[..2], word[..1]), word[3..])
+  }
+}
+
+pub fn downloaded() -> Reply { anonymous().get("/releases/1.0/linux/download") }
+
+pub fn hash_of(contents: [u8]) -> Text { codec.hex(sha256.sha256(contents)) }
 
 // A refusal's status and code, such as "409 name_taken".
 pub fn refusal(reply: Reply) -> Text { "{reply.status()} {reply.text_at("error")}" }

@@ -59,6 +59,11 @@ pub State is store.Tables
 
 pub const database = saved_state.Database<State>.new()
 
+// The file that a vote is for.
+pub fn State.candidate(self, target: Target, sha256: Str) -> File {
+  @candidates.get((target.0, target.1, sha256)) else panic("a file is kept while it has a vote")
+}
+
 // Saves a tally, and drops the candidates and builds that it no longer has a vote for.
 pub fn State.save_tally(edit self, target: Target, tally: Tally) {
   @tallies.put(target, tally)

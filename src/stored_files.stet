@@ -1,6 +1,7 @@
 // Reads the bytes of uploaded files, a block at a time so that a large one needs little memory.
 import server/attachments { File }
 import server/blobs
+import server/http
 import ./state { database }
 
 pub const block_size = 1 << 20
@@ -23,4 +24,9 @@ pub fn are_identical(left: File, right: File) -> Bool {
   }
 
   true
+}
+
+pub fn send(edit out: http.Stream, request: http.Request, file: File, name: Str) {
+  folder = database.upload_folder()
+  attachments.send(request, folder, file, "application/octet-stream", name, edit out)
 }

@@ -1,0 +1,54 @@
+// The route by which anyone downloads a confirmed file.
+import error
+import server/attachments { File }
+import server/http { Anyone, Request }
+import server/verbs { Verbs }
+import ./names { Name, Version }
+import ./state { database, State, Target }
+import ./stored_files
+
+pub fn add_routes(edit router: http.Router<Text>) {
+  router.stream("GET /releases/:version/:platform/download", download)
+}
+
+fn offered_file(state: State, target: Target) -> File {
+  claim if succeeds {
+    state.tallies.row(target) is some(tally)
+      and tally.status() is :confirmed(sha256)
+      and state.candidates.row((target.0, target.1, sha256)) is some(file)
+      and identical(result, file)
+  }
+
+  match error.found(state.tallies.get(target)).status() {
+    :confirmed(sha256) => state.candidate(target, sha256)
+    :pending => fail error.conflict("Too few organizations agree so far.", code: "pending")
+    :disputed =>
+      fail error.conflict("A maintainer has to settle a dispute first.", code: "disputed")
+  }
+}
+
+pub fn download(
+  _: Anyone,
+  edit out: http.Stream,
+  request: Request,
+  version: Version,
+  platform: Name,
+) {
+  claim before send_while_offered(_, _, _, sent) {
+    any offered_file(_, asked) returned offered {
+      asked == (version, platform) and identical(sent, offered)
+    }
+  }
+
+  target: Target = (version, platform)
+  send_while_offered(edit out, request, target, offered_file(database.state(), target))
+}
+
+// A dispute also cuts off the downloads that have already begun, by making `offered_file` fail.
+fn send_while_offered(edit out: http.Stream, request: Request, target: Target, file: File) {
+  out.abort_unless(
+    1s,
+    () => offered_file(database.state(), target) == file,
+    stream => stored_files.send(edit stream, request, file, "{target.0}-{target.1}"),
+  )
+}
