@@ -8,14 +8,31 @@ pub type Required = Int where 2 <= it
 // A builder's word that it got this file.
 pub data Vote { builder: Text, organization: Text, file: Text }
 
+// A maintainer's choice among the files that had reached agreement.
+pub data Settlement {
+  chosen: Text,
+  rejected: List<Text>,
+  reason: Text,
+  maintainer: Text,
+  at: Moment,
+}
+
+fn Settlement.covers(self, file: Str) -> Bool { file == @chosen or @rejected.has(file) }
+
 pub type Status = pending | confirmed(Text) | disputed
 
-pub type Tally { pub readonly required: Required, pub readonly votes: List<Vote> = [] }
+pub type Tally {
+  pub readonly required: Required,
+  pub readonly votes: List<Vote> = [],
+  pub readonly settlement: Settlement? = none,
+}
   // A builder has one vote.
   // allow(slow-guard): there are only as many votes as the builders that maintainers register
   claim every i in 0..@votes.size {
     every j in 0..i { @votes[i].builder != @votes[j].builder }
   }
+  // Not even a maintainer can choose a file that hasn't reached agreement.
+  claim if @settlement is some(ruling) { organizations_in(@votes, ruling.chosen).size >= @required }
   // Agreement can't be taken back, so no builder can end a dispute or swap a confirmed file.
   claim every method {
     @required == old @required and every vote in old @votes {
@@ -28,17 +45,26 @@ pub Tally is store.Row
 pub fn Tally.new(required: Required) -> Tally { Tally { required } }
 
 // The organizations that vouch for a file.
-pub fn Tally.organizations(self, file: Str) -> List<Text> {
+pub fn Tally.organizations(self, file: Str) -> List<Text> { organizations_in(@votes, file) }
+
+fn organizations_in(votes: [Vote], file: Str) -> List<Text> {
   claim result.all_distinct(name => name)
   claim every name in result {
-    any vote in @votes { vote.file == file and vote.organization == name }
+    any vote in votes { vote.file == file and vote.organization == name }
   }
 
-  claim every vote in @votes {
+  claim every vote in votes {
     if vote.file == file { result.has(vote.organization) }
   }
 
-  Set.of(@votes.filter(vote => vote.file == file).map(vote => copy vote.organization)).keys()
+  var names = List<Text>()
+  for at, vote in votes {
+    invariant names.size <= at
+
+    if vote.file == file { names.push_unique(vote.organization) }
+  }
+
+  names
 }
 
 pub fn Tally.is_agreed(self, file: Str) -> Bool {
@@ -70,12 +96,19 @@ fn Tally.agreed_files(self) -> List<Text> {
   @files().filter(file => @is_agreed(file))
 }
 
+// The file has reached agreement, and a maintainer has chosen it over every other that has.
+pub spec fn Tally.may_offer(self, file: Str) -> Bool {
+  @is_agreed(file) and every vote in @votes {
+    if vote.file != file and @is_agreed(vote.file) {
+      @settlement is some(ruling) and ruling.chosen == file and ruling.rejected.has(vote.file)
+    }
+  }
+}
+
 pub fn Tally.status(self) -> Status {
   claim (result is :pending) == every vote in @votes { not @is_agreed(vote.file) }
-  claim if result is :confirmed(file) {
-    @is_agreed(file) and every vote in @votes { vote.file == file or not @is_agreed(vote.file) }
-  }
 
+  claim if result is :confirmed(file) { @may_offer(file) }
   claim if result is :disputed {
     any a in @votes {
       any b in @votes {
@@ -84,10 +117,22 @@ pub fn Tally.status(self) -> Status {
     }
   }
 
-  match @agreed_files() {
+  claim if result is :disputed and @settlement is some(ruling) {
+    any vote in @votes { @is_agreed(vote.file) and not ruling.covers(vote.file) }
+  }
+
+  agreed = @agreed_files()
+  if @settlement is some(ruling) and agreed.all(file => ruling.covers(file)) {
+    return :confirmed(ruling.chosen)
+  }
+
+  match agreed {
     [] => :pending
     [only] => :confirmed(only)
-    else => :disputed
+    else => {
+      prove agreed[0] != agreed[1] and @is_agreed(agreed[0]) and @is_agreed(agreed[1])
+      :disputed
+    }
   }
 }
 
@@ -98,11 +143,17 @@ pub fn Tally.cast(edit self, vote: Vote) -> Bool {
   claim result == ((old @votes).has(vote) or not (old self).is_bound(vote.builder))
   claim every other in old @votes { other.builder == vote.builder or @votes.has(other) }
   claim every other in @votes { other == vote or (old @votes).has(other) }
+  claim @keeps_outcome_of(old self)
 
   if @votes.has(vote) { return true }
   if @is_bound(vote.builder) { return false }
   @votes.retain(other => other.builder != vote.builder)
   @votes.push(vote)
+  if @settlement is some(ruling) {
+    proof support_lasts(old @votes, @votes, ruling.chosen)
+  }
+
+  proof outcome_lasts(old self, self)
   true
 }
 
@@ -113,9 +164,66 @@ pub fn Tally.withdraw(edit self, builder: Str) {
     @votes.has(vote) == (vote.builder != builder or (old self).is_agreed(vote.file))
   }
 
+  claim @keeps_outcome_of(old self)
+
   if not @is_bound(builder) { @votes.retain(vote => vote.builder != builder) }
+  if @settlement is some(ruling) {
+    proof support_lasts(old @votes, @votes, ruling.chosen)
+  }
+
+  proof outcome_lasts(old self, self)
 }
 
 fn Tally.is_bound(self, builder: Str) -> Bool {
   @votes.any(vote => vote.builder == builder and @is_agreed(vote.file))
+}
+
+// Only a maintainer ends a dispute, or puts another file in a confirmed one's place.
+spec fn Tally.keeps_outcome_of(self, before: Tally) -> Bool {
+  before.status() is :pending or @status() is :disputed or @status() == before.status()
+}
+
+// Records a settlement in place of any earlier one. Returns false, and changes nothing, unless it
+// chooses one of several agreed files, and rejects just the others.
+pub fn Tally.settle(edit self, ruling: Settlement) -> Bool {
+  claim @votes == old @votes
+  claim if result { @status() == :confirmed(ruling.chosen) } else { @settlement == old @settlement }
+
+  agreed = @agreed_files()
+  fits = agreed.size >= 2
+    and agreed.has(ruling.chosen)
+    and agreed.all(file => ruling.covers(file))
+    and ruling.rejected.all(file => file != ruling.chosen and agreed.has(file))
+
+  if fits { @settlement = ruling }
+  fits
+}
+
+proof fn support_lasts(before: [Vote], after: [Vote], file: Str) {
+  require every vote in before { vote.file != file or after.has(vote) }
+  claim organizations_in(before, file).size <= organizations_in(after, file).size
+
+  pigeonhole(organizations_in(before, file), name => name, organizations_in(after, file))
+}
+
+proof fn agreement_lasts(before: Tally, after: Tally, file: Str) {
+  require after.required == before.required
+  require every vote in before.votes { not before.is_agreed(vote.file) or after.votes.has(vote) }
+  claim if before.is_agreed(file) { after.is_agreed(file) }
+
+  if before.is_agreed(file) { support_lasts(before.votes, after.votes, file) }
+}
+
+proof fn outcome_lasts(before: Tally, after: Tally) {
+  require after.required == before.required and after.settlement == before.settlement
+  require every vote in before.votes { not before.is_agreed(vote.file) or after.votes.has(vote) }
+  claim before.status() is :pending
+    or after.status() is :disputed
+    or after.status() == before.status()
+
+  prove every vote in before.votes {
+    if before.is_agreed(vote.file) { after.is_agreed(vote.file) }
+  } by {
+    agreement_lasts(before, after, vote.file)
+  }
 }

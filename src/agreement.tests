@@ -59,3 +59,20 @@ test "every outcome matches a count by hand" {
 
   expect tally_of(required, votes).status() == expected
 }
+
+fn ruling_for(chosen: Str, rejected: Str) -> Settlement {
+  files: List<Text> = rejected.words().map(file => "{file}")
+  Settlement { chosen, rejected: files, reason: "", maintainer: "mia", at: Moment.epoch() }
+}
+
+test "a settlement has to name exactly the agreed files" {
+  var tally = tally_of(2, "a1=x b1=x c1=y d1=y e1=z")
+  (chosen, rejected) = each(("z", "x y"), ("x", ""), ("x", "z"), ("x", "y z"), ("x", "x y"))
+  expect not tally.settle(ruling_for(chosen, rejected)) and tally.status() == :disputed
+  expect tally.settle(ruling_for("y", "x")) and tally.status() == :confirmed("y")
+}
+
+test "a dispute can't be settled before it arises" {
+  var tally = tally_of(2, each("a1=x c1=y", "a1=x b1=x c1=y"))
+  expect not tally.settle(ruling_for("x", each("", "y")))
+}

@@ -13,10 +13,11 @@ pub fn add_routes(edit router: http.Router<Text>) {
 
 fn offered_file(state: State, target: Target) -> File {
   claim if succeeds {
-    state.tallies.row(target) is some(tally)
-      and tally.status() is :confirmed(sha256)
-      and state.candidates.row((target.0, target.1, sha256)) is some(file)
-      and identical(result, file)
+    state.tallies.row(target) is some(tally) and any sha256: Text {
+      tally.may_offer(sha256)
+        and state.candidates.row((target.0, target.1, sha256)) is some(file)
+        and identical(result, file)
+    }
   }
 
   match error.found(state.tallies.get(target)).status() {

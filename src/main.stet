@@ -9,6 +9,7 @@ import server/http
 import server/saved_state
 import ./access
 import ./builders
+import ./disputes
 import ./downloads
 import ./releases
 import ./state { database, maintainer_role }
@@ -19,6 +20,7 @@ fn add_routes(edit router: http.Router<Text>) {
   releases.add_routes(edit router)
   uploads.add_routes(edit router)
   downloads.add_routes(edit router)
+  disputes.add_routes(edit router)
   router.health("/healthz", () => true)
 }
 

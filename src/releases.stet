@@ -17,7 +17,8 @@ pub fn add_routes(edit router: http.Router<Text>) {
 
 pub type Stage = pending | confirmed | disputed
 
-pub data ConfirmedFile { sha256: Text, organizations: List<Text> }
+pub data Settled { by: Text, at: Moment, reason: Text }
+pub data ConfirmedFile { sha256: Text, organizations: List<Text>, settled: Settled? }
 
 pub data PlatformView is Json {
   platform: Text,
@@ -34,7 +35,9 @@ pub fn platform_view(platform: Str, tally: Tally) -> PlatformView {
     :pending => :pending
     :disputed => :disputed
     :confirmed(sha256) => {
-      file = ConfirmedFile { sha256, organizations: tally.organizations(sha256) }
+      settled =
+        tally.settlement.map(it => Settled { by: it.maintainer, at: it.at, reason: it.reason })
+      file = ConfirmedFile { sha256, organizations: tally.organizations(sha256), settled }
       :confirmed
     }
   }

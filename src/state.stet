@@ -117,6 +117,12 @@ pub State is saved_state.Stored {
 
     tx.guard_rule("a builder votes only in its own name", own_votes)
 
+    settled = tallies.all_changes(before.tallies, (_, was, now) => {
+      by_maintainer or was?.settlement == now?.settlement
+    })
+
+    tx.guard_rule("only a maintainer settles a dispute", settled)
+
     same_bytes = candidates.all_changes(before.candidates, ((_, _, sha256), was, now) => {
       file = now else return true
       was is none and file.sha256 == sha256

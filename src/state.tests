@@ -1,11 +1,16 @@
 // These tests break each rule in `State.rules` on purpose. The routes never do, so nothing else
 // would notice if a rule were weakened or removed.
-import ./agreement { Vote }
+import ./agreement { Settlement, Vote }
 
 fn sample() -> State {
   var state = State {}
   for name in ["a", "b", "c"] { register(edit state, "{name}1", name) }
   declare(edit state, "1.0", "commit 4f2a")
+  for name in ["a", "b"] {
+    cast(edit state, "{name}1", name, "x")
+    cast(edit state, "{name}2", name, "y")
+  }
+
   state
 }
 
@@ -73,4 +78,21 @@ test "a candidate's bytes never change" {
   expect as_builder("a1", state => state.candidates.put(key, good)) is none
   expect as_builder("a1", state => state.candidates.put(key, bad))
     == "a candidate's bytes never change"
+}
+
+test "only a maintainer settles a dispute" {
+  expect as_maintainer(settle) is none
+  expect as_builder("a1", settle) == "only a maintainer settles a dispute"
+}
+
+fn settle(edit state: State) {
+  ruling = Settlement {
+    chosen: "x",
+    rejected: ["y"],
+    reason: "",
+    maintainer: "mia",
+    at: Moment.epoch(),
+  }
+
+  expect state.tallies.update(("1.0", "linux"), tally => { expect tally.settle(ruling) })
 }
