@@ -1,4 +1,7 @@
-import server/scenarios { anonymous, count_writes_containing, power_loss, start }
+import tasks
+import server/scenarios {
+  anonymous, becomes_true, count_files_containing, count_writes_containing, power_loss, start, wait,
+}
 import ./scenes { maintainer, new_builder, refusal, with_server }
 
 with scenarios
@@ -60,5 +63,42 @@ test "builders are listed in pages" {
     expect first.json_at("builders") == `[{"name":"ann","organization":"acme","is_revoked":false}]`
     expect maintainer().get("/builders?from={first.text_at("next")}").body
       == `{"builders":[{"name":"bo","organization":"acme","is_revoked":true}]}`
+  })
+}
+
+test "a revoked builder's upload no longer counts toward agreement" {
+  with_server(() => {
+    scenes.declare_and_upload("a1=malware")
+    _ = maintainer().delete("/builders/a1")
+    expect becomes_true(1m, () => count_files_containing("malware") == 0)
+    expect scenes.status_after(new_builder("b1", "b"), "malware") == "pending"
+  })
+}
+
+test "revoking a builder neither takes back a confirmed file nor ends a dispute" {
+  with_server(() => {
+    scenes.declare_and_upload("a1=good b1=good c1=evil")
+    _ = maintainer().delete("/builders/a1")
+    expect scenes.downloaded().body == "good"
+    expect scenes.status_after(new_builder("d1", "d"), "evil") == "disputed"
+    _ = maintainer().delete("/builders/b1")
+    expect refusal(scenes.downloaded()) == "409 disputed"
+  })
+}
+
+test "an upload is refused if its builder is revoked while it's being sent" {
+  with_server(() => {
+    scenes.declare_and_upload("a1=good")
+    slow = new_builder("b1", "b").with_slow_body(10s)
+    (reply, _) = tasks.all(
+      () => scenes.upload(slow, "good"),
+      () => {
+        wait(5s)
+        maintainer().delete("/builders/b1")
+      },
+    )
+
+    expect refusal(reply) == "401 revoked"
+    expect refusal(scenes.downloaded()) == "409 pending"
   })
 }
