@@ -13,6 +13,7 @@ pub fn add_routes(edit router: http.Router<Text>) {
   router.write("POST /releases", declare)
   router.read("GET /releases", list)
   router.read("GET /releases/:version", show)
+  router.write("DELETE /releases/:version", delete)
 }
 
 pub type Stage = pending | confirmed | disputed
@@ -99,4 +100,16 @@ fn list(_: Anyone, request: Request, wanted: paging.Wanted) -> ReleasePage {
 
 fn show(_: Anyone, request: Request, version: Version) -> ReleaseView {
   database.read(request, state => view(state, version, error.found(state.releases.get(version))))
+}
+
+fn delete(caller: Maintainer, request: Request, version: Version) -> Response {
+  database.write(request, caller, (state, tx) => {
+    if not state.releases.has(version) { fail error.not_found() }
+    state.releases.remove(version)
+    _ = state.tallies.remove_range(:under(version))
+    _ = state.candidates.remove_range(:under(version))
+    _ = state.builds.remove_range(:under(version))
+    tx.log_after_commit("{tx.user_id} deleted the release {version}")
+    http.empty(204)
+  })
 }

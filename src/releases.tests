@@ -1,4 +1,5 @@
-import server/scenarios { anonymous, wait }
+import tasks
+import server/scenarios { anonymous, becomes_true, count_files_containing, wait }
 import ./scenes { maintainer, new_builder, refusal, with_server }
 
 with scenarios
@@ -57,5 +58,40 @@ test "releases are listed in pages, newest first" {
     expect first.int_at("releases.size") == 1 and first.text_at("releases.0.version") == "1.10"
     second = anonymous().get("/releases?from={first.text_at("next")}")
     expect second.text_at("releases.0.version") == "1.9"
+  })
+}
+
+test "deleting a release stops its downloads and frees its files, and leaves the others alone" {
+  with_server(() => {
+    scenes.declare_and_upload("a1=malware b1=malware")
+    _ = scenes.declare("1.0.1")
+    for name in ["c", "d"] {
+      _ = scenes.upload(new_builder(name, name), "mended", target: "1.0.1/linux")
+    }
+
+    expect new_builder("e1", "e").delete("/releases/1.0").status() == 403
+    expect maintainer().delete("/releases/1.0").status() == 204
+    expect maintainer().delete("/releases/1.0").status() == 404
+    expect scenes.downloaded().status() == 404
+    expect becomes_true(1m, () => count_files_containing("malware") == 0)
+    expect anonymous().get("/releases/1.0.1/linux/download").body == "mended"
+    expect scenes.declare("1.0").int_at("platforms.0.builds") == 0
+  })
+}
+
+test "an upload begun for a deleted release doesn't count for a new one with the same version" {
+  with_server(() => {
+    _ = scenes.declare("1.0")
+    slow = new_builder("a1", "a").with_slow_body(10s)
+    (reply, _) = tasks.all(
+      () => scenes.upload(slow, "from the old source"),
+      () => {
+        wait(5s)
+        _ = maintainer().delete("/releases/1.0")
+        maintainer().post("/releases", `{"version":"1.0","source":"new","platforms":["linux"]}`)
+      },
+    )
+
+    expect refusal(reply) == "409 source_changed"
   })
 }

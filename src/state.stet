@@ -117,6 +117,16 @@ pub State is saved_state.Stored {
 
     tx.guard_rule("a builder votes only in its own name", own_votes)
 
+    // Tally's methods are proved to keep this. The rule stops a route from replacing the whole row.
+    lasts = tallies.all_changes(before.tallies, ((version, _), was, now) => {
+      earlier = was else return true
+      tally = now else return not releases.has(version)
+      tally.required == earlier.required
+        and earlier.votes.all(vote => tally.votes.has(vote) or not earlier.is_agreed(vote.file))
+    })
+
+    tx.guard_rule("agreement lasts as long as its release", lasts)
+
     settled = tallies.all_changes(before.tallies, (_, was, now) => {
       by_maintainer or was?.settlement == now?.settlement
     })

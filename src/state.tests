@@ -96,3 +96,9 @@ fn settle(edit state: State) {
 
   expect state.tallies.update(("1.0", "linux"), tally => { expect tally.settle(ruling) })
 }
+
+test "agreement lasts as long as its release" {
+  rule = "agreement lasts as long as its release"
+  expect as_maintainer(state => state.tallies.put(("1.0", "linux"), Tally(2))) == rule
+  expect as_maintainer(state => state.tallies.remove(("1.0", "linux"))) == rule
+}

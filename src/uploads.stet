@@ -42,6 +42,7 @@ fn upload(
 ) {
   target: Target = (version, platform)
   if not database.state().tallies.has(target) { fail error.not_found() }
+  release = error.found(database.state().releases.get(version))
 
   var form = multipart.form(request.header("content-type"), max_files: 1)
   form.max_total_field_bytes = "environment".size + max_environment_bytes
@@ -50,7 +51,13 @@ fn upload(
   }
 
   arrival = receive(caller, () => form.next_chunk(() => out.next_chunk(request)))
-  tally = count(caller, target, arrival, environment_in(form.finish())) catch failure {
+  tally = count(
+    caller,
+    target,
+    release.source,
+    arrival,
+    environment_in(form.finish()),
+  ) catch failure {
     discard(arrival)
     fail failure
   }
@@ -88,8 +95,14 @@ fn environment_in(fields: multipart.Fields) -> Environment {
   )
 }
 
-// Counts an arrival as the caller's build, and returns the new tally.
-fn count(caller: Uploader, target: Target, arrival: Arrival, environment: Environment) -> Tally {
+// Counts an arrival as the caller's build of this source, and returns the new tally.
+fn count(
+  caller: Uploader,
+  target: Target,
+  source: Str,
+  arrival: Arrival,
+  environment: Environment,
+) -> Tally {
   // Two builds that failed would otherwise agree.
   if arrival.file.blob.size == 0 {
     fail error.bad_request("The file is empty.", code: "empty_file")
@@ -112,6 +125,10 @@ fn count(caller: Uploader, target: Target, arrival: Arrival, environment: Enviro
     }
 
     counted: Tally? = database.change(caller.by, (state, tx) => {
+      if error.found(state.releases.get(target.0)).source != source {
+        fail error.conflict("The release was replaced during the upload.", code: "source_changed")
+      }
+
       if state.candidates.get(key) != candidate { return none }
       state.arrivals.remove(arrival.id)
       build = Build { environment, uploaded_at: tx.now }
