@@ -1,3 +1,4 @@
+import tasks
 import server/scenarios { anonymous, power_loss, start }
 import ./scenes {
   declare_and_upload, downloaded, maintainer, new_builder, refusal, status_after, with_server,
@@ -48,5 +49,29 @@ test "only a maintainer settles a dispute" {
     expect scenes.settle(anonymous(), "evil", ["good"]).status() == 401
     expect scenes.settle(new_builder("e1", "e"), "evil", ["good"]).status() == 403
     expect refusal(downloaded()) == "409 disputed"
+  })
+}
+
+test "a settlement never covers a file that reaches agreement at the same time" {
+  with_server(() => {
+    declare_and_upload("a1=evil b1=evil c1=good d1=good e1=late")
+    f1 = new_builder("f1", "f")
+    _ = simulate(only: [], () => {
+      tasks.all(() => status_after(f1, "late"), () => scenes.settle(maintainer(), "good", ["evil"]))
+    })
+
+    expect refusal(downloaded()) == "409 disputed"
+  })
+}
+
+test "whatever fails, an acknowledged settlement is kept" {
+  with_server(() => {
+    declare_and_upload("a1=evil b1=evil c1=good d1=good")
+    reply = simulate(() => scenes.settle(maintainer(), "good", ["evil"]))
+    if reply.end is not :status(200) {
+      expect scenes.settle(maintainer(), "good", ["evil"]).status() == 200
+    }
+
+    expect downloaded().body == "good"
   })
 }

@@ -1,4 +1,6 @@
-import server/scenarios { anonymous, becomes_true, count_files_containing }
+import server/scenarios {
+  anonymous, becomes_true, count_files_containing, kill, set_disk_fault, start,
+}
 import ./scenes { declare, maintainer, new_builder, refusal, send_form, status_after, with_server }
 
 with scenarios
@@ -71,5 +73,82 @@ test "an upload needs a file and an environment, and a refused one leaves nothin
     expect a1.put("/releases/1.0/linux/build", "the tool", :text).status() == 415
     expect anonymous().get("/releases/1.0").int_at("platforms.0.builds") == 0
     expect becomes_true(1m, () => count_files_containing("the tool") == 0)
+  })
+}
+
+test "a file of several blocks is compared and stored whole" {
+  with_server(() => {
+    _ = declare("1.0")
+    contents = List.filled_by(stored_files.block_size + 5, at => u8(at % 251))
+    for name in ["a", "b"] { _ = status_after(new_builder(name, name), contents) }
+    expect scenes.downloaded().bytes() == contents
+  })
+}
+
+test "uploads at the same time are all counted" {
+  with_server(() => {
+    _ = declare("1.0")
+    builders = ["a", "b", "c", "d"].map(name => new_builder(name, name))
+    statuses = simulate(only: [], () => {
+      tasks.map_index(4, at => status_after(builders[at], "file {at % 2}"))
+    })
+
+    expect statuses.count(status => status == "disputed") == 1
+    expect refusal(scenes.downloaded()) == "409 disputed"
+  })
+}
+
+test "an upload is kept if the candidate that it matches is dropped at the same time" {
+  with_server(() => {
+    _ = declare("1.0")
+    (a1, b1) = (new_builder("a1", "a"), new_builder("b1", "b"))
+    _ = status_after(a1, "first")
+    (replaced, joined) = simulate(only: [], () => {
+      tasks.all(() => scenes.upload(a1, "second").status(), () => status_after(b1, "first"))
+    })
+
+    expect (replaced, joined) is (200, "pending") | (409, "confirmed")
+    expect status_after(new_builder("c1", "c"), "first") == "confirmed"
+    expect scenes.downloaded().body == "first"
+  })
+}
+
+test "whatever fails, an acknowledged upload is kept, and an unfinished one leaves no file" {
+  set_time_limit(120s)
+  with_server(() => {
+    scenes.declare_and_upload("a1=the-tool")
+    b1 = new_builder("b1", "b")
+    reply = simulate(() => scenes.upload(b1, "the-tool"))
+    if reply.end is :status(200) { expect scenes.downloaded().body == "the-tool" }
+
+    expect scenes.upload(b1, "the-tool").int_at("builds") == 2
+    kill()
+    start([])
+    expect scenes.downloaded().body == "the-tool"
+    expect becomes_true(1m, () => count_files_containing("the-tool") == 1)
+  })
+}
+
+test "whatever fails, the bytes of an acknowledged new candidate are kept" {
+  set_time_limit(120s)
+  with_server(() => {
+    _ = declare("1.0")
+    a1 = new_builder("a1", "a")
+    reply = simulate(() => scenes.upload(a1, "the tool"))
+    if reply.end is not :status(200) { _ = status_after(a1, "the tool") }
+    expect status_after(new_builder("b1", "b"), "the tool") == "confirmed"
+    expect scenes.downloaded().body == "the tool"
+  })
+}
+
+test "on a full disk, uploads are refused, but the server starts and downloads go on" {
+  with_server(() => {
+    scenes.declare_and_upload("a1=good b1=good")
+    c1 = new_builder("c1", "c")
+    set_disk_fault(:full)
+    expect scenes.upload(c1, "good").status() == 507
+    kill()
+    start([])
+    expect scenes.downloaded().body == "good"
   })
 }
