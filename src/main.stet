@@ -4,6 +4,7 @@
 import cores
 import settings
 import system
+import server/attachments
 import server/config
 import server/http
 import server/saved_state
@@ -12,8 +13,12 @@ import ./builders
 import ./disputes
 import ./downloads
 import ./releases
+import ./reports
 import ./state { database, maintainer_role }
 import ./uploads
+
+// A stored file leaves only as a confirmed download, or for a maintainer.
+claim never uses attachments.send except [downloads.download, reports.send_candidate]
 
 fn add_routes(edit router: http.Router<Text>) {
   builders.add_routes(edit router)
@@ -21,6 +26,7 @@ fn add_routes(edit router: http.Router<Text>) {
   uploads.add_routes(edit router)
   downloads.add_routes(edit router)
   disputes.add_routes(edit router)
+  reports.add_routes(edit router)
   router.health("/healthz", () => true)
 }
 
