@@ -1,0 +1,84 @@
+// Finds where two files differ.
+//
+// Bytes are compared at the same offset. If one file is longer, the ending that the two share is
+// set aside first, so that a single insertion doesn't make all that follows it look different.
+
+pub type Side = left | right
+
+// The bytes from `start` up to `end`.
+pub data Span { start: Int, end: Int }
+
+// The two ends are the same, except in the last range of files that have different sizes.
+pub data Range { start: Int, left_end: Int, right_end: Int, differing_bytes: Int }
+
+// `next` is where the following page begins, if there is one.
+pub data Page { ranges: List<Range> = [], next: Int? = none }
+
+pub data Search { left_size: Size, right_size: Size, from: Size, limit: Int, block_size: Int }
+  where limit > 0 and block_size > 0
+
+// It takes this many equal bytes to end a range, so that a timestamp is one and not three.
+const min_gap = 8
+
+pub fn find<E>(search: Search, read: fn(Side, Span) -> List<u8> fails E) -> Page {
+  ending = if search.left_size == search.right_size { 0 } else { shared_ending(search, read) }
+  (left_end, right_end) = (search.left_size - ending, search.right_size - ending)
+  paired_end = min(left_end, right_end)
+
+  var page = Page {}
+  for start in search.from..paired_end by search.block_size {
+    block = Span { start, end: min(start + search.block_size, paired_end) }
+    page.compare(start, read(:left, block), read(:right, block), search.limit)
+    if page.next is not none { return page }
+  }
+
+  if left_end != right_end and search.from < max(left_end, right_end) {
+    differing_bytes = (left_end - right_end).abs()
+    page.add(Range { start: paired_end, left_end, right_end, differing_bytes }, search.limit)
+  }
+
+  page
+}
+
+fn Page.compare(edit self, offset: Int, left: [u8], right: [u8], limit: Int) {
+  require left.size == right.size
+
+  var at = 0
+  while @next is none {
+    at += left[at..].common_prefix(right[at..]).size
+    if at == left.size { return }
+
+    start = offset + at
+    while at < left.size and left[at] != right[at] { at += 1 }
+    end = offset + at
+    @add(Range { start, left_end: end, right_end: end, differing_bytes: end - start }, limit)
+  }
+}
+
+fn Page.add(edit self, range: Range, limit: Int) {
+  if @ranges.last() is some(last) and range.start - last.left_end < min_gap {
+    differing_bytes = last.differing_bytes + range.differing_bytes
+    @ranges[@ranges.size - 1] = Range { ..range, start: last.start, differing_bytes }
+  } else if @ranges.size < limit {
+    @ranges.push(range)
+  } else {
+    @next = range.start
+  }
+}
+
+// Returns how many bytes the two files have in common at their ends.
+fn shared_ending<E>(search: Search, read: fn(Side, Span) -> List<u8> fails E) -> Int {
+  Search { left_size, right_size, block_size, .. } = search
+  shorter = min(left_size, right_size)
+  for done in 0..shorter by block_size {
+    size = min(block_size, shorter - done)
+    left = read(:left, Span { start: left_size - done - size, end: left_size - done })
+    right = read(:right, Span { start: right_size - done - size, end: right_size - done })
+    if left == right { continue }
+    for at in reverse 0..size {
+      if left[at] != right[at] { return done + size - 1 - at }
+    }
+  }
+
+  shorter
+}
