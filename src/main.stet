@@ -5,6 +5,7 @@ import cores
 import settings
 import system
 import server/attachments
+import server/blobs
 import server/config
 import server/http
 import server/saved_state
@@ -15,10 +16,14 @@ import ./downloads
 import ./releases
 import ./reports
 import ./state { database, maintainer_role }
+import ./stored_files
 import ./uploads
 
 // A stored file leaves only as a confirmed download, or for a maintainer.
 claim never uses attachments.send except [downloads.download, reports.send_candidate]
+
+// Its bytes are read only to test them for equality, or for a maintainer.
+claim never uses blobs.read except [stored_files.send, stored_files.are_identical, reports.compare]
 
 fn add_routes(edit router: http.Router<Text>) {
   builders.add_routes(edit router)

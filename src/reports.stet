@@ -6,8 +6,10 @@ import server/http { Request }
 import server/verbs { Verbs }
 import ./access { Maintainer }
 import ./agreement { Vote }
-import ./environments { Environment }
+import ./differences { Difference }
+import ./environments { Environment, Separator }
 import ./names { Name, Version }
+import ./paging { PageSize }
 import ./state { database, State, Target }
 import ./stored_files
 
@@ -16,6 +18,7 @@ pub fn add_routes(edit router: http.Router<Text>) {
 
   router.read("GET /releases/:version/:platform/groups", list_groups)
   router.stream("GET /releases/:version/:platform/groups/:sha256/file", send_candidate)
+  router.read("GET /releases/:version/:platform/differences", compare)
 }
 
 data BuildView { builder: Text, organization: Text, uploaded_at: Moment, environment: Environment }
@@ -72,4 +75,68 @@ fn send_candidate(
 ) {
   file = error.found(database.state().candidates.get((version, platform, sha256)))
   stored_files.send(edit out, request, file, "candidate-{sha256}")
+}
+
+// `left` and `right` are groups' hashes, and `from` is an offset in their files.
+data Wanted is http.Query { left: Text?, right: Text?, from: Size = 0, limit: PageSize = 50 }
+
+data Compared { sha256: Text, size: Int, organizations: List<Text> }
+
+data Comparison is Json {
+  left: Compared,
+  right: Compared,
+  settings: List<Separator>,
+  ranges: List<Difference>,
+  next: Int?,
+}
+
+fn compare(
+  _: Maintainer,
+  request: Request,
+  version: Version,
+  platform: Name,
+  wanted: Wanted,
+) -> Comparison {
+  target: Target = (version, platform)
+  (left, right, left_file, right_file) = database.read(request, state => {
+    (first, second) = pair_from(groups_of(state, target), wanted)
+    (first, second, state.candidate(target, first.sha256), state.candidate(target, second.sha256))
+  })
+
+  settings =
+    request.compute(() => environments.separators(left.environments(), right.environments()))
+  (ranges, next) = differences.between(left_file, right_file, wanted.from, wanted.limit) catch e {
+    // A file can't be read once it has been replaced or deleted, which isn't the disk's fault.
+    for file in [left_file, right_file] {
+      _ = error.found(database.state().candidates.get((version, platform, file.sha256)))
+    }
+
+    fail e
+  }
+
+  Comparison { left: left.summary(), right: right.summary(), settings, ranges, next }
+}
+
+// A side that isn't named gets the leading group, apart from the other side's.
+fn pair_from(groups: [Group], wanted: Wanted) -> (Group, Group) {
+  left = pick(groups, wanted.left, wanted.right)
+  right = pick(groups, wanted.right, left.sha256)
+  (left, right)
+}
+
+fn pick(groups: [Group], named: Str?, other_side: Str?) -> Group {
+  if named is some(sha256) {
+    return groups.first_where(group => group.sha256 == sha256) else fail error.not_found()
+  }
+
+  groups.first_where(group => group.sha256 != other_side) else fail error.conflict(
+    "There aren't two different files to compare.",
+    code: "no_disagreement",
+  )
+}
+
+fn Group.environments(self) -> List<Environment> { @builds.map(build => copy build.environment) }
+
+fn Group.summary(self) -> Compared {
+  Compared { sha256: @sha256, size: @size, organizations: @organizations }
 }

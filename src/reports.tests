@@ -1,5 +1,6 @@
+import tasks
 import server/scenarios { anonymous }
-import ./scenes { declare_and_upload, hash_of, maintainer, new_builder, with_server }
+import ./scenes { declare_and_upload, hash_of, maintainer, new_builder, refusal, with_server }
 
 with scenarios
 
@@ -35,10 +36,85 @@ test "builders and users can't look at candidates, even their own" {
     declare_and_upload("a1=odd")
     b1 = new_builder("b1", "b")
     _ = scenes.upload(b1, "own")
-    paths: List<Text> = ["groups", "groups/{hash_of("odd")}/file", "groups/{hash_of("own")}/file"]
+    paths: List<Text> = [
+      "differences",
+      "groups",
+      "groups/{hash_of("odd")}/file",
+      "groups/{hash_of("own")}/file",
+    ]
     for path in paths {
       expect b1.get("{linux}/{path}").status() == 403
       expect anonymous().get("{linux}/{path}").status() == 401
     }
+  })
+}
+
+fn binary(time: Str, home: Str) -> List<u8> {
+  concat([[0; 100], "built at {time}", [0; 200], "/home/{home}/tool.c", [0; 10]])
+}
+
+test "a comparison has the differing ranges, the text near them and the separating settings" {
+  with_server(() => {
+    _ = scenes.declare("1.0")
+    for (name, contents, environment) in [
+      ("c", binary("13:00", "robert"), `{"cc":"gcc","host":"c","TZ":"CET"}`),
+      ("a", binary("12:00", "ann"), `{"cc":"gcc","host":"a"}`),
+      ("b", binary("12:00", "ann"), `{"cc":"gcc","host":"b"}`),
+    ] {
+      _ = scenes.upload(new_builder(name, name), contents, environment)
+    }
+
+    report = maintainer().get("{linux}/differences")
+    expect report.json_at("left.organizations") == `["a","b"]`
+    expect report.json_at("right.organizations") == `["c"]`
+    expect report.int_at("settings.size") == 2 and report.int_at("ranges.size") == 2
+    expect report.json_at("settings.0") == `{"name":"TZ","left":[null],"right":["CET"]}`
+    expect report.json_at("settings.1") == `{"name":"host","left":["a","b"],"right":["c"]}`
+    expect report.json_at("ranges.0.left")
+      == `{"start":110,"end":111,"hex":"32","nearby_text":[{"offset":100,"text":"built at 12:00"}]}`
+    expect report.text_at("ranges.0.right.nearby_text.0.text") == "built at 13:00"
+    expect report.int_at("ranges.1.left.end") == 323 and report.int_at("ranges.1.right.end") == 326
+    expect report.text_at("ranges.1.right.nearby_text.0.text") == "/home/robert/tool.c"
+
+    expect maintainer().get("{linux}/differences?limit=1").int_at("next") == 320
+    expect maintainer().get("{linux}/differences?from=320").json_at("ranges.0")
+      == report.json_at("ranges.1")
+  })
+}
+
+test "a maintainer chooses which groups to compare" {
+  with_server(() => {
+    declare_and_upload("a1=x b1=x c1=y d1=z")
+    (query, sides) = each(
+      ("left={hash_of("z")}", "7a 78"),
+      ("right={hash_of("x")}", "79 78"),
+      ("left={hash_of("z")}&right={hash_of("y")}", "7a 79"),
+    )
+
+    report = maintainer().get("{linux}/differences?{query}")
+    expect "{report.text_at("ranges.0.left.hex")} {report.text_at("ranges.0.right.hex")}" == sides
+  })
+}
+
+test "a comparison needs two groups that exist" {
+  with_server(() => {
+    declare_and_upload("a1=x b1=x")
+    expect refusal(maintainer().get("{linux}/differences")) == "409 no_disagreement"
+    expect maintainer().get("{linux}/differences?left={hash_of("y")}").status() == 404
+    expect maintainer().get("{linux}/differences?from=-1").status() == 400
+  })
+}
+
+test "a comparison is whole or refused, if its release is deleted at the same time" {
+  with_server(() => {
+    declare_and_upload("a1=x b1=y")
+    (report, _) = simulate(only: [], () => {
+      tasks.all(
+        () => maintainer().get("{linux}/differences"),
+        () => maintainer().delete("/releases/1.0"),
+      )
+    })
+
+    expect report.status() == 404 or report.text_at("ranges.0.right.hex") == "79"
   })
 }
