@@ -1,0 +1,81 @@
+#!/bin/sh
+# Runs the largest file through the built server: uploads, a dispute, a comparison, a kill and a
+# settlement.
+set -e
+
+largest=$((256 * 1024 * 1024))
+maintainer=a-long-token-for-this-script
+export MAINTAINER_TOKENS="mia:$maintainer"
+
+start() {
+  "$PROGRAM" >>server.log 2>&1 &
+  server=$!
+  curl -fs --retry 30 --retry-delay 1 --retry-connrefused "$URL/healthz" >/dev/null
+}
+
+call() {
+  token=$1 path=$2
+  shift 2
+  curl -sS --max-time 120 -H "authorization: Bearer $token" "$URL$path" "$@"
+}
+
+# Fails unless its input contains the text.
+has() {
+  reply=$(cat)
+  case $reply in *"$1"*) ;; *) echo "expected $1 in: $reply" >&2; return 1 ;; esac
+}
+
+# Uploads a file as a new builder, which has an organization to itself.
+upload() {
+  builder=$(call $maintainer /builders --json "{\"name\":\"$1\",\"organization\":\"$1\"}" |
+    sed 's/.*"token":"\([^"]*\)".*/\1/')
+  call "$builder" $linux/build -X PUT -F "environment={\"host\":\"$1\"}" -F "file=@$2"
+}
+
+hash_of() { sha256sum "$1" | cut -d' ' -f1; }
+
+trap 'kill $server 2>/dev/null || true' EXIT
+start
+linux=/releases/1.0/linux
+call $maintainer /releases --json '{"version":"1.0","source":"commit 4f2a","platforms":["linux"]}' |
+  has '"pending"'
+
+# `late` differs from `good` only at its very end, and `noise` differs throughout.
+head -c $((largest - 8)) /dev/urandom >good
+cp good late
+printf '\0stamp 1' >>good
+printf '\0stamp 2' >>late
+head -c $largest /dev/urandom >noise
+
+upload a good | has '"pending"'
+upload b good | has '"confirmed"'
+upload c late | has '"confirmed"'
+upload d noise | has '"confirmed"'
+curl -fsS "$URL$linux/download" | cmp - good
+
+call $maintainer $linux/differences | has "{\"offset\":$((largest - 7)),\"text\":\"stamp 2\"}"
+call $maintainer "$linux/differences?right=$(hash_of noise)" | has '"differing_bytes":267'
+call $maintainer "$linux/groups/$(hash_of noise)/file" | cmp - noise
+
+printf x >>noise
+upload e noise | has too_large
+
+# A dispute cuts off a download that has begun, which curl reports as a reset connection.
+curl -fs --limit-rate 2M "$URL$linux/download" -o partial &
+download=$!
+upload f late | has '"disputed"'
+ended=0
+wait $download || ended=$?
+echo "curl ended with $ended." | has 'with 56.'
+
+kill -9 $server
+wait $server || true
+start
+curl -sS "$URL$linux/download" | has '"disputed"'
+call $maintainer $linux/settlement -X PUT \
+  --json "{\"chosen\":\"$(hash_of late)\",\"rejected\":[\"$(hash_of good)\"],\"reason\":\"checked\"}" |
+  has '"confirmed"'
+curl -fsS "$URL$linux/download" | cmp - late
+
+kill $server
+wait $server
