@@ -67,14 +67,19 @@ pub fn declare_and_upload(uploads: Str) {
   }
 }
 
-// Settles 1.0 for linux. The files are given by their contents.
-pub fn settle(client: TestClient, chosen: Str, rejected: [Str]) -> Reply {
+// The files are given by their contents.
+pub fn settle(
+  client: TestClient,
+  chosen: Str,
+  rejected: [Str],
+  target: Str = "1.0/linux",
+) -> Reply {
   decision = json.object()
     .put("chosen", hash_of(chosen))
     .put("rejected", rejected.map(contents => hash_of(contents)))
     .put("reason", "rebuilt by hand")
 
-  client.put("/releases/1.0/linux/settlement", decision.finish())
+  client.put("/releases/{target}/settlement", decision.finish())
 }
 
 pub fn downloaded() -> Reply { anonymous().get("/releases/1.0/linux/download") }
