@@ -57,10 +57,10 @@ fn revoke(caller: Maintainer, request: Request, name: Name) -> Response {
 
     // Its token may have been stolen, so what it uploaded mustn't go on to confirm a file.
     for target in state.tallies.all().keys() {
-      if not state.builds.has((target.0, target.1, name)) { continue }
       var tally = state.tallies.get(target) else panic("its key was just listed")
+      votes_before = tally.votes.size
       tally.withdraw(name)
-      state.save_tally(target, tally)
+      if tally.votes.size < votes_before { state.save_tally(target, tally) }
     }
 
     http.empty(204)

@@ -18,7 +18,11 @@ pub fn add_routes(edit router: http.Router<Text>) {
 
   router.read("GET /releases/:version/:platform/groups", list_groups)
   router.stream("GET /releases/:version/:platform/groups/:sha256/file", send_candidate)
-  router.read("GET /releases/:version/:platform/differences", compare)
+
+  // Two of the largest files can take a second to compare. Other requests run between blocks.
+  router.with(http.Options { cpu: 20s }, group => {
+    group.read("GET /releases/:version/:platform/differences", compare)
+  })
 }
 
 data BuildView { builder: Text, organization: Text, uploaded_at: Moment, environment: Environment }
