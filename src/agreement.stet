@@ -98,7 +98,7 @@ fn Tally.agreed_files(self) -> List<Text> {
 
 // The file has reached agreement, and a maintainer has chosen it over every other that has.
 pub spec fn Tally.may_offer(self, file: Str) -> Bool {
-  @is_agreed(file) and every vote in @votes {
+  organizations_in(@votes, file).size >= @required and every vote in @votes {
     if vote.file != file and @is_agreed(vote.file) {
       @settlement is some(ruling) and ruling.chosen == file and ruling.rejected.has(vote.file)
     }
