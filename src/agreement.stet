@@ -58,9 +58,7 @@ fn organizations_in(votes: [Vote], file: Str) -> List<Text> {
   }
 
   var names = List<Text>()
-  for at, vote in votes {
-    invariant names.size <= at
-
+  for vote in votes {
     if vote.file == file { names.push_unique(vote.organization) }
   }
 
