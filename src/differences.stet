@@ -1,10 +1,9 @@
 // Describes where two stored files differ, and what each has there.
 import codec
-import server/attachments { File }
 import ./byte_ranges { Search }
 import ./paging { PageSize }
 import ./readable { Snippet }
-import ./stored_files { block_size }
+import ./stored_files { block_size, File }
 
 // A range may be most of the file, so only its start is shown.
 const shown_bytes = 64
@@ -19,13 +18,7 @@ pub data Difference { differing_bytes: Int, left: Excerpt, right: Excerpt }
 
 // Returns the differences from the offset `from` on, and where the next begins if there are more.
 pub fn between(left: File, right: File, from: Size, limit: PageSize) -> (List<Difference>, Int?) {
-  search = Search {
-    left_size: left.blob.size,
-    right_size: right.blob.size,
-    from,
-    limit,
-    block_size,
-  }
+  search = Search { left_size: left.size, right_size: right.size, from, limit, block_size }
 
   page = byte_ranges.find(search, (side, span) => {
     stored_files.read(if side is :left { left } else { right }, span.start, span.end)

@@ -1,11 +1,10 @@
 // The route by which anyone downloads a confirmed file.
 import error
-import server/attachments { File }
-import server/http { Anyone, Request }
+import server/http { Anyone }
 import server/verbs { Verbs }
 import ./names { Name, Version }
 import ./state { database, State, Target }
-import ./stored_files
+import ./stored_files { File }
 
 pub fn add_routes(edit router: http.Router<Text>) {
   router.stream("GET /releases/:version/:platform/download", download)
@@ -15,8 +14,8 @@ fn offered_file(state: State, target: Target) -> File {
   claim if succeeds {
     state.tallies.row(target) is some(tally) and any sha256: Text {
       tally.may_offer(sha256)
-        and state.candidates.row((target.0, target.1, sha256)) is some(file)
-        and identical(result, file)
+        and state.candidates.row((target.0, target.1, sha256)) is some(candidate)
+        and result == candidate.file
     }
   }
 
@@ -28,28 +27,20 @@ fn offered_file(state: State, target: Target) -> File {
   }
 }
 
-pub fn download(
-  _: Anyone,
-  edit out: http.Stream,
-  request: Request,
-  version: Version,
-  platform: Name,
-) {
-  claim before send_while_offered(_, _, _, sent) {
-    any offered_file(_, asked) returned offered {
-      asked == (version, platform) and identical(sent, offered)
-    }
+pub fn download(_: Anyone, edit out: http.Stream, version: Version, platform: Name) {
+  claim before send_while_offered(_, _, sent) {
+    any offered_file(_, asked) returned offered { asked == (version, platform) and sent == offered }
   }
 
   target: Target = (version, platform)
-  send_while_offered(edit out, request, target, offered_file(database.state(), target))
+  send_while_offered(edit out, target, offered_file(database.state(), target))
 }
 
 // A dispute also cuts off the downloads that have already begun, by making `offered_file` fail.
-fn send_while_offered(edit out: http.Stream, request: Request, target: Target, file: File) {
+fn send_while_offered(edit out: http.Stream, target: Target, file: File) {
   out.abort_unless(
     1s,
     () => offered_file(database.state(), target) == file,
-    stream => stored_files.send(edit stream, request, file, "{target.0}-{target.1}"),
+    stream => stored_files.send(edit stream, file, "{target.0}-{target.1}"),
   )
 }

@@ -2,15 +2,15 @@
 // NOTES.md lists the rules that must always hold, and README.md says what checks each one.
 
 import cores
+import io
 import settings
 import system
-import server/attachments
-import server/blobs
 import server/config
 import server/http
 import server/saved_state
 import ./access
 import ./builders
+import ./cleanup
 import ./disputes
 import ./downloads
 import ./releases
@@ -20,10 +20,10 @@ import ./stored_files
 import ./uploads
 
 // A stored file leaves only as a confirmed download, or for a maintainer.
-claim never uses attachments.send except [downloads.download, reports.send_candidate]
+claim never uses stored_files.send except [downloads.download, reports.send_candidate]
 
 // Its bytes are read only to test them for equality, or for a maintainer.
-claim never uses blobs.read except [stored_files.send, stored_files.are_identical, reports.compare]
+claim never uses stored_files.read except [stored_files.are_identical, reports.compare]
 
 fn add_routes(edit router: http.Router<Text>) {
   builders.add_routes(edit router)
@@ -32,6 +32,7 @@ fn add_routes(edit router: http.Router<Text>) {
   downloads.add_routes(edit router)
   disputes.add_routes(edit router)
   reports.add_routes(edit router)
+  cleanup.run_in_background(edit router)
   router.health("/healthz", () => true)
 }
 
@@ -39,13 +40,16 @@ pub fn main() {
   system.private_file_modes()  // so that this machine's other users can't read what it saves
   host = settings.host("HOST") else "127.0.0.1"
   port = settings.port("PORT") else 8080
+  data = settings.path("DATA") else "data"
+  folder = stored_files.Folder { path: "{data}/files" }
   maintainers = config.tokens_from_env("MAINTAINER_TOKENS")
   http_config = http.Config { max_body: 65_536, staff_role: maintainer_role }
 
   // Check the settings first, since opening the data may upgrade it, and that can't be undone.
   http_config.validate(host)
-  with saved_state.Store = database.open(saved_state.Options { files: uploads.quotas }) {
-    uploads.discard_unfinished()
+  with saved_state.Store = database.open(), settings.Given = settings.give(folder) {
+    io.make_private_folders(folder.path)
+    cleanup.remove_unfinished()
     cores.each(config.core_count(port), _ => {
       http.serve(
         host,

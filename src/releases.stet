@@ -105,9 +105,10 @@ fn show(_: Anyone, request: Request, version: Version) -> ReleaseView {
 fn delete(caller: Maintainer, request: Request, version: Version) -> Response {
   database.write(request, caller, (state, tx) => {
     if not state.releases.has(version) { fail error.not_found() }
+    tx.allow_when_full()
     state.releases.remove(version)
     _ = state.tallies.remove_range(:under(version))
-    _ = state.candidates.remove_range(:under(version))
+    for key in state.candidates.all().under(version).keys() { state.drop_candidate(key) }
     _ = state.builds.remove_range(:under(version))
     tx.log_after_commit("{tx.user_id} deleted the release {version}")
     http.empty(204)

@@ -41,7 +41,7 @@ fn groups_of(state: State, target: Target) -> List<Group> {
   tally = error.found(state.tallies.get(target))
   groups = tally.files().map(sha256 => Group {
     sha256,
-    size: state.candidate(target, sha256).blob.size,
+    size: state.candidate(target, sha256).size,
     organizations: tally.organizations(sha256),
     is_agreed: tally.is_agreed(sha256),
     builds: tally.votes
@@ -72,13 +72,12 @@ fn list_groups(_: Maintainer, request: Request, version: Version, platform: Name
 fn send_candidate(
   _: Maintainer,
   edit out: http.Stream,
-  request: Request,
   version: Version,
   platform: Name,
   sha256: Str,
 ) {
-  file = error.found(database.state().candidates.get((version, platform, sha256)))
-  stored_files.send(edit out, request, file, "candidate-{sha256}")
+  file = error.found(database.state().candidates.get((version, platform, sha256))).file
+  stored_files.send(edit out, file, "candidate-{sha256}")
 }
 
 // `left` and `right` are groups' hashes, and `from` is an offset in their files.

@@ -1,11 +1,11 @@
 // The stored data, and the rules that every change to it has to follow.
 import error
-import server/attachments { File }
 import server/saved_state { Tx }
 import server/store
 import ./agreement { Tally }
 import ./environments { Environment }
 import ./names { Name }
+import ./stored_files { File }
 
 pub const builder_role = 1
 pub const maintainer_role = 2
@@ -40,6 +40,18 @@ ReleaseIndexes is store.Indexes<Text, Release> {
 // A version and a platform, which together should have one file.
 pub type Target = (Text, Text)
 
+// A file that has a vote. It counts against the quota of the builder that uploaded it first.
+pub data Candidate { file: File, first_builder: Text }
+pub data CandidateIndexes { bytes_by_builder: store.Index<Text> }
+
+CandidateIndexes is store.Indexes<(Text, Text, Text), Candidate> {
+  fn add_keys(edit self, _key: (Text, Text, Text), candidate: Candidate) {
+    @bytes_by_builder.add_amount(candidate.first_builder, candidate.file.size)
+  }
+}
+
+const max_bytes_per_builder = 64 << 30
+
 // What a builder sent along with its file.
 pub data Build { environment: Environment, uploaded_at: Moment }
 
@@ -48,11 +60,12 @@ pub type State {
   pub releases: store.Table<Text, Release, store.InMemory, ReleaseIndexes> = store.Table(),
   pub tallies: store.Table<Target, Tally> = store.Table(),
   // One copy of each file that has a vote, by version, platform and SHA-256.
-  pub candidates: store.Table<(Text, Text, Text), File> = store.Table(),
+  pub candidates: store.Table<(Text, Text, Text), Candidate, store.InMemory, CandidateIndexes> =
+    store.Table(),
   // One for each vote, by version, platform and builder.
   pub builds: store.Table<(Text, Text, Text), Build> = store.Table(),
-  // Files that have been received, but not yet counted (see uploads.stet).
-  pub arrivals: store.Table<Text, File> = store.Table(),
+  // Former candidates' files, by id, until cleanup.stet has removed them from the disk.
+  pub dropped: store.Table<Text, File> = store.Table(),
 }
 
 pub State is store.Tables
@@ -61,14 +74,21 @@ pub const database = saved_state.Database<State>.new()
 
 // The file that a vote is for.
 pub fn State.candidate(self, target: Target, sha256: Str) -> File {
-  @candidates.get((target.0, target.1, sha256)) else panic("a file is kept while it has a vote")
+  @candidates.get((target.0, target.1, sha256))?.file
+    else panic("a file is kept while it has a vote")
+}
+
+pub fn State.drop_candidate(edit self, key: (Text, Text, Text)) {
+  file = @candidate((key.0, key.1), key.2)
+  @dropped.insert(file.id, file)
+  @candidates.remove(key)
 }
 
 // Saves a tally, and drops the candidates and builds that it no longer has a vote for.
 pub fn State.save_tally(edit self, target: Target, tally: Tally) {
   @tallies.put(target, tally)
   for key in @candidates.all().under(target).keys() {
-    if not tally.votes.any(vote => vote.file == key.2) { @candidates.remove(key) }
+    if not tally.votes.any(vote => vote.file == key.2) { @drop_candidate(key) }
   }
 
   for key in @builds.all().under(target).keys() {
@@ -77,8 +97,6 @@ pub fn State.save_tally(edit self, target: Target, tally: Tally) {
 }
 
 pub State is saved_state.Stored {
-  keeps_files = true
-
   // A builder may be revoked after its request has signed in, as during a long upload.
   fn check_caller(self, user: saved_state.AppUser, _now: Moment) {
     hash = user.key_hash else return
@@ -86,7 +104,7 @@ pub State is saved_state.Stored {
   }
 
   fn rules(before: State, after: State, edit tx: Tx) {
-    State { builders, releases, tallies, candidates, builds: _, arrivals: _ } = after
+    State { builders, releases, tallies, candidates, builds: _, dropped: _ } = after
 
     by_maintainer = tx.role == maintainer_role
     only_maintainers = builders.all_changes(before.builders, (_, _, _) => by_maintainer)
@@ -134,10 +152,24 @@ pub State is saved_state.Stored {
     tx.guard_rule("only a maintainer settles a dispute", settled)
 
     same_bytes = candidates.all_changes(before.candidates, ((_, _, sha256), was, now) => {
-      file = now else return true
-      was is none and file.sha256 == sha256
+      candidate = now else return true
+      was is none and candidate.file.sha256 == sha256
     })
 
     tx.guard_rule("a candidate's bytes never change", same_bytes)
+
+    within_quota = candidates.all_new_values(
+      before.candidates,
+      it => it.first_builder,
+      builder => {
+        candidates.sum_by(it => it.bytes_by_builder, builder) <= max_bytes_per_builder
+      },
+    )
+
+    tx.guard_rule(
+      "a builder stays within its quota",
+      within_quota,
+      message: "Your quota is used up.",
+    )
   }
 }

@@ -11,6 +11,7 @@ fn sample() -> State {
     cast(edit state, "{name}2", name, "y")
   }
 
+  add_candidate(edit state, "x", "x")
   state
 }
 
@@ -72,12 +73,22 @@ test "a builder votes only in its own name" {
   expect as_maintainer(state => cast(edit state, "c1", "c", "x")) == rule
 }
 
+fn add_candidate(edit state: State, key: Str, sha256: Str, size: Size = 1) {
+  file = File { id: key, size, sha256 }
+  state.candidates.put(("1.0", "linux", key), Candidate { file, first_builder: "a1" })
+}
+
 test "a candidate's bytes never change" {
-  (good, bad) = (attachments.fake_file("good"), attachments.fake_file("bad"))
-  key = ("1.0", "linux", good.sha256)
-  expect as_builder("a1", state => state.candidates.put(key, good)) is none
-  expect as_builder("a1", state => state.candidates.put(key, bad))
-    == "a candidate's bytes never change"
+  rule = "a candidate's bytes never change"
+  expect as_builder("a1", state => add_candidate(edit state, "y", "y")) is none
+  expect as_builder("a1", state => add_candidate(edit state, "y", "z")) == rule
+  expect as_builder("a1", state => add_candidate(edit state, "x", "x", size: 2)) == rule
+}
+
+test "a builder stays within its quota" {
+  expect as_builder("a1", state => add_candidate(edit state, "y", "y", (64 << 30) - 1)) is none
+  expect as_builder("a1", state => add_candidate(edit state, "y", "y", 64 << 30))
+    == "Your quota is used up."
 }
 
 test "only a maintainer settles a dispute" {

@@ -1,32 +1,78 @@
-// Reads the bytes of uploaded files, a block at a time so that a large one needs little memory.
-import server/attachments { File }
-import server/blobs
+// Keeps the bytes of uploads in a folder, and handles them a block at a time, so that a large one
+// needs little memory. server/attachments won't do, since it can't read a file back to compare it.
+import codec
+import error
+import io
+import settings
+import sha256 { Sha256 }
+import tasks
 import server/http
-import ./state { database }
 
 pub const block_size = 1 << 20
 
-// Returns the bytes from `start` up to `end`, or as many of them as the file has.
-pub fn read(file: File, start: Int, end: Int) -> List<u8> {
-  var contents = List<u8>()
-  upto = min(end, file.blob.size)
-  if start < upto {
-    blobs.read(database.upload_folder(), file.blob, start, upto, chunk => contents.extend(chunk))
-  }
+// main gives this to the handlers.
+pub data Folder { path: Path }
 
-  contents
+// A file is written once, under a random id, and never changed.
+pub data File { id: Text, size: Size, sha256: Text }
+
+fn path_of(id: Str) -> Path { "{settings.Given<Folder>.get().path}/{id}" }
+
+// Saves the chunks that `source` returns. The file survives a power loss once this has returned.
+pub fn save(max_bytes: Int, source: fn() -> List<u8>? fails error.Error) -> File {
+  id = codec.hex(Random.bytes(16))
+  var hash = Sha256(), size = 0
+  io.save_with(path_of(id), add => {
+    while source() is some(chunk) {
+      size += chunk.size
+      if size > max_bytes {
+        fail error.new(413, "The file is over {max_bytes} bytes.", code: "too_large")
+      }
+
+      hash.add(chunk)
+      add(chunk)
+    }
+  })
+
+  File { id, size, sha256: codec.hex(hash.digest()) }
+}
+
+pub fn remove(id: Str) { io.remove(path_of(id)) }
+
+pub fn remove_all_except(ids: Set<Text>) {
+  for id in io.list_names(settings.Given<Folder>.get().path) {
+    if not ids.has(id) { remove(id) }
+  }
+}
+
+// Returns the bytes from `start` up to `end`, or up to the file's end if that comes first.
+pub fn read(file: File, start: Int, end: Int) -> List<u8> {
+  require 0 <= start <= min(end, file.size)
+
+  // A read doesn't wait, so without this a loop of them would hold up other requests.
+  if not tasks.yield_now() { fail error.new(503, "the request was canceled") }
+
+  io.open(path_of(file.id)).read_exact(start, min(end, file.size) - start)
+    else fail error.other("the stored file {file.id} has been cut short")
 }
 
 pub fn are_identical(left: File, right: File) -> Bool {
-  if left.blob.size != right.blob.size { return false }
-  for at in 0..left.blob.size by block_size {
+  if left.size != right.size { return false }
+  for at in 0..left.size by block_size {
     if read(left, at, at + block_size) != read(right, at, at + block_size) { return false }
   }
 
   true
 }
 
-pub fn send(edit out: http.Stream, request: http.Request, file: File, name: Str) {
-  folder = database.upload_folder()
-  attachments.send(request, folder, file, "application/octet-stream", name, edit out)
+// This always sends the whole file. A settlement can put another file at the same address, and a
+// resumed download would then join parts of the two.
+pub fn send(edit out: http.Stream, file: File, name: Str) {
+  opened = io.open(path_of(file.id))
+  if not out.start_download(name, file.size) { return }
+
+  var at: Size = 0
+  while opened.next_at(edit at) is some(chunk) {
+    if not out.write(chunk) { return }
+  }
 }

@@ -1,27 +1,16 @@
+import streams
 import system { FakeDisk }
-import server/rules
-import server/saved_state
 
 with Fs, Disk, FileInfo, FileControl = FakeDisk.new()
 
-fn stored(contents: [u8]) -> File {
-  folder = database.upload_folder()
-  attachments.create_many(
-    rules.no_caller(),
-    "ann",
-    folder,
-    [contents],
-    database,
-    (state, tx, files) => {
-      state.arrivals.insert(tx.new_id(), files[0])
-      files[0]
-    },
-  )
+fn stored(contents: [u8], max_bytes: Int = 2 * block_size) -> File {
+  var at: Size = 0
+  save(max_bytes, () => streams.next_from(contents, edit at))
 }
 
 // An upload only gets this far if its hash matches, so no scene can make the answer false.
 test "files are identical only if every byte is" {
-  with saved_state.Store = database.open_in("data") {
+  with settings.Given = settings.give(Folder { path: "." }) {
     contents = List.filled(block_size + 2, u8(7))
     original = stored(contents)
     expect are_identical(original, stored(contents))
@@ -31,5 +20,13 @@ test "files are identical only if every byte is" {
       changed[at] = 8
       expect not are_identical(original, stored(changed))
     }
+  }
+}
+
+test "a file over the limit is refused, and leaves nothing behind" {
+  with settings.Given = settings.give(Folder { path: "." }) {
+    expect stored("1234", max_bytes: 4).size == 4
+    expect stored("12345", max_bytes: 4) fails error.Error { status: 413, .. }
+    expect Fs.files.size == 1
   }
 }

@@ -1,37 +1,27 @@
 // The route by which a builder uploads its result.
-//
-// An upload takes two changes, since a change can't read files. The first saves the file as an
-// arrival, which counts for nothing. If a candidate has the same hash, the two are then compared
-// byte for byte. The second change casts the builder's vote.
 import error
+import io
 import json
 import multipart
-import tasks
-import server/attachments { File }
 import server/http { Request }
-import server/rules
 import server/verbs { Verbs }
 import ./access { Uploader }
 import ./agreement { Tally, Vote }
 import ./environments { Environment }
 import ./names { Name, Version }
 import ./releases
-import ./state { database, Build, State, Target }
-import ./stored_files
+import ./state { database, Build, Candidate, State, Target }
+import ./stored_files { File }
 
 const max_file_bytes = 256 << 20
 const max_environment_bytes = 16 << 10
 const max_form_bytes = max_file_bytes + (64 << 10)
-
-pub const quotas = attachments.Options { max_bytes_per_owner: 64 << 30 }
 
 pub fn add_routes(edit router: http.Router<Text>) {
   router.with(http.Options { max_body: max_form_bytes, stream_body: true }, group => {
     group.write_stream("PUT /releases/:version/:platform/build", upload)
   })
 }
-
-data Arrival { id: Text, file: File }
 
 fn upload(
   caller: Uploader,
@@ -50,36 +40,14 @@ fn upload(
     fail error.bad_request("The form needs a file.", code: "no_file")
   }
 
-  arrival = receive(caller, () => form.next_chunk(() => out.next_chunk(request)))
-  tally = count(
-    caller,
-    target,
-    release.source,
-    arrival,
-    environment_in(form.finish()),
-  ) catch failure {
-    discard(arrival)
+  file = stored_files.save(max_file_bytes, () => form.next_chunk(() => out.next_chunk(request)))
+  tally = count(caller, target, release.source, file, environment_in(form.finish())) catch failure {
+    // If the change may have been saved, the file has to stay. The next start finds out.
+    if failure.had_no_effect() { discard(file) }
     fail failure
   }
 
   out.send(http.json_of(200, releases.platform_view(platform, tally)))
-}
-
-fn receive(caller: Uploader, source: fn() -> List<u8>? fails error.Error) -> Arrival {
-  folder = database.upload_folder()
-  attachments.create(
-    caller.by,
-    caller.name,
-    folder,
-    max_file_bytes,
-    source,
-    database,
-    (state, tx, file) => {
-      id = tx.new_id()
-      state.arrivals.insert(id, file)
-      Arrival { id, file }
-    },
-  )
 }
 
 fn environment_in(fields: multipart.Fields) -> Environment {
@@ -95,28 +63,30 @@ fn environment_in(fields: multipart.Fields) -> Environment {
   )
 }
 
-// Counts an arrival as the caller's build of this source, and returns the new tally.
+// Counts a file as the caller's build of this source, and returns the new tally. Its hash only
+// finds the candidate that it might match, and the two are then compared byte for byte.
 fn count(
   caller: Uploader,
   target: Target,
   source: Str,
-  arrival: Arrival,
+  file: File,
   environment: Environment,
 ) -> Tally {
   // Two builds that failed would otherwise agree.
-  if arrival.file.blob.size == 0 {
+  if file.size == 0 {
     fail error.bad_request("The file is empty.", code: "empty_file")
   }
 
-  key = (target.0, target.1, arrival.file.sha256)
+  key = (target.0, target.1, file.sha256)
 
-  // This goes round again if another upload adds or drops the candidate during the comparison.
+  // A change can't read files, so the comparison comes first. This goes round again if another
+  // request has added or dropped the candidate by the time that's done.
   loop {
     candidate = database.state().candidates.get(key)
-    if candidate is some(file) {
-      is_same = stored_files.are_identical(file, arrival.file) catch failure {
+    if candidate is some(earlier) {
+      is_same = stored_files.are_identical(earlier.file, file) catch io.Error(failure) {
         if database.state().candidates.get(key) != candidate { continue }
-        fail failure
+        fail failure.no_effect_error()
       }
 
       if not is_same {
@@ -130,12 +100,13 @@ fn count(
       }
 
       if state.candidates.get(key) != candidate { return none }
-      state.arrivals.remove(arrival.id)
       build = Build { environment, uploaded_at: tx.now }
-      some(record(edit state, target, caller.name, arrival.file, build))
+      some(record(edit state, target, caller.name, file, build))
     })
 
-    if counted is some(tally) { return tally }
+    tally = counted else continue
+    if candidate is not none { discard(file) }  // One copy is enough.
+    return tally
   }
 }
 
@@ -151,7 +122,10 @@ fn record(edit state: State, target: Target, builder: Str, file: File, build: Bu
   }
 
   if not state.candidates.has((version, platform, file.sha256)) {
-    state.candidates.insert((version, platform, file.sha256), file)
+    state.candidates.insert((version, platform, file.sha256), Candidate {
+      file,
+      first_builder: builder,
+    })
   }
 
   state.builds.put((version, platform, builder), build)
@@ -159,16 +133,8 @@ fn record(edit state: State, target: Target, builder: Str, file: File, build: Bu
   tally
 }
 
-// This has no caller, since the upload may have failed because its builder was revoked.
-fn discard(arrival: Arrival) {
-  tasks.uncanceled(10s, () => {
-    database.change(rules.no_caller(), (state, _) => state.arrivals.remove(arrival.id))
-  }) catch failure {
-    Log.line("a refused upload stays on disk until the next start: {failure}")
+fn discard(file: File) {
+  stored_files.remove(file.id) catch failure {
+    Log.line("an unneeded upload stays on disk until the next start: {failure}")
   }
-}
-
-// Frees the uploads that a crash cut off between their two changes. Call it before serving.
-pub fn discard_unfinished() {
-  database.change(rules.no_caller(), (state, _) => { _ = state.arrivals.remove_range(:all) })
 }

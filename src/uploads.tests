@@ -1,3 +1,4 @@
+import tasks
 import server/scenarios {
   anonymous, becomes_true, count_files_containing, kill, set_disk_fault, start,
 }
