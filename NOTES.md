@@ -10,6 +10,8 @@ The spec is silent on these. Each has the answer that the program gives today.
 - **Does revoking a builder undo its uploads?** Only those whose files haven't reached the required
   agreement. To stop offering a confirmed file, a maintainer deletes the release.
 - **Does a settlement cover a file that reaches agreement later?** No. That's a new dispute.
+- **Does an upload that comes after confirmation count?** Yes, though by then its builder could have
+  downloaded the file. A file's organizations are listed in the order that they joined.
 
 ## Rules that must always hold
 1. I can only download a file that the required number of organizations, and at least two, each
@@ -22,3 +24,24 @@ The spec is silent on these. Each has the answer that the program gives today.
    uploads only in its own name.
 6. An upload or a settlement that was acknowledged survives a crash.
 7. A comparison leaves out no byte that differs, and no setting that separates the two groups.
+
+## Other rules
+- Names of builders, organizations and platforms are 1 to 100 lower-case letters, digits or `._+-`,
+  and begin with a letter or a digit. A version may have capitals too.
+- A builder's name is never used again, and it can't change its organization or its token.
+- A release can't be edited. It has at most 100 platforms, and a source of at most 2,000 bytes. A
+  deleted version may be declared again, and starts with no builds.
+- A file is 1 byte to 256 MiB. An environment has at least one setting, and is at most 16 KiB.
+- A builder may store 64 GiB. Identical files for a platform are stored once, and count against
+  their first uploader.
+- Uploading the same file again updates the build's environment and time, and nothing else. An upload
+  ignores `idempotency-key`.
+- A maintainer can replace a settlement. Its author, time and reason are public, but environments and
+  the hashes of unconfirmed files are only for maintainers.
+- A download can't be resumed, and one in progress is cut off within about a second of a dispute.
+- Files are compared at equal offsets. If their sizes differ, the ending that they share is set aside
+  first. Moved content isn't tracked in any other way.
+- A range ends at 8 equal bytes. Its first 64 bytes are shown in hex, along with the readable text
+  (4 or more characters) within 64 bytes of those. Set `from` to an offset to look further into it.
+- A setting that a builder left out has the value null. Separating settings with the fewest values
+  come first, since one that varies within a group is a less likely cause.
