@@ -68,21 +68,22 @@ takes `limit` (up to 200), and `from`, which is the `next` of the page before.
   least two, uploaded. If another file has reached agreement too, a maintainer's settlement chose
   this one and rejected that one.
 - A platform is pending only while no file has reached agreement, and disputed only if two have.
-- No upload or revocation ends a dispute, or puts another file in a confirmed one's place.
-- Only that route and the maintainers' routes send a stored file or excerpts of one.
+- Adding, replacing or withdrawing an upload in that record never ends a dispute, or puts another
+  file in a confirmed one's place.
+- Only the download route and maintainers' routes use the code that sends or excerpts a stored file.
 - Of two groups' environments, the settings that are reported are exactly those for which the
   groups have no value in common.
 
 **Checked at run time:**
 - An upload joins a group only after it's compared with that group's file, byte for byte.
-- Every change to the data is refused unless builders, releases and settlements are changed only by
-  a maintainer, a builder uploads only in its own name and for its own organization, and an upload
+- Every change to the data has to follow these rules. Only a maintainer changes builders, releases
+  and settlements. A builder uploads only in its own name, and for its own organization. An upload
   that has reached agreement stays until its release is deleted.
 
-**Only tested:** signing in, and that a stored file is sent as it was uploaded; the byte ranges, the
-nearby text, and the settings' values and order; races, crashes and a full disk, in simulation; and
-that a dispute cuts off a download in progress. test/largest.sh runs 256 MiB files through the
-built server.
+**Only tested:** signing in; saving an upload and its record, and sending it back unchanged; the
+byte ranges, the nearby text, and the settings' values and order; races, crashes and a full disk, in
+simulation; and that a dispute cuts off a download in progress. test/largest.sh runs 256 MiB files
+through the built server.
 
 **Trusted:** that the organizations that maintainers register are really independent, and that
 builders really build the source, and describe their environments truthfully.
