@@ -1,18 +1,5 @@
 # Notes
 
-## Open questions
-The spec is silent on these. Each has the answer that the program gives today.
-
-- **What if one organization's builders disagree with each other?** The organization counts once
-  for each file that one of its builders uploaded.
-- **May a builder upload again?** Yes, so that it can mend its environment and join the others. The
-  new upload replaces its old one, unless the old file has reached the required agreement.
-- **Does revoking a builder undo its uploads?** Only those whose files haven't reached the required
-  agreement. To stop offering a confirmed file, a maintainer deletes the release.
-- **Does a settlement cover a file that reaches agreement later?** No. That's a new dispute.
-- **Does an upload that comes after confirmation count?** Yes, though by then its builder could have
-  downloaded the file. A file's organizations are listed in the order that they joined.
-
 ## Rules that must always hold
 1. I can only download a file that the required number of organizations, and at least two, each
    uploaded byte for byte.
@@ -34,8 +21,16 @@ The spec is silent on these. Each has the answer that the program gives today.
 - A file is 1 byte to 256 MiB. An environment has at least one setting, and is at most 16 KiB.
 - A builder may store 64 GiB. Identical files for a platform are stored once, and count against
   their first uploader.
+- If one organization's builders disagree, it counts once for each file that one of them uploaded.
+- A builder may upload again, so that it can mend its environment and join the others. The new upload
+  replaces its old one, unless the old file has reached the required agreement.
+- Revoking a builder withdraws only those of its uploads whose files haven't reached the required
+  agreement. To stop offering a confirmed file, a maintainer deletes the release.
+- An upload that comes after confirmation counts, though by then its builder could have downloaded
+  the file. A file's organizations are listed in the order that they joined.
 - Uploading the same file again updates the build's environment and time, and nothing else. An upload
   ignores `idempotency-key`.
+- A settlement doesn't cover a file that reaches agreement later. That's a new dispute.
 - A maintainer can replace a settlement. Its author, time and reason are public, but environments and
   the hashes of unconfirmed files are only for maintainers.
 - A download can't be resumed, and one in progress is cut off within about a second of a dispute.
