@@ -8,8 +8,8 @@ pub type Side = left | right
 // The bytes from `start` up to `end`.
 pub data Span { start: Int, end: Int }
 
-// The two ends are the same, except in the last range of files that have different sizes.
-pub data Range { start: Int, left_end: Int, right_end: Int, differing_bytes: Int }
+// The two sides are the same, except in the last range of files that have different sizes.
+pub data Range { left: Span, right: Span, differing_bytes: Int }
 
 // `next` is where the following page begins, if there is one.
 pub data Page { ranges: List<Range> = [], next: Int? = none }
@@ -33,8 +33,9 @@ pub fn find<E>(search: Search, read: fn(Side, Span) -> List<u8> fails E) -> Page
   }
 
   if left_end != right_end and search.from < max(left_end, right_end) {
-    differing_bytes = (left_end - right_end).abs()
-    page.add(Range { start: paired_end, left_end, right_end, differing_bytes }, search.limit)
+    left = Span { start: paired_end, end: left_end }
+    right = Span { start: paired_end, end: right_end }
+    page.add(Range { left, right, differing_bytes: (left_end - right_end).abs() }, search.limit)
   }
 
   page
@@ -50,19 +51,22 @@ fn Page.compare(edit self, offset: Int, left: [u8], right: [u8], limit: Int) {
 
     start = offset + at
     while at < left.size and left[at] != right[at] { at += 1 }
-    end = offset + at
-    @add(Range { start, left_end: end, right_end: end, differing_bytes: end - start }, limit)
+    span = Span { start, end: offset + at }
+    @add(Range { left: span, right: span, differing_bytes: span.end - start }, limit)
   }
 }
 
 fn Page.add(edit self, range: Range, limit: Int) {
-  if @ranges.last() is some(last) and range.start - last.left_end < min_gap {
-    differing_bytes = last.differing_bytes + range.differing_bytes
-    @ranges[@ranges.size - 1] = Range { ..range, start: last.start, differing_bytes }
+  if @ranges.last() is some(last) and range.left.start - last.left.end < min_gap {
+    @ranges[@ranges.size - 1] = Range {
+      left: Span { start: last.left.start, end: range.left.end },
+      right: Span { start: last.right.start, end: range.right.end },
+      differing_bytes: last.differing_bytes + range.differing_bytes,
+    }
   } else if @ranges.size < limit {
     @ranges.push(range)
   } else {
-    @next = range.start
+    @next = range.left.start
   }
 }
 

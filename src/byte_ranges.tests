@@ -1,15 +1,16 @@
+fn Span.bytes_in(self, file: [u8]) -> List<u8> { copy file[@start..@end] }
+
 fn page_of(left: [u8], right: [u8], from: Size = 0, limit: Int = 100, block_size: Int = 4) -> Page {
   search = Search { left_size: left.size, right_size: right.size, from, limit, block_size }
-  find(
-    search,
-    (side, span) => copy (if side is :left { left } else { right })[span.start..span.end],
-  )
+  find(search, (side, span) => span.bytes_in(if side is :left { left } else { right }))
 }
 
 // Shows each range as its text in the left file and in the right.
 fn changes(left: Str, right: Str) -> Text {
   ranges = page_of(left, right).ranges
-  ranges.map(it => "{left[it.start..it.left_end]}>{right[it.start..it.right_end]}").join(", ")
+  ranges
+    .map(it => "{left[it.left.start..it.left.end]}>{right[it.right.start..it.right.end]}")
+    .join(", ")
 }
 
 expect changes("same", "same") == ""
@@ -67,13 +68,14 @@ test "the ranges are just what turns one file into the other, however they're pa
 
   var patched = List<u8>(), done = 0
   for range in ranges {
-    (was, now) = (left[range.start..range.left_end], right[range.start..range.right_end])
+    expect range.left.start == range.right.start
+    (was, now) = (range.left.bytes_in(left), range.right.bytes_in(right))
     differs = List.filled_by(max(was.size, now.size), at => was.get(at) != now.get(at))
     expect differs.first() == true and differs.last() == true
     expect differs.count(it => it) == range.differing_bytes
-    patched.extend(left[done..range.start])
+    patched.extend(left[done..range.left.start])
     patched.extend(now)
-    done = range.left_end
+    done = range.left.end
   }
 
   expect concat([patched, left[done..]]) == right

@@ -1,6 +1,6 @@
 // Describes where two stored files differ, and what each has there.
 import codec
-import ./byte_ranges { Search }
+import ./byte_ranges { Search, Span }
 import ./paging { PageSize }
 import ./readable { Snippet }
 import ./stored_files { block_size, File }
@@ -26,14 +26,15 @@ pub fn between(left: File, right: File, from: Size, limit: PageSize) -> (List<Di
 
   found = page.ranges.map(range => Difference {
     differing_bytes: range.differing_bytes,
-    left: excerpt(left, range.start, range.left_end),
-    right: excerpt(right, range.start, range.right_end),
+    left: excerpt(left, range.left),
+    right: excerpt(right, range.right),
   })
 
   (found, page.next)
 }
 
-fn excerpt(file: File, start: Int, end: Int) -> Excerpt {
+fn excerpt(file: File, span: Span) -> Excerpt {
+  Span { start, end } = span
   shown_end = min(end, start + shown_bytes)
   offset = max(start - context_bytes, 0)
   nearby = stored_files.read(file, offset, shown_end + context_bytes)
