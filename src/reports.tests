@@ -1,5 +1,6 @@
+import codec
 import tasks
-import server/scenarios { anonymous }
+import server/scenarios { Reply, anonymous }
 import ./scenes { declare_and_upload, hash_of, maintainer, new_builder, refusal, with_server }
 
 with scenarios
@@ -79,6 +80,75 @@ test "a comparison has the differing ranges, the text near them and the separati
     expect maintainer().get("{linux}/differences?limit=1").int_at("next") == 320
     expect maintainer().get("{linux}/differences?from=320").json_at("ranges.0")
       == report.json_at("ranges.1")
+  })
+}
+
+// "line 0000" to "line 0099", each followed by a zero byte.
+const records = List.filled_by(100, number => "line {number.zero_pad(4)}\0").join("")
+
+fn upload_pair(left: Str, right: Str) {
+  _ = scenes.declare("1.0")
+  _ = scenes.upload(new_builder("a", "a"), left)
+  _ = scenes.upload(new_builder("b", "b"), right)
+}
+
+// Expects the comparison to have exactly one range from that offset on.
+fn last_range(from: Int) -> Reply {
+  report = maintainer().get("{linux}/differences?from={from}")
+  expect report.int_at("ranges.size") == 1 and not report.contains(`"next"`)
+  report
+}
+
+fn span_of(report: Reply, side: Str) -> (Int, Int) {
+  (report.int_at("ranges.0.{side}.start"), report.int_at("ranges.0.{side}.end"))
+}
+
+test "`from` looks further into the bytes that only one file has" {
+  with_server(() => {
+    (short, long) = ("HEADTAIL", "HEAD{records}TAIL")
+    (shorter, longer) = each(("left", "right"), ("right", "left"))
+    if shorter == "left" { upload_pair(short, long) } else { upload_pair(long, short) }
+
+    for (from, start, count) in [(0, 4, 1_000), (4, 4, 1_000), (504, 504, 500), (1_003, 1_003, 1)] {
+      report = last_range(from)
+      expect span_of(report, longer) == (start, 1_004)
+      expect report.int_at("ranges.0.differing_bytes") == count
+      expect report.json_at("ranges.0.{shorter}")
+        == `{"start":4,"end":4,"hex":"","nearby_text":[{"offset":0,"text":"HEADTAIL"}]}`
+    }
+
+    middle = last_range(from: 504)
+    expect middle.text_at("ranges.0.{longer}.hex") == codec.hex(long[504..568])
+    expect middle.json_at("ranges.0.{longer}").contains(`{"offset":504,"text":"line 0050"}`)
+    expect last_range(from: 1_003).text_at("ranges.0.{longer}.hex") == "00"
+
+    past = maintainer().get("{linux}/differences?from=1004")
+    expect past.int_at("ranges.size") == 0 and not past.contains(`"next"`)
+  })
+}
+
+test "the shorter file shows its text, even if `from` is beyond its end" {
+  with_server(() => {
+    upload_pair("HEAD", "HEAD{records}")
+    report = last_range(from: 904)
+    expect span_of(report, "right") == (904, 1_004)
+    expect report.int_at("ranges.0.differing_bytes") == 100
+    expect report.json_at("ranges.0.right").contains(`{"offset":904,"text":"line 0090"}`)
+    expect report.json_at("ranges.0.left")
+      == `{"start":4,"end":4,"hex":"","nearby_text":[{"offset":0,"text":"HEAD"}]}`
+  })
+}
+
+test "`from` moves through changed bytes, and on into the extra ones" {
+  with_server(() => {
+    upload_pair("HEAD{"x".repeat(100)}TAIL", "HEAD{records}TAIL")
+    changed = last_range(from: 54)
+    expect span_of(changed, "left") == (54, 104) and span_of(changed, "right") == (54, 1_004)
+    expect changed.int_at("ranges.0.differing_bytes") == 950
+
+    extra = last_range(from: 204)
+    expect span_of(extra, "left") == (104, 104) and span_of(extra, "right") == (204, 1_004)
+    expect extra.int_at("ranges.0.differing_bytes") == 800
   })
 }
 
