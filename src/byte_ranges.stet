@@ -20,7 +20,21 @@ pub data Search { left_size: Size, right_size: Size, from: Size, limit: Int, blo
 // It takes this many equal bytes to end a range, so that a timestamp is one and not three.
 const min_gap = 8
 
+// A side of a range is inside its file, and doesn't start before `from` unless it's empty.
+pub spec fn is_in_bounds(start: Int, end: Int, from: Int, file_size: Int) -> Bool {
+  0 <= start <= end <= file_size and (from <= start or start == end)
+}
+
+spec fn Page.fits(self, search: Search) -> Bool {
+  every range in @ranges {
+    is_in_bounds(range.left.start, range.left.end, search.from, search.left_size)
+      and is_in_bounds(range.right.start, range.right.end, search.from, search.right_size)
+  }
+}
+
 pub fn find<E>(search: Search, read: fn(Side, Span) -> List<u8> fails E) -> Page {
+  claim if succeeds { result.fits(search) }
+
   ending = if search.left_size == search.right_size { 0 } else { shared_ending(search, read) }
   (left_end, right_end) = (search.left_size - ending, search.right_size - ending)
   paired_end = min(left_end, right_end)

@@ -1,6 +1,6 @@
 // Describes where two stored files differ, and what each has there.
 import codec
-import ./byte_ranges { Search, Span }
+import ./byte_ranges { is_in_bounds, Search, Span }
 import ./paging { PageSize }
 import ./readable { Snippet }
 import ./stored_files { block_size, File }
@@ -18,6 +18,13 @@ pub data Difference { differing_bytes: Int, left: Excerpt, right: Excerpt }
 
 // Returns the differences from the offset `from` on, and where the next begins if there are more.
 pub fn between(left: File, right: File, from: Size, limit: PageSize) -> (List<Difference>, Int?) {
+  claim if succeeds {
+    every range in result.0 {
+      is_in_bounds(range.left.start, range.left.end, from, left.size)
+        and is_in_bounds(range.right.start, range.right.end, from, right.size)
+    }
+  }
+
   search = Search { left_size: left.size, right_size: right.size, from, limit, block_size }
 
   page = byte_ranges.find(search, (side, span) => {
