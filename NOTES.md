@@ -11,6 +11,9 @@
    uploads only in its own name.
 6. An upload or a settlement that was acknowledged survives a crash.
 7. A comparison leaves out no byte that differs, and no setting that separates the two groups.
+8. By moving `from`, I can see every byte of every range, in either file.
+9. A side of a range that has any bytes never starts before `from`, and no side reaches outside its
+   file.
 
 ## Other rules
 - Names of builders, organizations and platforms are 1 to 100 lower-case letters, digits or `._+-`,
@@ -38,5 +41,9 @@
   first. Moved content isn't tracked in any other way.
 - A range ends at 8 equal bytes. Its first 64 bytes are shown in hex, along with the readable text
   (4 or more characters) within 64 bytes of those. Set `from` to an offset to look further into it.
+- If `from` is among the bytes that only the longer file has, there's one range. The longer file's
+  side starts at `from`, and `differing_bytes` counts from there. The shorter file's side is empty,
+  at the place where the extra bytes would go, and shows the text near that place, even if `from` is
+  beyond that file's end.
 - A setting that a builder left out has the value null. Separating settings with the fewest values
   come first, since one that varies within a group is a less likely cause.

@@ -58,7 +58,7 @@ takes `limit` (up to 200), and `from`, which is the `next` of the page before.
 | `DELETE /releases/:version` | Maintainer | Deletes a release and its files |
 | `GET …/groups` | Maintainer | Lists the groups of identical builds, with their environments |
 | `GET …/groups/:sha256/file` | Maintainer | Sends a group's file |
-| `GET …/differences` | Maintainer | Compares the two leading groups, or those whose hashes are given as `left` and `right`. Its `ranges` are a list |
+| `GET …/differences` | Maintainer | Compares the two leading groups, or those whose hashes are given as `left` and `right`. Its `ranges` are a list, whose `from` can be any offset, to look further into a range |
 | `PUT …/settlement` | Maintainer | Takes `{chosen, rejected, reason}`: one agreed file's hash, and a list of all the other agreed ones' |
 | `GET /healthz` | Anyone | Says that the server is up |
 
@@ -71,6 +71,8 @@ takes `limit` (up to 200), and `from`, which is the `next` of the page before.
 - Adding, replacing or withdrawing an upload in that record never ends a dispute, or puts another
   file in a confirmed one's place.
 - Only the download route and maintainers' routes use the code that sends or excerpts a stored file.
+- Each side of a range in a comparison is within its file's size, and doesn't start before `from`
+  unless it's empty.
 - Of two groups' environments, the settings that are reported are exactly those for which the
   groups have no value in common.
 
@@ -80,10 +82,11 @@ takes `limit` (up to 200), and `from`, which is the `next` of the page before.
   and settlements. A builder uploads only in its own name, and for its own organization. An upload
   that has reached agreement stays until its release is deleted.
 
-**Only tested:** signing in; saving an upload and its record, and sending it back unchanged; the
-byte ranges, the nearby text, and the settings' values and order; races, crashes and a full disk, in
-simulation; and that a dispute cuts off a download in progress. test/largest.sh runs 256 MiB files
-through the built server.
+**Only tested:** signing in; saving an upload and its record, and sending it back unchanged; which
+bytes the ranges cover and count, that the route passes `from` on, and that moving it shows every
+byte of every range; the nearby text, and the settings' values and order; races, crashes and a full
+disk, in simulation; and that a dispute cuts off a download in progress. test/largest.sh runs
+256 MiB files through the built server.
 
 **Trusted:** that the organizations that maintainers register are really independent, and that
 builders really build the source, and describe their environments truthfully.

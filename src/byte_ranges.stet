@@ -41,22 +41,38 @@ pub fn find<E>(search: Search, read: fn(Side, Span) -> List<u8> fails E) -> Page
 
   var page = Page {}
   for start in search.from..paired_end by search.block_size {
+    invariant page.lies_between(search.from, start)
+
     block = Span { start, end: min(start + search.block_size, paired_end) }
-    page.compare(start, read(:left, block), read(:right, block), search.limit)
+    page.compare(start, read(:left, block), read(:right, block), search)
     if page.next is not none { return page }
   }
 
-  if left_end != right_end and search.from < max(left_end, right_end) {
-    left = Span { start: paired_end, end: left_end }
-    right = Span { start: paired_end, end: right_end }
-    page.add(Range { left, right, differing_bytes: (left_end - right_end).abs() }, search.limit)
+  prove page.lies_between(search.from, paired_end)
+
+  // Only the longer file has these bytes. The other's side marks where they would go.
+  extra = Span { start: max(paired_end, search.from), end: max(left_end, right_end) }
+  if extra.start < extra.end {
+    empty = Span { start: paired_end, end: paired_end }
+    (left, right) = if left_end > right_end { (extra, empty) } else { (empty, extra) }
+    page.add(Range { left, right, differing_bytes: extra.end - extra.start }, search.limit)
   }
 
   page
 }
 
-fn Page.compare(edit self, offset: Int, left: [u8], right: [u8], limit: Int) {
+// Every range so far is at the same offsets in both files, between `start` and `end`.
+spec fn Page.lies_between(self, start: Int, end: Int) -> Bool {
+  every range in @ranges {
+    range.left == range.right and start <= range.left.start <= range.left.end <= end
+  }
+}
+
+fn Page.compare(edit self, offset: Int, left: [u8], right: [u8], search: Search) {
   require left.size == right.size
+  claim if search.from <= offset and (old self).lies_between(search.from, offset) {
+    @lies_between(search.from, offset + left.size)
+  }
 
   var at = 0
   while @next is none {
@@ -66,7 +82,7 @@ fn Page.compare(edit self, offset: Int, left: [u8], right: [u8], limit: Int) {
     start = offset + at
     while at < left.size and left[at] != right[at] { at += 1 }
     span = Span { start, end: offset + at }
-    @add(Range { left: span, right: span, differing_bytes: span.end - start }, limit)
+    @add(Range { left: span, right: span, differing_bytes: span.end - start }, search.limit)
   }
 }
 
@@ -86,6 +102,8 @@ fn Page.add(edit self, range: Range, limit: Int) {
 
 // Returns how many bytes the two files have in common at their ends.
 fn shared_ending<E>(search: Search, read: fn(Side, Span) -> List<u8> fails E) -> Int {
+  claim if succeeds { 0 <= result <= min(search.left_size, search.right_size) }
+
   Search { left_size, right_size, block_size, .. } = search
   shorter = min(left_size, right_size)
   for done in 0..shorter by block_size {
