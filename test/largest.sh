@@ -57,6 +57,12 @@ call $maintainer $linux/differences | has "{\"offset\":$((largest - 7)),\"text\"
 call $maintainer "$linux/differences?right=$(hash_of noise)" | has '"differing_bytes":267'
 call $maintainer "$linux/groups/$(hash_of noise)/file" | cmp - noise
 
+# `from` reaches the very end of what `short` lacks.
+printf HEAD >short
+upload g short | has '"confirmed"'
+call $maintainer "$linux/differences?right=$(hash_of short)&from=$((largest - 7))" |
+  has "{\"differing_bytes\":7,\"left\":{\"start\":$((largest - 7)),\"end\":$largest,"
+
 printf x >>noise
 upload e noise | has too_large
 
