@@ -181,11 +181,22 @@ spec fn Tally.keeps_outcome_of(self, before: Tally) -> Bool {
   before.status() is :pending or @status() is :disputed or @status() == before.status()
 }
 
-// Records a settlement in place of any earlier one. Returns false, and changes nothing, unless it
-// chooses one of several agreed files, and rejects just the others.
+// This chooses one of several agreed files, and rejects just the others.
+pub spec fn Tally.may_settle(self, chosen: Str, rejected: [Text]) -> Bool {
+  @is_agreed(chosen)
+    and rejected.size > 0
+    and (every file in rejected { file != chosen and @is_agreed(file) })
+    and every vote in @votes {
+      if vote.file != chosen and @is_agreed(vote.file) { rejected.has(vote.file) }
+    }
+}
+
+// Records a settlement in place of any earlier one, or else returns false and changes nothing.
 pub fn Tally.settle(edit self, ruling: Settlement) -> Bool {
+  claim result == (old self).may_settle(ruling.chosen, ruling.rejected)
   claim @votes == old @votes
-  claim if result { @status() == :confirmed(ruling.chosen) } else { @settlement == old @settlement }
+  claim if result { @settlement == ruling } else { @settlement == old @settlement }
+  claim if result { @status() == :confirmed(ruling.chosen) }
 
   agreed = @agreed_files()
   fits = agreed.size >= 2
@@ -193,8 +204,18 @@ pub fn Tally.settle(edit self, ruling: Settlement) -> Bool {
     and agreed.all(file => ruling.covers(file))
     and ruling.rejected.all(file => file != ruling.chosen and agreed.has(file))
 
+  prove if fits {
+    ruling.rejected.has(agreed[0]) or ruling.rejected.has(agreed[1])
+  }
+
   if fits { @settlement = ruling }
   fits
+}
+
+// No dispute can stop downloads for good, and a maintainer may choose any of its files.
+pub proof fn every_dispute_can_be_settled(tally: Tally, chosen: Str) {
+  require tally.status() is :disputed and tally.is_agreed(chosen)
+  claim tally.may_settle(chosen, tally.agreed_files().filter(file => file != chosen))
 }
 
 proof fn support_lasts(before: [Vote], after: [Vote], file: Str) {

@@ -4,10 +4,10 @@ import json { Json }
 import server/http { Request, Response }
 import server/verbs { Verbs }
 import ./access { Maintainer }
-import ./agreement { Settlement }
+import ./agreement { Settlement, Tally }
 import ./names { Name, Version }
 import ./releases
-import ./state { database }
+import ./state { database, State, Target }
 
 pub fn add_routes(edit router: http.Router<Text>) {
   router.write("PUT /releases/:version/:platform/settlement", settle)
@@ -26,23 +26,33 @@ fn settle(
   decision: Decision,
 ) -> Response {
   database.write(request, caller, (state, tx) => {
-    var tally = error.found(state.tallies.get((version, platform)))
     Decision { chosen, rejected, reason } = decision
-    if not tally.settle(Settlement {
-      chosen,
-      rejected,
-      reason,
-      maintainer: tx.user_id,
-      at: tx.now,
-    }) {
-      fail error.conflict(
-        "Two or more files must have reached agreement. Choose one, and reject just the others.",
-        code: "no_such_dispute",
-      )
-    }
-
-    state.save_tally((version, platform), tally)
+    ruling = Settlement { chosen, rejected, reason, maintainer: tx.user_id, at: tx.now }
+    tally = record(edit state, (version, platform), ruling)
     tx.log_after_commit("{tx.user_id} settled {version} for {platform} in favor of {chosen}")
     http.json_of(200, releases.platform_view(platform, tally))
   })
+}
+
+fn record(edit state: State, target: Target, ruling: Settlement) -> Tally {
+  // A settlement that fits the dispute is never refused, and is saved as it was given.
+  claim succeeds
+    == ((old state).tallies.row(target) is some(tally)
+      and tally.may_settle(ruling.chosen, ruling.rejected))
+  claim if succeeds {
+    state.tallies.row(target) == result and result.settlement == ruling
+  }
+
+  claim if succeeds { result.status() == :confirmed(ruling.chosen) }
+
+  var tally = error.found(state.tallies.get(target))
+  if not tally.settle(ruling) {
+    fail error.conflict(
+      "Two or more files must have reached agreement. Choose one, and reject just the others.",
+      code: "no_such_dispute",
+    )
+  }
+
+  state.save_tally(target, tally)
+  tally
 }

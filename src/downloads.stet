@@ -11,6 +11,8 @@ pub fn add_routes(edit router: http.Router<Text>) {
 }
 
 fn offered_file(state: State, target: Target) -> File {
+  // A confirmed file is never refused.
+  claim succeeds == (state.tallies.row(target) is some(tally) and tally.status() is :confirmed(_))
   claim if succeeds {
     state.tallies.row(target) is some(tally) and any sha256: Text {
       tally.may_offer(sha256)
