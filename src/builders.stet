@@ -56,13 +56,7 @@ fn revoke(caller: Maintainer, request: Request, name: Name) -> Response {
     }
 
     // Its token may have been stolen, so what it uploaded mustn't go on to confirm a file.
-    for target in state.tallies.all().keys() {
-      var tally = state.tallies.get(target) else panic("its key was just listed")
-      votes_before = tally.votes.size
-      tally.withdraw(name)
-      if tally.votes.size < votes_before { state.save_tally(target, tally) }
-    }
-
+    state.withdraw_uploads(name)
     http.empty(204)
   })
 }

@@ -86,6 +86,8 @@ pub fn State.drop_candidate(edit self, key: (Text, Text, Text)) {
 
 // Saves a tally, and drops the candidates and builds that it no longer has a vote for.
 pub fn State.save_tally(edit self, target: Target, tally: Tally) {
+  claim @tallies.row(target) == tally and @tallies.differs_only_at(old @tallies, target)
+
   @tallies.put(target, tally)
   for key in @candidates.all().under(target).keys() {
     if not tally.votes.any(vote => vote.file == key.2) { @drop_candidate(key) }
@@ -93,6 +95,41 @@ pub fn State.save_tally(edit self, target: Target, tally: Tally) {
 
   for key in @builds.all().under(target).keys() {
     if not tally.votes.any(vote => vote.builder == key.2) { @builds.remove(key) }
+  }
+}
+
+// Withdraws each of a builder's uploads whose file hasn't reached agreement.
+pub fn State.withdraw_uploads(edit self, builder: Str) {
+  claim @has_only_withdrawn(old self)
+  claim every key: (Text, Text, Text) {
+    @candidates.row(key) is none or @candidates.row(key) == (old @candidates).row(key)
+  }
+
+  targets = @tallies.all().keys()
+  for done, target in targets {
+    invariant @has_only_withdrawn(old self)
+    invariant every at in done..targets.size {
+      @tallies.row(targets[at]) == (old @tallies).row(targets[at])
+    }
+
+    var tally = @tallies.get(target) else panic("its key was just listed")
+    votes_before = tally.votes.size
+    tally.withdraw(builder)
+    if tally.votes.size < votes_before { @save_tally(target, tally) }
+  }
+}
+
+// The tallies are as they were, except that some votes for files that weren't agreed are gone.
+spec fn State.has_only_withdrawn(self, before: State) -> Bool {
+  every target: Target {
+    match (before.tallies.row(target), @tallies.row(target)) {
+      (some(earlier), some(tally)) => tally.required == earlier.required
+        and (every vote in tally.votes { earlier.votes.has(vote) })
+        and every vote in earlier.votes {
+          tally.votes.has(vote) or not earlier.is_agreed(vote.file)
+        }
+      (was, now) => was is none and now is none
+    }
   }
 }
 
@@ -115,7 +152,8 @@ pub State is saved_state.Stored {
       was is none or was?.organization == now?.organization
     })
 
-    tx.guard_rule("a builder keeps its organization", stays_put)
+    kept_stays_put = tx.keeps_rule("a builder keeps its organization", stays_put)
+    proved require kept_stays_put
 
     // Builders vouched for the source as it was declared, so a release is never edited.
     declared = releases.all_changes(before.releases, (_, was, now) => {
@@ -143,7 +181,8 @@ pub State is saved_state.Stored {
         and earlier.votes.all(vote => tally.votes.has(vote) or not earlier.is_agreed(vote.file))
     })
 
-    tx.guard_rule("agreement lasts as long as its release", lasts)
+    kept_lasts = tx.keeps_rule("agreement lasts as long as its release", lasts)
+    proved require kept_lasts
 
     settled = tallies.all_changes(before.tallies, (_, was, now) => {
       by_maintainer or was?.settlement == now?.settlement
@@ -156,7 +195,8 @@ pub State is saved_state.Stored {
       was is none and candidate.file.sha256 == sha256
     })
 
-    tx.guard_rule("a candidate's bytes never change", same_bytes)
+    kept_same_bytes = tx.keeps_rule("a candidate's bytes never change", same_bytes)
+    proved require kept_same_bytes
 
     within_quota = candidates.all_new_values(
       before.candidates,

@@ -112,4 +112,10 @@ test "agreement lasts as long as its release" {
   rule = "agreement lasts as long as its release"
   expect as_maintainer(state => state.tallies.put(("1.0", "linux"), Tally(2))) == rule
   expect as_maintainer(state => state.tallies.remove(("1.0", "linux"))) == rule
+  expect as_maintainer(delete_release) is none
+}
+
+fn delete_release(edit state: State) {
+  state.releases.remove("1.0")
+  state.tallies.remove(("1.0", "linux"))
 }
