@@ -26,7 +26,8 @@ fn view(name: Str, builder: Builder) -> BuilderView {
 fn register(caller: Maintainer, request: Request, new: NewBuilder) -> Response {
   token = auth.new_token()
   builder = Builder { organization: new.organization, token_hash: codec.hex(token.hash) }
-  response = database.write(request, caller, (state, _) => {
+  response = database.write(request, caller, (state, tx) => {
+    access.require_maintainer(tx)
     if state.builders.has(new.name) {
       fail error.conflict("A builder already has that name.", code: "name_taken")
     }
@@ -50,6 +51,7 @@ fn list(_: Maintainer, request: Request, wanted: paging.Wanted) -> BuilderPage {
 // The row stays, so that the name on an old upload can't come to mean someone else.
 fn revoke(caller: Maintainer, request: Request, name: Name) -> Response {
   database.write(request, caller, (state, tx) => {
+    access.require_maintainer(tx)
     tx.allow_when_full()
     if not state.builders.update(name, builder => { builder.token_hash = none }) {
       fail error.not_found()

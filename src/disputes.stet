@@ -26,6 +26,7 @@ fn settle(
   decision: Decision,
 ) -> Response {
   database.write(request, caller, (state, tx) => {
+    access.require_maintainer(tx)
     Decision { chosen, rejected, reason } = decision
     ruling = Settlement { chosen, rejected, reason, maintainer: tx.user_id, at: tx.now }
     tally = record(edit state, (version, platform), ruling)

@@ -74,16 +74,13 @@ data NewRelease is Json {
 
 fn declare(caller: Maintainer, request: Request, new: NewRelease) -> Response {
   database.write(request, caller, (state, tx) => {
+    access.require_maintainer(tx)
     if state.releases.has(new.version) {
       fail error.conflict("That version has already been declared.", code: "version_taken")
     }
 
     release = Release { source: new.source, declared_at: tx.now }
-    state.releases.insert(new.version, release)
-    for platform in new.platforms {
-      state.tallies.insert((new.version, platform), Tally(new.required))
-    }
-
+    state.add_release(new.version, release, new.platforms, new.required)
     http.json_of(201, view(state, new.version, release))
   })
 }
@@ -104,6 +101,7 @@ fn show(_: Anyone, request: Request, version: Version) -> ReleaseView {
 
 fn delete(caller: Maintainer, request: Request, version: Version) -> Response {
   database.write(request, caller, (state, tx) => {
+    access.require_maintainer(tx)
     if not state.releases.has(version) { fail error.not_found() }
     tx.allow_when_full()
     state.releases.remove(version)

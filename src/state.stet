@@ -2,7 +2,7 @@
 import error
 import server/saved_state { Tx }
 import server/store
-import ./agreement { Tally }
+import ./agreement { Required, Tally }
 import ./environments { Environment }
 import ./names { Name }
 import ./stored_files { File }
@@ -72,6 +72,24 @@ pub State is store.Tables
 
 pub const database = saved_state.Database<State>.new()
 
+pub fn State.add_release(
+  edit self,
+  version: Str,
+  release: Release,
+  platforms: [Name],
+  required: Required,
+) {
+  @releases.insert(version, release)
+  for platform in platforms {
+    invariant every target: Target {
+      @tallies.row(target) == (old @tallies).row(target)
+        or ((old @tallies).row(target) is none and @tallies.row(target)?.votes.size == 0)
+    }
+
+    @tallies.insert((version, platform), Tally(required))
+  }
+}
+
 // The file that a vote is for.
 pub fn State.candidate(self, target: Target, sha256: Str) -> File {
   @candidates.get((target.0, target.1, sha256))?.file
@@ -124,6 +142,7 @@ spec fn State.has_only_withdrawn(self, before: State) -> Bool {
   every target: Target {
     match (before.tallies.row(target), @tallies.row(target)) {
       (some(earlier), some(tally)) => tally.required == earlier.required
+        and tally.settlement == earlier.settlement
         and (every vote in tally.votes { earlier.votes.has(vote) })
         and every vote in earlier.votes {
           tally.votes.has(vote) or not earlier.is_agreed(vote.file)
@@ -145,7 +164,9 @@ pub State is saved_state.Stored {
 
     by_maintainer = tx.role == maintainer_role
     only_maintainers = builders.all_changes(before.builders, (_, _, _) => by_maintainer)
-    tx.guard_rule("only a maintainer changes the builders", only_maintainers)
+    kept_only_maintainers =
+      tx.keeps_rule("only a maintainer changes the builders", only_maintainers)
+    proved require kept_only_maintainers
 
     // A builder that moved could be counted for two organizations.
     stays_put = builders.all_changes(before.builders, (_, was, now) => {
@@ -160,7 +181,8 @@ pub State is saved_state.Stored {
       by_maintainer and (was is none or now is none)
     })
 
-    tx.guard_rule("a release stays as a maintainer declared it", declared)
+    kept_declared = tx.keeps_rule("a release stays as a maintainer declared it", declared)
+    proved require kept_declared
 
     own_votes = tallies.all_changes(before.tallies, (_, was, now) => {
       tally = now else return true
@@ -171,7 +193,8 @@ pub State is saved_state.Stored {
       })
     })
 
-    tx.guard_rule("a builder votes only in its own name", own_votes)
+    kept_own_votes = tx.keeps_rule("a builder votes only in its own name", own_votes)
+    proved require kept_own_votes
 
     // Tally's methods are proved to keep this. The rule stops a route from replacing the whole row.
     lasts = tallies.all_changes(before.tallies, ((version, _), was, now) => {
@@ -188,7 +211,8 @@ pub State is saved_state.Stored {
       by_maintainer or was?.settlement == now?.settlement
     })
 
-    tx.guard_rule("only a maintainer settles a dispute", settled)
+    kept_settled = tx.keeps_rule("only a maintainer settles a dispute", settled)
+    proved require kept_settled
 
     same_bytes = candidates.all_changes(before.candidates, ((_, _, sha256), was, now) => {
       candidate = now else return true

@@ -101,7 +101,7 @@ fn count(
 
       if state.candidates.get(key) != candidate { return none }
       build = Build { environment, uploaded_at: tx.now }
-      some(record(edit state, target, caller.name, file, build))
+      some(record(edit state, target, access.builder_name(tx), file, build))
     })
 
     tally = counted else continue
