@@ -83,7 +83,9 @@ pub fn State.add_release(
   for platform in platforms {
     invariant every target: Target {
       @tallies.row(target) == (old @tallies).row(target)
-        or ((old @tallies).row(target) is none and @tallies.row(target)?.votes.size == 0)
+        or (target.0 == version
+          and (old @tallies).row(target) is none
+          and @tallies.row(target)?.votes.size == 0)
     }
 
     @tallies.insert((version, platform), Tally(required))
@@ -160,7 +162,7 @@ pub State is saved_state.Stored {
   }
 
   fn rules(before: State, after: State, edit tx: Tx) {
-    State { builders, releases, tallies, candidates, builds: _, dropped: _ } = after
+    State { builders, releases, tallies, candidates, builds, dropped: _ } = after
 
     by_maintainer = tx.role == maintainer_role
     only_maintainers = builders.all_changes(before.builders, (_, _, _) => by_maintainer)
@@ -184,6 +186,13 @@ pub State is saved_state.Stored {
     kept_declared = tx.keeps_rule("a release stays as a maintainer declared it", declared)
     proved require kept_declared
 
+    with_release = tallies.all_changes(before.tallies, ((version, _), was, _) => {
+      was is not none or (releases.has(version) and not before.releases.has(version))
+    })
+
+    kept_with_release = tx.keeps_rule("a platform is declared along with its release", with_release)
+    proved require kept_with_release
+
     own_votes = tallies.all_changes(before.tallies, (_, was, now) => {
       tally = now else return true
       tally.votes.all(vote => {
@@ -195,6 +204,23 @@ pub State is saved_state.Stored {
 
     kept_own_votes = tx.keeps_rule("a builder votes only in its own name", own_votes)
     proved require kept_own_votes
+
+    own_withdrawals = tallies.all_changes(before.tallies, (_, was, now) => {
+      earlier = was else return true
+      by_maintainer or earlier.votes.all(vote => {
+        (now is some(tally) and tally.votes.has(vote)) or tx.user_id == builder_id(vote.builder)
+      })
+    })
+
+    kept_own_withdrawals = tx.keeps_rule("a builder withdraws only its own vote", own_withdrawals)
+    proved require kept_own_withdrawals
+
+    own_builds = builds.all_changes(before.builds, ((_, _, builder), _, now) => {
+      now is none or tx.user_id == builder_id(builder)
+    })
+
+    kept_own_builds = tx.keeps_rule("a builder describes only its own build", own_builds)
+    proved require kept_own_builds
 
     // Tally's methods are proved to keep this. The rule stops a route from replacing the whole row.
     lasts = tallies.all_changes(before.tallies, ((version, _), was, now) => {

@@ -11,6 +11,7 @@ fn sample() -> State {
     cast(edit state, "{name}2", name, "y")
   }
 
+  cast(edit state, "e1", "e", "z")
   add_candidate(edit state, "x", "x")
   state
 }
@@ -59,6 +60,16 @@ test "a release stays as a maintainer declared it" {
   expect as_builder("a1", state => declare(edit state, "2.0", "other")) == rule
 }
 
+test "a platform is declared along with its release" {
+  for version in ["1.0", "2.0"] {
+    expect as_maintainer(state => state.tallies.put((version, "bsd"), Tally(2)))
+      == "a platform is declared along with its release"
+  }
+
+  release = Release { source: "other", declared_at: Moment.epoch() }
+  expect as_maintainer(state => state.add_release("2.0", release, ["bsd"], 2)) is none
+}
+
 fn cast(edit state: State, builder: Str, organization: Str, file: Str) {
   var tally = state.tallies.get(("1.0", "linux")) else Tally(2)
   expect tally.cast(Vote { builder, organization, file })
@@ -71,6 +82,25 @@ test "a builder votes only in its own name" {
   expect as_builder("c1", state => cast(edit state, "c1", "d", "x")) == rule
   expect as_builder("a1", state => cast(edit state, "c1", "c", "x")) == rule
   expect as_maintainer(state => cast(edit state, "c1", "c", "x")) == rule
+}
+
+test "a builder withdraws only its own vote" {
+  expect as_builder("e1", state => state.withdraw_uploads("e1")) is none
+  expect as_maintainer(state => state.withdraw_uploads("e1")) is none
+  expect as_builder("a1", state => state.withdraw_uploads("e1"))
+    == "a builder withdraws only its own vote"
+}
+
+fn describe(edit state: State, builder: Str) {
+  build = Build { environment: Map.of_pairs([("cc", "gcc")]), uploaded_at: Moment.epoch() }
+  state.builds.put(("1.0", "linux", builder), build)
+}
+
+test "a builder describes only its own build" {
+  rule = "a builder describes only its own build"
+  expect as_builder("a1", state => describe(edit state, "a1")) is none
+  expect as_builder("b1", state => describe(edit state, "a1")) == rule
+  expect as_maintainer(state => describe(edit state, "a1")) == rule
 }
 
 fn add_candidate(edit state: State, key: Str, sha256: Str, size: Size = 1) {
