@@ -21,6 +21,11 @@ fn offered_file(state: State, target: Target) -> File {
     }
   }
 
+  // It never asks for a file that isn't there, which would panic.
+  claim before State.candidate(_, asked, sha256) {
+    if state.is_whole() { state.candidates.has((asked.0, asked.1, sha256)) }
+  }
+
   match error.found(state.tallies.get(target)).status() {
     :confirmed(sha256) => state.candidate(target, sha256)
     :pending => fail error.conflict("Too few organizations agree so far.", code: "pending")

@@ -104,10 +104,7 @@ fn delete(caller: Maintainer, request: Request, version: Version) -> Response {
     access.require_maintainer(tx)
     if not state.releases.has(version) { fail error.not_found() }
     tx.allow_when_full()
-    state.releases.remove(version)
-    _ = state.tallies.remove_range(:under(version))
-    for key in state.candidates.all().under(version).keys() { state.drop_candidate(key) }
-    _ = state.builds.remove_range(:under(version))
+    state.remove_release(version)
     tx.log_after_commit("{tx.user_id} deleted the release {version}")
     http.empty(204)
   })

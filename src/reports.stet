@@ -38,6 +38,15 @@ data Group {
 
 // Those with the most organizations come first.
 fn groups_of(state: State, target: Target) -> List<Group> {
+  // It never asks for a file or a build that isn't there, which would panic.
+  claim before State.candidate(_, asked, sha256) {
+    if state.is_whole() { state.candidates.has((asked.0, asked.1, sha256)) }
+  }
+
+  claim before build_view(_, asked, vote) {
+    if state.is_whole() { state.builds.has((asked.0, asked.1, vote.builder)) }
+  }
+
   tally = error.found(state.tallies.get(target))
   groups = tally.files().map(sha256 => Group {
     sha256,

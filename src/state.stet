@@ -40,6 +40,9 @@ ReleaseIndexes is store.Indexes<Text, Release> {
 // A version and a platform, which together should have one file.
 pub type Target = (Text, Text)
 
+// The key of a candidate or a build: a target, and then a SHA-256 or a builder's name.
+pub type KeyInTarget = (Text, Text, Text)
+
 // A file that has a vote. It counts against the quota of the builder that uploaded it first.
 pub data Candidate { file: File, first_builder: Text }
 pub data CandidateIndexes { bytes_by_builder: store.Index<Text> }
@@ -72,6 +75,24 @@ pub State is store.Tables
 
 pub const database = saved_state.Database<State>.new()
 
+// Each vote has a stored file and a build, and neither is kept without a vote.
+pub spec fn State.is_whole(self) -> Bool {
+  every key: KeyInTarget {
+    (@candidates.row(key) is not none) == @has_vote_for(key)
+      and (@builds.row(key) is not none) == @has_vote_by(key)
+  }
+}
+
+spec fn State.has_vote_for(self, key: KeyInTarget) -> Bool {
+  @tallies.row((key.0, key.1)) is some(tally) and any vote in tally.votes { vote.file == key.2 }
+}
+
+spec fn State.has_vote_by(self, key: KeyInTarget) -> Bool {
+  @tallies.row((key.0, key.1)) is some(tally) and any vote in tally.votes { vote.builder == key.2 }
+}
+
+pub proof fn new_state_is_whole() { claim State {}.is_whole() }
+
 pub fn State.add_release(
   edit self,
   version: Str,
@@ -92,42 +113,81 @@ pub fn State.add_release(
   }
 }
 
+pub fn State.remove_release(edit self, version: Str) {
+  @releases.remove(version)
+  _ = @tallies.remove_range(:under(version))
+  @drop_candidates(@candidates.all().under(version).keys())
+  _ = @builds.remove_range(:under(version))
+}
+
 // The file that a vote is for.
 pub fn State.candidate(self, target: Target, sha256: Str) -> File {
   @candidates.get((target.0, target.1, sha256))?.file
     else panic("a file is kept while it has a vote")
 }
 
-pub fn State.drop_candidate(edit self, key: (Text, Text, Text)) {
-  file = @candidate((key.0, key.1), key.2)
-  @dropped.insert(file.id, file)
-  @candidates.remove(key)
+fn State.drop_candidates(edit self, keys: [KeyInTarget]) {
+  claim every key: KeyInTarget {
+    @candidates.row(key) == if keys.has(key) { none } else { (old @candidates).row(key) }
+  }
+
+  for done, dropping in keys {
+    invariant every key: KeyInTarget {
+      @candidates.row(key) == if keys[..done].has(key) { none } else { (old @candidates).row(key) }
+    }
+
+    file = @candidate((dropping.0, dropping.1), dropping.2)
+    @dropped.insert(file.id, file)
+    @candidates.remove(dropping)
+  }
+}
+
+fn State.drop_builds(edit self, keys: [KeyInTarget]) {
+  claim every key: KeyInTarget {
+    identical(@builds.row(key), if keys.has(key) { none } else { (old @builds).row(key) })
+  }
+
+  for done, dropping in keys {
+    invariant every key: KeyInTarget {
+      identical(@builds.row(key), if keys[..done].has(key) { none } else { (old @builds).row(key) })
+    }
+
+    @builds.remove(dropping)
+  }
 }
 
 // Saves a tally, and drops the candidates and builds that it no longer has a vote for.
 pub fn State.save_tally(edit self, target: Target, tally: Tally) {
   claim @tallies.row(target) == tally and @tallies.differs_only_at(old @tallies, target)
+  claim every key: KeyInTarget {
+    is_kept = (key.0, key.1) != target or @has_vote_for(key)
+    @candidates.row(key) == if is_kept { (old @candidates).row(key) } else { none }
+  }
+
+  claim every key: KeyInTarget {
+    is_kept = (key.0, key.1) != target or @has_vote_by(key)
+    identical(@builds.row(key), if is_kept { (old @builds).row(key) } else { none })
+  }
 
   @tallies.put(target, tally)
-  for key in @candidates.all().under(target).keys() {
-    if not tally.votes.any(vote => vote.file == key.2) { @drop_candidate(key) }
-  }
-
-  for key in @builds.all().under(target).keys() {
-    if not tally.votes.any(vote => vote.builder == key.2) { @builds.remove(key) }
-  }
+  files = @candidates.all().under(target).keys()
+  @drop_candidates(files.filter(key => not tally.votes.any(vote => vote.file == key.2)))
+  builds = @builds.all().under(target).keys()
+  @drop_builds(builds.filter(key => not tally.votes.any(vote => vote.builder == key.2)))
 }
 
 // Withdraws each of a builder's uploads whose file hasn't reached agreement.
 pub fn State.withdraw_uploads(edit self, builder: Str) {
   claim @has_only_withdrawn(old self)
-  claim every key: (Text, Text, Text) {
+  claim if (old self).is_whole() { @is_whole() }
+  claim every key: KeyInTarget {
     @candidates.row(key) is none or @candidates.row(key) == (old @candidates).row(key)
   }
 
   targets = @tallies.all().keys()
   for done, target in targets {
     invariant @has_only_withdrawn(old self)
+    invariant if (old self).is_whole() { @is_whole() }
     invariant every at in done..targets.size {
       @tallies.row(targets[at]) == (old @tallies).row(targets[at])
     }
@@ -261,5 +321,9 @@ pub State is saved_state.Stored {
       within_quota,
       message: "Your quota is used up.",
     )
+
+    if not tx.skips_proof {
+      proved require if before.is_whole() { after.is_whole() }
+    }
   }
 }
