@@ -2,6 +2,7 @@
 //
 // Bytes are compared at the same offset. If one file is longer, the ending that the two share is
 // set aside first, so that a single insertion doesn't make all that follows it look different.
+import ./contents { Contents }
 
 pub type Side = left | right
 
@@ -32,8 +33,62 @@ spec fn Page.fits(self, search: Search) -> Bool {
   }
 }
 
+// These files have the sizes that were given, and each read so far gave what they have there.
+spec fn Search.is_of(self, files: Contents) -> Bool {
+  files.left.size == @left_size
+    and files.right.size == @right_size
+    and every read_span(side, span, _) returned bytes {
+      file = if side is :left { files.left } else { files.right }
+      if 0 <= span.start <= span.end <= file.size { bytes == file[span.start..span.end] }
+    }
+}
+
+// Each difference from `from` up to `end` is in a range, or else is left for the next page.
+spec fn Page.misses_nothing(self, files: Contents, from: Int, end: Int) -> Bool {
+  every at in from..(@next else end) {
+    if files.differ_at(at) {
+      any range in @ranges {
+        (range.left.start <= at < range.left.end or at >= files.left_end())
+          and (range.right.start <= at < range.right.end or at >= files.right_end())
+      }
+    }
+  }
+}
+
+// Each range begins and ends with a difference, and the next page begins with one.
+spec fn Page.is_tight(self, files: Contents) -> Bool {
+  if @next is some(next) and not files.differ_at(next) { return false }
+  every range in @ranges {
+    files.differ_at(max(range.left.start, range.right.start))
+      and files.differ_at(max(range.left.end, range.right.end) - 1)
+  }
+}
+
+spec fn Page.describes(self, files: Contents, from: Int, end: Int) -> Bool {
+  @misses_nothing(files, from, end) and @is_tight(files)
+}
+
+// There's a next page only if this one is full, and it begins further on.
+spec fn Page.makes_progress(self, search: Search) -> Bool {
+  if @next is some(next) {
+    next > search.from and @ranges.size == search.limit
+  } else {
+    @ranges.size <= search.limit
+  }
+}
+
+// Every read goes through here, so that claims can name what it returned.
+fn read_span<E>(side: Side, span: Span, read: fn(Side, Span) -> List<u8> fails E) -> List<u8> {
+  read(side, span)
+}
+
 pub fn find<E>(search: Search, read: fn(Side, Span) -> List<u8> fails E) -> Page {
-  claim if succeeds { result.fits(search) }
+  claim if succeeds { result.fits(search) and result.makes_progress(search) }
+  claim every files: Contents {
+    if succeeds and search.is_of(files) {
+      result.describes(files, search.from, max(search.left_size, search.right_size))
+    }
+  }
 
   ending = if search.left_size == search.right_size { 0 } else { shared_ending(search, read) }
   (left_end, right_end) = (search.left_size - ending, search.right_size - ending)
@@ -42,13 +97,28 @@ pub fn find<E>(search: Search, read: fn(Side, Span) -> List<u8> fails E) -> Page
   var page = Page {}
   for start in search.from..paired_end by search.block_size {
     invariant page.lies_between(search.from, start)
+    invariant page.next is none and page.makes_progress(search)
+    invariant every files: Contents {
+      if search.is_of(files) {
+        ending == files.ending() and page.describes(files, search.from, start)
+      }
+    }
 
     block = Span { start, end: min(start + search.block_size, paired_end) }
-    page.compare(start, read(:left, block), read(:right, block), search)
+    page.compare(start, read_span(:left, block, read), read_span(:right, block, read), search)
+    prove every files: Contents {
+      if search.is_of(files) { page.describes(files, search.from, block.end) }
+    }
+
     if page.next is not none { return page }
   }
 
   prove page.lies_between(search.from, paired_end)
+  prove every files: Contents {
+    if search.is_of(files) {
+      ending == files.ending() and page.describes(files, search.from, paired_end)
+    }
+  }
 
   // Only the longer file has these bytes. The other's side marks where they would go.
   extra = Span { start: max(paired_end, search.from), end: max(left_end, right_end) }
@@ -64,18 +134,40 @@ pub fn find<E>(search: Search, read: fn(Side, Span) -> List<u8> fails E) -> Page
 // Every range so far is at the same offsets in both files, between `start` and `end`.
 spec fn Page.lies_between(self, start: Int, end: Int) -> Bool {
   every range in @ranges {
-    range.left == range.right and start <= range.left.start <= range.left.end <= end
+    range.left == range.right and start <= range.left.start < range.left.end <= end
+  }
+}
+
+// Two blocks differ just where the files do, from this offset on.
+spec fn are_blocks_of(files: Contents, offset: Int, left: [u8], right: [u8]) -> Bool {
+  every at in offset..offset + left.size {
+    files.differ_at(at) == (left.get(at - offset) != right.get(at - offset))
   }
 }
 
 fn Page.compare(edit self, offset: Int, left: [u8], right: [u8], search: Search) {
   require left.size == right.size
-  claim if search.from <= offset and (old self).lies_between(search.from, offset) {
-    @lies_between(search.from, offset + left.size)
+  proved require @next is none and @makes_progress(search)
+  proved require search.from <= offset and @lies_between(search.from, offset)
+  claim @lies_between(search.from, offset + left.size) and @makes_progress(search)
+  claim every files: Contents {
+    if are_blocks_of(files, offset, left, right)
+        and (old self).describes(files, search.from, offset) {
+      @describes(files, search.from, offset + left.size)
+    }
   }
 
   var at = 0
   while @next is none {
+    invariant @lies_between(search.from, offset + at)
+    invariant @makes_progress(search)
+    invariant every files: Contents {
+      if are_blocks_of(files, offset, left, right)
+          and (old self).describes(files, search.from, offset) {
+        @describes(files, search.from, offset + at)
+      }
+    }
+
     at += left[at..].common_prefix(right[at..]).size
     if at == left.size { return }
 
@@ -102,17 +194,38 @@ fn Page.add(edit self, range: Range, limit: Int) {
 
 // Returns how many bytes the two files have in common at their ends.
 fn shared_ending<E>(search: Search, read: fn(Side, Span) -> List<u8> fails E) -> Int {
+  proved require search.left_size != search.right_size
   claim if succeeds { 0 <= result <= min(search.left_size, search.right_size) }
+  claim every files: Contents {
+    if succeeds and search.is_of(files) { result == files.ending() }
+  }
 
   Search { left_size, right_size, block_size, .. } = search
   shorter = min(left_size, right_size)
   for done in 0..shorter by block_size {
+    invariant every files: Contents {
+      if search.is_of(files) {
+        every back in 0..done { files.match_from_end(back) }
+      }
+    }
+
     size = min(block_size, shorter - done)
-    left = read(:left, Span { start: left_size - done - size, end: left_size - done })
-    right = read(:right, Span { start: right_size - done - size, end: right_size - done })
+    left = read_span(:left, Span { start: left_size - done - size, end: left_size - done }, read)
+    right =
+      read_span(:right, Span { start: right_size - done - size, end: right_size - done }, read)
     if left == right { continue }
     for at in reverse 0..size {
-      if left[at] != right[at] { return done + size - 1 - at }
+      invariant every later in at..size { left.get(later) == right.get(later) }
+
+      if left[at] != right[at] {
+        prove every files: Contents {
+          if search.is_of(files) { files.ending() == done + size - 1 - at }
+        } by {
+          contents.ending_stops_at_mismatch(files, done + size - 1 - at)
+        }
+
+        return done + size - 1 - at
+      }
     }
   }
 
