@@ -34,7 +34,7 @@ spec fn Page.fits(self, search: Search) -> Bool {
 }
 
 // These files have the sizes that were given, and each read so far gave what they have there.
-spec fn Search.is_of(self, files: Contents) -> Bool {
+pub spec fn Search.is_of(self, files: Contents) -> Bool {
   files.left.size == @left_size
     and files.right.size == @right_size
     and every read_span(side, span, _) returned bytes {
@@ -64,7 +64,7 @@ spec fn Page.is_tight(self, files: Contents) -> Bool {
   }
 }
 
-spec fn Page.describes(self, files: Contents, from: Int, end: Int) -> Bool {
+pub spec fn Page.describes(self, files: Contents, from: Int, end: Int) -> Bool {
   @misses_nothing(files, from, end) and @is_tight(files)
 }
 

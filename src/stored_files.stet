@@ -56,6 +56,15 @@ pub fn read(file: File, start: Int, end: Int) -> List<u8> {
     else fail error.other("the stored file {file.id} has been cut short")
 }
 
+// The file has this size, and each read of it so far gave what these bytes have there.
+pub spec fn File.holds(self, bytes: [u8]) -> Bool {
+  @size == bytes.size and every read(asked, start, end) returned got {
+    if asked == self and 0 <= start <= min(end, bytes.size) {
+      got == bytes[start..min(end, bytes.size)]
+    }
+  }
+}
+
 pub fn are_identical(left: File, right: File) -> Bool {
   if left.size != right.size { return false }
   for at in 0..left.size by block_size {
