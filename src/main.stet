@@ -25,6 +25,13 @@ claim never uses stored_files.send except [downloads.download, reports.send_cand
 // Its bytes are read only to test them for equality, or for a maintainer.
 claim never uses stored_files.read except [stored_files.are_identical, reports.compare]
 
+// It's removed only if it wasn't counted, or is no longer a candidate.
+claim never uses stored_files.remove except [
+  uploads.discard,
+  cleanup.remove_dropped,
+  cleanup.remove_unfinished,
+]
+
 fn add_routes(edit router: http.Router<Text>) {
   builders.add_routes(edit router)
   releases.add_routes(edit router)

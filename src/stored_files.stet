@@ -7,6 +7,7 @@ import settings
 import sha256 { Sha256 }
 import tasks
 import server/http
+import ./contents { Contents }
 
 pub const block_size = 1 << 20
 
@@ -66,8 +67,20 @@ pub spec fn File.holds(self, bytes: [u8]) -> Bool {
 }
 
 pub fn are_identical(left: File, right: File) -> Bool {
+  claim every files: Contents {
+    if succeeds and left.holds(files.left) and right.holds(files.right) {
+      result == (files.left == files.right)
+    }
+  }
+
   if left.size != right.size { return false }
   for at in 0..left.size by block_size {
+    invariant every files: Contents {
+      if left.holds(files.left) and right.holds(files.right) {
+        every done in 0..at { files.left.get(done) == files.right.get(done) }
+      }
+    }
+
     if read(left, at, at + block_size) != read(right, at, at + block_size) { return false }
   }
 

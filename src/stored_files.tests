@@ -8,7 +8,6 @@ fn stored(contents: [u8], max_bytes: Int = 2 * block_size) -> File {
   save(max_bytes, () => streams.next_from(contents, edit at))
 }
 
-// An upload only gets this far if its hash matches, so no scene can make the answer false.
 test "files are identical only if every byte is" {
   with settings.Given = settings.give(Folder { path: "." }) {
     contents = List.filled(block_size + 2, u8(7))

@@ -26,6 +26,17 @@ test "uploads that differ at all don't agree" {
   })
 }
 
+// Nobody knows two files with the same SHA-256, so this changes the first one on the disk.
+test "a matching hash isn't enough to join a group" {
+  with_server(() => {
+    scenes.declare_and_upload("a1=the-tool")
+    id = json.parse(scenarios.stored_rows("candidates")[0].value).at("file").at("id").text()
+    scenarios.write_file("data/files/{id}", "the-fool")
+    expect refusal(scenes.upload(new_builder("b1", "b"), "the-tool")) == "409 hash_collision"
+    expect refusal(scenes.downloaded()) == "409 pending"
+  })
+}
+
 test "an upload counts only for its own version and platform" {
   with_server(() => {
     for version in ["1.0", "2.0"] { _ = declare(version) }
