@@ -107,6 +107,10 @@ pub fn Tally.status(self) -> Status {
   claim (result is :pending) == every vote in @votes { not @is_agreed(vote.file) }
 
   claim if result is :confirmed(file) { @may_offer(file) }
+  claim every file: Text {
+    if @may_offer(file) { result == :confirmed(file) }
+  }
+
   claim if result is :disputed {
     any a in @votes {
       any b in @votes {

@@ -10,7 +10,7 @@ pub fn add_routes(edit router: http.Router<Text>) {
   router.stream("GET /releases/:version/:platform/download", download)
 }
 
-fn offered_file(state: State, target: Target) -> File {
+pub fn offered_file(state: State, target: Target) -> File {
   // A confirmed file is never refused.
   claim succeeds == (state.tallies.row(target) is some(tally) and tally.status() is :confirmed(_))
   claim if succeeds {

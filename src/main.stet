@@ -13,6 +13,7 @@ import ./builders
 import ./cleanup
 import ./disputes
 import ./downloads
+import ./privacy
 import ./releases
 import ./reports
 import ./state { database, maintainer_role }

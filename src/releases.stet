@@ -46,7 +46,7 @@ pub fn platform_view(platform: Str, tally: Tally) -> PlatformView {
   PlatformView { platform, status, required: tally.required, builds: tally.votes.size, file }
 }
 
-data ReleaseView is Json {
+pub data ReleaseView is Json {
   version: Text,
   source: Text,
   declared_at: Moment,
@@ -54,12 +54,14 @@ data ReleaseView is Json {
 }
 
 fn view(state: State, version: Str, release: Release) -> ReleaseView {
-  var platforms = List<PlatformView>()
-  for row in state.tallies.all().under(version) {
-    platforms.push(platform_view(row.key().1, row.value()))
-  }
-
+  platforms = platforms_of(state, version)
   ReleaseView { version, source: release.source, declared_at: release.declared_at, platforms }
+}
+
+pub fn platforms_of(state: State, version: Str) -> List<PlatformView> {
+  state.tallies.keys_in(:under(version)).map(target => {
+    platform_view(target.1, state.tallies.get(target) else panic("its key was just listed"))
+  })
 }
 
 type Platforms = List<Name>
@@ -85,18 +87,28 @@ fn declare(caller: Maintainer, request: Request, new: NewRelease) -> Response {
   })
 }
 
-data ReleasePage is Json { releases: List<ReleaseView>, next: Text? }
+pub data ReleasePage is Json { releases: List<ReleaseView>, next: Text? }
 
+// privacy.stet covers `page_of` and `find`, so these two handlers should add nothing to them.
 fn list(_: Anyone, request: Request, wanted: paging.Wanted) -> ReleasePage {
-  database.read(request, state => {
-    newest_first = state.releases.all_by(it => it.declared_at).reversed()
-    page = newest_first.page(wanted.from, wanted.limit, (version, row) => view(state, version, row))
-    ReleasePage { releases: page.items, next: page.next }
-  })
+  database.read(request, state => page_of(state, wanted))
 }
 
 fn show(_: Anyone, request: Request, version: Version) -> ReleaseView {
-  database.read(request, state => view(state, version, error.found(state.releases.get(version))))
+  database.read(request, state => find(state, version))
+}
+
+pub fn page_of(state: State, wanted: paging.Wanted) -> ReleasePage {
+  newest_first = state.releases.all_by(it => it.declared_at).reversed()
+  page = newest_first.page(wanted.from, wanted.limit, (version, release) => (copy version, release))
+  ReleasePage {
+    releases: page.items.map(((version, release)) => view(state, version, release)),
+    next: page.next,
+  }
+}
+
+pub fn find(state: State, version: Str) -> ReleaseView {
+  view(state, version, error.found(state.releases.get(version)))
 }
 
 fn delete(caller: Maintainer, request: Request, version: Version) -> Response {

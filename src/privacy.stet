@@ -1,0 +1,118 @@
+// Proves that what builders and users are told doesn't depend on a file that isn't confirmed, or on
+// any environment. Nothing calls this code.
+import error
+import ./agreement { Tally }
+import ./downloads
+import ./paging
+import ./releases
+import ./state { KeyInTarget, State, Target }
+import ./stored_files { File }
+
+// Two tallies have the same status and count, and say the same of a confirmed file. The other files
+// may have any hashes, and be grouped in any way.
+spec fn tallies_look_alike(a: Tally, b: Tally) -> Bool {
+  a.required == b.required
+    and a.votes.size == b.votes.size
+    and has_agreement(a) == has_agreement(b)
+    and every file: Text {
+      a.may_offer(file) == b.may_offer(file) and (not a.may_offer(file) or vouch_alike(a, b, file))
+    }
+}
+
+spec fn has_agreement(tally: Tally) -> Bool {
+  any vote in tally.votes { tally.is_agreed(vote.file) }
+}
+
+spec fn vouch_alike(a: Tally, b: Tally, file: Str) -> Bool {
+  a.organizations(file) == b.organizations(file)
+    and a.settlement?.maintainer == b.settlement?.maintainer
+    and a.settlement?.at == b.settlement?.at
+    and a.settlement?.reason == b.settlement?.reason
+}
+
+// Two stores agree on what's public. They may differ in anything that isn't named here.
+pub spec fn look_alike(a: State, b: State) -> Bool {
+  identical(a.releases, b.releases)
+    and (every version: Text {
+      a.tallies.keys_in(:under(version)) == b.tallies.keys_in(:under(version))
+    })
+    and (every target: Target {
+      match (a.tallies.row(target), b.tallies.row(target)) {
+        (some(ours), some(theirs)) => tallies_look_alike(ours, theirs)
+        (ours, theirs) => ours is none and theirs is none
+      }
+    })
+    and every key: KeyInTarget {
+      if a.tallies.row((key.0, key.1)) is some(tally) and tally.may_offer(key.2) {
+        a.candidates.row(key)?.file == b.candidates.row(key)?.file
+      }
+    }
+}
+
+type Outcome<T> = replied(T) | refused(error.Error)
+
+// A refusal could give a file away too, so it's caught and compared.
+fn outcome<T>(reply: fn() -> T fails error.Error) -> Outcome<T> {
+  :replied(reply() catch refusal { return :refused(refusal) })
+}
+
+pub fn download_tells_nothing(a: State, b: State, target: Target) -> ProofOnly<Bool> fails nothing {
+  proved require look_alike(a, b)
+  claim result
+
+  ours = outcome(() => downloads.offered_file(a, target))
+  theirs = outcome(() => downloads.offered_file(b, target))
+  proof_only(identical(ours, theirs))
+}
+
+pub fn release_tells_nothing(a: State, b: State, version: Str) -> ProofOnly<Bool> fails nothing {
+  proved require look_alike(a, b)
+  claim result
+
+  ours = outcome(() => releases.find(a, version))
+  theirs = outcome(() => releases.find(b, version))
+  proof platforms_are_alike(a, b, version)
+  proof_only(identical(ours, theirs))
+}
+
+pub fn list_tells_nothing(a: State, b: State, wanted: paging.Wanted) -> ProofOnly<Bool>
+    fails nothing {
+  proved require look_alike(a, b)
+  claim result
+
+  ours = outcome(() => releases.page_of(a, wanted))
+  theirs = outcome(() => releases.page_of(b, wanted))
+  prove every version: Text {
+    if releases.platforms_of(a, version) returns in_a
+        and releases.platforms_of(b, version) returns in_b {
+      in_a == in_b
+    }
+  } by {
+    platforms_are_alike(a, b, version)
+  }
+
+  proof_only(identical(ours, theirs))
+}
+
+proof fn platforms_are_alike(a: State, b: State, version: Str) {
+  require look_alike(a, b)
+  claim if releases.platforms_of(a, version) returns in_a
+      and releases.platforms_of(b, version) returns in_b {
+    in_a == in_b
+  }
+
+  prove every target in a.tallies.keys_in(:under(version)) {
+    if a.tallies.row(target) is some(ours) and b.tallies.row(target) is some(theirs) {
+      releases.platform_view(target.1, ours) == releases.platform_view(target.1, theirs)
+    }
+  } by {
+    if a.tallies.row(target) is some(ours) and b.tallies.row(target) is some(theirs) {
+      views_are_alike(target.1, ours, theirs)
+    }
+  }
+}
+
+proof fn views_are_alike(platform: Str, a: Tally, b: Tally) {
+  require tallies_look_alike(a, b)
+  claim releases.platform_view(platform, a) == releases.platform_view(platform, b)
+}
