@@ -1,5 +1,12 @@
 # Notes
 
+## Open questions
+- **May a builder learn that its own upload matches a file that isn't confirmed?** Today it can, even
+  if the match confirms nothing. A match takes longer, since the two files are compared, and it uses
+  none of the builder's quota, so one whose 64 GiB are used up is refused only for a file that nobody
+  has uploaded. We take rule 3 to allow that, since the builder has to have the whole file already.
+  If it doesn't, every upload has to count against its builder, and take the same time.
+
 ## Rules that must always hold
 1. I can only download a file that the required number of organizations, and at least two, each
    uploaded byte for byte.

@@ -138,11 +138,15 @@ pub fn Tally.status(self) -> Status {
   }
 }
 
+pub spec fn Tally.accepts(self, vote: Vote) -> Bool {
+  @votes.has(vote) or not @is_bound(vote.builder)
+}
+
 // Records a vote in place of its builder's last one. Returns false, and changes nothing, if that
 // one was for another file, which has reached agreement.
 pub fn Tally.cast(edit self, vote: Vote) -> Bool {
   claim result == @votes.has(vote)
-  claim result == ((old @votes).has(vote) or not (old self).is_bound(vote.builder))
+  claim result == (old self).accepts(vote)
   claim every other in old @votes { other.builder == vote.builder or @votes.has(other) }
   claim every other in @votes { other == vote or (old @votes).has(other) }
   claim @keeps_outcome_of(old self)

@@ -1,11 +1,13 @@
 // Proves that what builders and users are told doesn't depend on a file that isn't confirmed, or on
 // any environment. Nothing calls this code.
 import error
-import ./agreement { Tally }
+import ./agreement { Tally, Vote }
 import ./downloads
 import ./paging
 import ./releases
-import ./state { KeyInTarget, State, Target }
+import ./state { Build, KeyInTarget, State, Target }
+import ./stored_files { File }
+import ./uploads
 import ./stored_files { File }
 
 // Two tallies have the same status and count, and say the same of a confirmed file. The other files
@@ -92,6 +94,53 @@ pub fn list_tells_nothing(a: State, b: State, wanted: paging.Wanted) -> ProofOnl
   }
 
   proof_only(identical(ours, theirs))
+}
+
+// An upload's reply tells its builder only what's then public. A refusal also tells it that its own
+// earlier upload has reached agreement, which isn't public during a dispute.
+// - The quota and the comparison of bytes are outside `record`, so their refusals aren't covered.
+pub fn upload_tells_nothing(
+  edit a: State,
+  edit b: State,
+  target: Target,
+  builder: Str,
+  file: File,
+  build: Build,
+) -> ProofOnly<Bool> fails nothing {
+  proved require look_alike(a, b) and a.builders.row(builder) == b.builders.row(builder)
+  proved require every vote: Vote {
+    if vote.builder == builder
+        and a.tallies.row(target) is some(ours)
+        and b.tallies.row(target) is some(theirs) {
+      (ours.votes.has(vote) and ours.is_agreed(vote.file))
+        == (theirs.votes.has(vote) and theirs.is_agreed(vote.file))
+    }
+  }
+
+  claim if look_alike(a, b) { result }
+
+  ours = upload(edit a, target, builder, file, build)
+  theirs = upload(edit b, target, builder, file, build)
+  prove if ours is :refused(_) or theirs is :refused(_) { identical(ours, theirs) }
+  prove if look_alike(a, b) { identical(ours, theirs) } by {
+    if a.tallies.row(target) is some(in_a) and b.tallies.row(target) is some(in_b) {
+      views_are_alike(target.1, in_a, in_b)
+    }
+  }
+
+  proof_only(identical(ours, theirs))
+}
+
+fn upload(
+  edit state: State,
+  target: Target,
+  builder: Str,
+  file: File,
+  build: Build,
+) -> Outcome<releases.PlatformView> {
+  :replied(uploads.record(edit state, target, builder, file, build) catch refusal {
+    return :refused(refusal)
+  })
 }
 
 proof fn platforms_are_alike(a: State, b: State, version: Str) {

@@ -9,7 +9,7 @@ import ./access { Uploader }
 import ./agreement { Tally, Vote }
 import ./environments { Environment }
 import ./names { Name, Version }
-import ./releases
+import ./releases { PlatformView }
 import ./state { database, Build, Candidate, State, Target }
 import ./stored_files { File }
 
@@ -41,13 +41,13 @@ fn upload(
   }
 
   file = stored_files.save(max_file_bytes, () => form.next_chunk(() => out.next_chunk(request)))
-  tally = count(caller, target, release.source, file, environment_in(form.finish())) catch failure {
+  view = count(caller, target, release.source, file, environment_in(form.finish())) catch failure {
     // If the change may have been saved, the file has to stay. The next start finds out.
     if failure.had_no_effect() { discard(file) }
     fail failure
   }
 
-  out.send(http.json_of(200, releases.platform_view(platform, tally)))
+  out.send(http.json_of(200, view))
 }
 
 fn environment_in(fields: multipart.Fields) -> Environment {
@@ -63,15 +63,15 @@ fn environment_in(fields: multipart.Fields) -> Environment {
   )
 }
 
-// Counts a file as the caller's build of this source, and returns the new tally. Its hash only
-// finds the candidate that it might match, and the two are then compared byte for byte.
+// Counts a file as the caller's build of this source, and returns how the platform now stands. Its
+// hash only finds the candidate that it might match, and the two are then compared byte for byte.
 fn count(
   caller: Uploader,
   target: Target,
   source: Str,
   file: File,
   environment: Environment,
-) -> Tally {
+) -> PlatformView {
   // Two builds that failed would otherwise agree.
   if file.size == 0 {
     fail error.bad_request("The file is empty.", code: "empty_file")
@@ -94,7 +94,7 @@ fn count(
       }
     }
 
-    counted: Tally? = database.change(caller.by, (state, tx) => {
+    counted: PlatformView? = database.change(caller.by, (state, tx) => {
       if error.found(state.releases.get(target.0)).source != source {
         fail error.conflict("The release was replaced during the upload.", code: "source_changed")
       }
@@ -104,21 +104,47 @@ fn count(
       some(record(edit state, target, access.builder_name(tx), file, build))
     })
 
-    tally = counted else continue
+    view = counted else continue
     if candidate is not none { discard(file) }  // One copy is enough.
-    return tally
+    return view
   }
 }
 
-fn record(edit state: State, target: Target, builder: Str, file: File, build: Build) -> Tally {
+pub fn record(
+  edit state: State,
+  target: Target,
+  builder: Str,
+  file: File,
+  build: Build,
+) -> PlatformView {
+  // An upload is refused only if the builder's earlier one, of another file, has reached agreement.
+  claim succeeds
+    == ((old state).tallies.row(target) is some(tally)
+      and (old state).builders.row(builder) is some(registered)
+      and tally.accepts(Vote { builder, organization: registered.organization, file: file.sha256 }))
+  claim if fails refusal {
+    identical(
+      refusal,
+      if (old state).tallies.has(target) { already_agreed() } else { error.not_found() },
+    )
+  }
+
+  claim if succeeds {
+    state.tallies.row(target) is some(tally)
+      and any vote in tally.votes { vote.builder == builder and vote.file == file.sha256 }
+  }
+
+  claim if succeeds {
+    state.tallies.row(target) is some(tally) and result == releases.platform_view(target.1, tally)
+  }
+
+  claim if succeeds { state.builds.row((target.0, target.1, builder)) == build }
+
   (version, platform) = target
   registered = state.builders.get(builder) else panic("a builder is never removed")
   var tally = error.found(state.tallies.get(target))
   if not tally.cast(Vote { builder, organization: registered.organization, file: file.sha256 }) {
-    fail error.conflict(
-      "Your earlier upload has reached the required agreement, so it can't be replaced.",
-      code: "already_agreed",
-    )
+    fail already_agreed()
   }
 
   if not state.candidates.has((version, platform, file.sha256)) {
@@ -130,7 +156,14 @@ fn record(edit state: State, target: Target, builder: Str, file: File, build: Bu
 
   state.builds.put((version, platform, builder), build)
   state.save_tally(target, tally)
-  tally
+  releases.platform_view(platform, tally)
+}
+
+fn already_agreed() -> error.Error {
+  error.conflict(
+    "Your earlier upload has reached the required agreement, so it can't be replaced.",
+    code: "already_agreed",
+  )
 }
 
 fn discard(file: File) {

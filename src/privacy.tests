@@ -1,0 +1,58 @@
+// Each test plays a scene in two worlds, and compares all that builders and users are sent in them.
+// It finds the routes by itself, including any that's added later.
+import tasks
+import server/scenarios { TestClient, anonymous, wait }
+import server/two_worlds
+import ./scenes { maintainer, new_builder, with_server }
+
+with scenarios
+
+// Sends a guess at another builder's file. A right one takes longer, since the two are then
+// compared (see NOTES.md), so this waits out the difference, which would otherwise shift every
+// later date.
+fn guess(builder: TestClient, contents: Str) {
+  (reply, _) = tasks.all(() => scenes.upload(builder, contents), () => wait(1s))
+  expect reply.text_at("status") == "pending"
+}
+
+test "no reply depends on a file that isn't confirmed" {
+  set_time_limit(5m)
+  two_worlds.run(with_server, worlds => {
+    _ = scenes.declare("1.0", required: 3)
+    (author, rival) = (new_builder("x1", "x"), new_builder("y1", "y"))
+    _ = worlds.secretly_either(
+      owner: maintainer(),
+      outsiders: [rival, anonymous()],
+      () => scenes.upload(author, "secret"),
+      () => scenes.upload(author, "another"),
+    )
+
+    // In the first world, one guess is nearly right, and the next is right.
+    for contents in ["secreT", "secret"] { guess(rival, contents) }
+    try_to_settle(rival, "secret")
+  })
+}
+
+// The test can't make up this request by itself.
+fn try_to_settle(builder: TestClient, contents: Str) {
+  expect scenes.settle(builder, contents, []).status() == 403
+  expect scenes.settle(anonymous(), contents, []).status() == 401
+}
+
+test "no reply depends on another builder's environment, even once its file is confirmed" {
+  set_time_limit(5m)
+  two_worlds.run(with_server, worlds => {
+    _ = scenes.declare("1.0")
+    (author, rival) = (new_builder("x1", "x"), new_builder("y1", "y"))
+    _ = worlds.secretly_either(
+      owner: maintainer(),
+      outsiders: [rival, anonymous()],
+      () => scenes.upload(author, "good", `{"cc":"gcc"}`),
+      () => scenes.upload(author, "good", `{"cc":"clang","TZ":"CET"}`),
+    )
+
+    expect scenes.status_after(rival, "odd") == "pending"
+    expect scenes.status_after(rival, "good") == "confirmed"
+    try_to_settle(rival, "good")
+  })
+}
