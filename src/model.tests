@@ -1,0 +1,192 @@
+// Runs drawn steps on both the server and a plain list of uploads, which is written from NOTES.md
+// and shares no code with it. Each public reply has to match exactly, so it can't say more either.
+import json
+import server/scenarios { TestClient, anonymous, count_files_containing, power_loss, start, wait }
+import ./scenes { hash_of, maintainer, refusal }
+
+with scenarios
+
+table Builder | organization: Str {
+  a1          | "a"
+  a2          | "a"
+  b1          | "b"
+  b2          | "b"
+  c1          | "c"
+  d1          | "d"
+}
+
+table File | contents: Str {
+  x        | "file x"
+  y        | "file y"
+  z        | "the file z"
+}
+
+type Step =
+  | upload(Builder, File)
+  | revoke(Builder)
+  | settle(File)  // This rejects the other files that have reached agreement.
+  | settle_against(File, File)
+  | declare_again
+  | lose_power
+
+type Steps = List<Step> where it.size <= 10
+
+type Model {
+  uploads: List<(Builder, File)> = [],
+  revoked: List<Builder> = [],
+  rejected: List<File> = [],
+}
+
+fn Model.backers(self, file: File) -> List<Text> {
+  var names = List<Text>()
+  for (builder, uploaded) in @uploads {
+    if uploaded == file { names.push_unique(builder.organization) }
+  }
+
+  names
+}
+
+fn Model.agreed(self) -> List<File> { File.all.filter(file => @backers(file).size >= 2) }
+
+fn Model.offered(self) -> File? {
+  [only] = @agreed().filter(file => not @rejected.has(file)) else return none
+  only
+}
+
+fn Model.status(self) -> Str {
+  if @offered() is not none { return "confirmed" }
+  if @agreed().is_empty() { "pending" } else { "disputed" }
+}
+
+// Returns the HTTP status, as `settle` does.
+fn Model.upload(edit self, builder: Builder, file: File) -> Int {
+  if @revoked.has(builder) { return 401 }
+  if @uploads.has((builder, file)) { return 200 }
+  @withdraw(builder)
+  if @uploads.any(upload => upload.0 == builder) { return 409 }
+  @uploads.push((builder, file))
+  200
+}
+
+fn Model.withdraw(edit self, builder: Builder) {
+  agreed = @agreed()
+  @uploads.retain(upload => upload.0 != builder or agreed.has(upload.1))
+}
+
+fn Model.rivals_of(self, chosen: File) -> List<File> { @agreed().filter(file => file != chosen) }
+
+fn Model.settle(edit self, chosen: File, rejected: [File]) -> Int {
+  if not @agreed().has(chosen) or rejected.is_empty() or rejected != @rivals_of(chosen) {
+    return 409
+  }
+
+  @rejected = rejected
+  200
+}
+
+fn take_step(edit model: Model, clients: [TestClient], step: Step) {
+  match step {
+    :upload(builder, file) => {
+      reply = scenes.upload(clients[Int(builder)], file.contents)
+      expect reply.status() == model.upload(builder, file)
+      if reply.status() == 200 {
+        expect reply.body == anonymous().get("/releases/1.0").json_at("platforms.0")
+      }
+    }
+    :revoke(builder) => {
+      expect maintainer().delete("/builders/{builder.name}").status() == 204
+      model.revoked.push(builder)
+      model.withdraw(builder)
+    }
+    :settle(chosen) => settle_both(edit model, chosen, model.rivals_of(chosen))
+    :settle_against(chosen, rejected) => settle_both(edit model, chosen, [rejected])
+    :declare_again => {
+      expect maintainer().delete("/releases/1.0").status() == 204
+      expect scenes.declare("1.0").status() == 201
+      model = Model { revoked: model.revoked }
+    }
+    :lose_power => {
+      power_loss()
+      start([])
+    }
+  }
+
+  expect_public_replies(model)
+}
+
+fn settle_both(edit model: Model, chosen: File, rejected: [File]) {
+  reply = scenes.settle(maintainer(), chosen.contents, rejected.map(file => file.contents))
+  expect reply.status() == model.settle(chosen, rejected)
+}
+
+fn expect_public_replies(model: Model) {
+  release = anonymous().get("/releases/1.0")
+  var platform = json.object()
+    .put("platform", "linux")
+    .put("status", model.status())
+    .put("required", 2)
+    .put("builds", model.uploads.size)
+  if model.offered() is some(file) {
+    var shown =
+      json.object().put("sha256", hash_of(file.contents)).put("organizations", model.backers(file))
+    if not model.rejected.is_empty() {
+      at = release.text_at("platforms.0.file.settled.at")
+      shown = shown.object(
+        "settled",
+        json.object().put("by", "mia").put("at", at).put("reason", "rebuilt by hand"),
+      )
+    }
+
+    platform = platform.object("file", shown)
+    expect scenes.downloaded().body == file.contents
+  } else {
+    expect refusal(scenes.downloaded()) == "409 {model.status()}"
+  }
+
+  expect release.json_at("platforms.0") == platform.finish()
+}
+
+// Each file that has an upload is on the disk once, and no other is.
+fn expect_stored_files(model: Model) {
+  wait(15s)  // The cleanup runs every 10 s.
+  for file in File.all {
+    reply = maintainer().get("/releases/1.0/linux/groups/{hash_of(file.contents)}/file")
+    if model.backers(file).is_empty() {
+      expect reply.status() == 404 and count_files_containing(file.contents) == 0
+    } else {
+      expect reply.body == file.contents and count_files_containing(file.contents) == 1
+    }
+  }
+
+  groups = maintainer().get("/releases/1.0/linux/groups")
+  expect groups.body.count(`"environment"`) == model.uploads.size
+}
+
+fn play(steps: [Step]) {
+  scenes.with_server(() => {
+    _ = scenes.declare("1.0")
+    clients = Builder.all.map(builder => scenes.new_builder(builder.name, builder.organization))
+    var model = Model {}
+    for step in steps { take_step(edit model, clients, step) }
+    expect_stored_files(model)
+  })
+}
+
+test "the server agrees with a plain list of uploads" (steps: Steps) {
+  set_time_limit(120s)
+  play(steps)
+}
+
+// Drawn steps seldom get this far by themselves. One more upload can make z a third agreed file.
+const dispute: List<Step> = [
+  :upload(:a1, :x),
+  :upload(:b1, :x),
+  :upload(:a2, :y),
+  :upload(:b2, :y),
+  :upload(:c1, :z),
+]
+
+test "it agrees from a dispute on, too" (steps: Steps) {
+  set_time_limit(120s)
+  play(dispute + steps)
+}
