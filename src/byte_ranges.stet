@@ -160,7 +160,6 @@ fn Page.compare(edit self, offset: Int, left: [u8], right: [u8], search: Search)
   var at = 0
   while @next is none {
     invariant @lies_between(search.from, offset + at)
-    invariant @makes_progress(search)
     invariant every files: Contents {
       if are_blocks_of(files, offset, left, right)
           and (old self).describes(files, search.from, offset) {

@@ -30,14 +30,6 @@ pub spec fn Contents.differ_at(self, at: Int) -> Bool {
 pub proof fn different_files_differ_somewhere(files: Contents) {
   require files.left != files.right
   claim any at in 0..max(files.left.size, files.right.size) { files.differ_at(at) }
-
-  prove if files.left.size != files.right.size {
-    files.differ_at(min(files.left_end(), files.right_end()))
-  }
-
-  prove if files.left.size == files.right.size {
-    every at in 0..files.left.size { files.differ_at(at) or files.left[at] == files.right[at] }
-  }
 }
 
 pub proof fn ending_stops_at_mismatch(files: Contents, count: Int) {

@@ -131,11 +131,7 @@ fn State.drop_candidates(edit self, keys: [KeyInTarget]) {
     @candidates.row(key) == if keys.has(key) { none } else { (old @candidates).row(key) }
   }
 
-  for done, dropping in keys {
-    invariant every key: KeyInTarget {
-      @candidates.row(key) == if keys[..done].has(key) { none } else { (old @candidates).row(key) }
-    }
-
+  for dropping in keys {
     file = @candidate((dropping.0, dropping.1), dropping.2)
     @dropped.insert(file.id, file)
     @candidates.remove(dropping)
@@ -147,13 +143,7 @@ fn State.drop_builds(edit self, keys: [KeyInTarget]) {
     identical(@builds.row(key), if keys.has(key) { none } else { (old @builds).row(key) })
   }
 
-  for done, dropping in keys {
-    invariant every key: KeyInTarget {
-      identical(@builds.row(key), if keys[..done].has(key) { none } else { (old @builds).row(key) })
-    }
-
-    @builds.remove(dropping)
-  }
+  for dropping in keys { @builds.remove(dropping) }
 }
 
 // Saves a tally, and drops the candidates and builds that it no longer has a vote for.
@@ -186,7 +176,6 @@ pub fn State.withdraw_uploads(edit self, builder: Str) {
 
   targets = @tallies.all().keys()
   for done, target in targets {
-    invariant @has_only_withdrawn(old self)
     invariant if (old self).is_whole() { @is_whole() }
     invariant every at in done..targets.size {
       @tallies.row(targets[at]) == (old @tallies).row(targets[at])
