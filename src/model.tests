@@ -190,3 +190,9 @@ test "it agrees from a dispute on, too" (steps: Steps) {
   set_time_limit(120s)
   play(dispute + steps)
 }
+
+test "and after a third file reopens a settled dispute" (steps: Steps) {
+  set_time_limit(120s)
+  reopening: List<Step> = [:settle(:x), :upload(:d1, :z)]
+  play(dispute + reopening + steps)
+}
