@@ -1,14 +1,12 @@
 // Proves that what builders and users are told doesn't depend on a file that isn't confirmed, or on
-// any environment. Nothing calls this code.
+// any environment. Nothing calls this code. privacy.tests tries the same on every route.
 import error
 import ./agreement { Tally, Vote }
 import ./downloads
-import ./paging
 import ./releases
 import ./state { Build, KeyInTarget, State, Target }
 import ./stored_files { File }
 import ./uploads
-import ./stored_files { File }
 
 // Two tallies have the same status and count, and say the same of a confirmed file. The other files
 // may have any hashes, and be grouped in any way.
@@ -77,25 +75,6 @@ pub fn release_tells_nothing(a: State, b: State, version: Str) -> ProofOnly<Bool
   proof_only(identical(ours, theirs))
 }
 
-pub fn list_tells_nothing(a: State, b: State, wanted: paging.Wanted) -> ProofOnly<Bool>
-    fails nothing {
-  proved require look_alike(a, b)
-  claim result
-
-  ours = outcome(() => releases.page_of(a, wanted))
-  theirs = outcome(() => releases.page_of(b, wanted))
-  prove every version: Text {
-    if releases.platforms_of(a, version) returns in_a
-        and releases.platforms_of(b, version) returns in_b {
-      in_a == in_b
-    }
-  } by {
-    platforms_are_alike(a, b, version)
-  }
-
-  proof_only(identical(ours, theirs))
-}
-
 // An upload's reply tells its builder only what's then public. A refusal also tells it that its own
 // earlier upload has reached agreement, which isn't public during a dispute.
 // - The quota and the comparison of bytes are outside `record`, so their refusals aren't covered.
@@ -143,7 +122,8 @@ fn upload(
   })
 }
 
-proof fn platforms_are_alike(a: State, b: State, version: Str) {
+// This covers the platforms in the list of releases too, by the claim on `releases.page_of`.
+pub proof fn platforms_are_alike(a: State, b: State, version: Str) {
   require look_alike(a, b)
   claim if releases.platforms_of(a, version) returns in_a
       and releases.platforms_of(b, version) returns in_b {

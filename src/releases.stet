@@ -54,6 +54,8 @@ pub data ReleaseView is Json {
 }
 
 fn view(state: State, version: Str, release: Release) -> ReleaseView {
+  claim result.version == version and result.platforms == platforms_of(state, version)
+
   platforms = platforms_of(state, version)
   ReleaseView { version, source: release.source, declared_at: release.declared_at, platforms }
 }
@@ -87,9 +89,9 @@ fn declare(caller: Maintainer, request: Request, new: NewRelease) -> Response {
   })
 }
 
-pub data ReleasePage is Json { releases: List<ReleaseView>, next: Text? }
+data ReleasePage is Json { releases: List<ReleaseView>, next: Text? }
 
-// privacy.stet covers `page_of` and `find`, so these two handlers should add nothing to them.
+// The proofs of privacy stop at `page_of` and `find`, so these handlers should add nothing to them.
 fn list(_: Anyone, request: Request, wanted: paging.Wanted) -> ReleasePage {
   database.read(request, state => page_of(state, wanted))
 }
@@ -98,13 +100,23 @@ fn show(_: Anyone, request: Request, version: Version) -> ReleaseView {
   database.read(request, state => find(state, version))
 }
 
-pub fn page_of(state: State, wanted: paging.Wanted) -> ReleasePage {
-  newest_first = state.releases.all_by(it => it.declared_at).reversed()
-  page = newest_first.page(wanted.from, wanted.limit, (version, release) => (copy version, release))
-  ReleasePage {
-    releases: page.items.map(((version, release)) => view(state, version, release)),
-    next: page.next,
+fn page_of(state: State, wanted: paging.Wanted) -> ReleasePage {
+  // The list says no more of a release's platforms than `find` does.
+  claim every item in result.releases {
+    if platforms_of(state, item.version) returns shown { item.platforms == shown }
   }
+
+  newest_first = state.releases.all_by(it => it.declared_at).reversed()
+
+  // The views are made in here so that the store ends a page once they're large.
+  page =
+    newest_first.page(wanted.from, wanted.limit, (version, row) => item_for(state, version, row))
+  ReleasePage { releases: page.items, next: page.next }
+}
+
+// This is optional only so that a proof knows that `view` returned, for each item of a page.
+fn item_for(state: State, version: Str, release: Release) -> ReleaseView? {
+  view(state, version, release)
 }
 
 pub fn find(state: State, version: Str) -> ReleaseView {

@@ -61,6 +61,24 @@ test "releases are listed in pages, newest first" {
   })
 }
 
+test "a page of large releases ends early, and the next one goes on from there" {
+  var state = State {}
+  platforms = List.filled_by(100, number => Name.of("p{number}") else panic("it's a name"))
+  for number in 0..200 {
+    state.add_release(
+      "{number}",
+      Release { source: "s", declared_at: Moment.from_ms(number) },
+      platforms,
+      2,
+    )
+  }
+
+  first = page_of(state, paging.Wanted { limit: 200 })
+  expect first.releases.size < 100
+  second = page_of(state, paging.Wanted { from: first.next else "", limit: 200 })
+  expect second.releases[0].version == "{199 - first.releases.size}"
+}
+
 test "deleting a release stops its downloads and frees its files, and leaves the others alone" {
   with_server(() => {
     scenes.declare_and_upload("a1=malware b1=malware")
