@@ -27,8 +27,9 @@ test "no reply depends on a file that isn't confirmed" {
       () => scenes.upload(author, "another"),
     )
 
-    // In the first world, one guess is nearly right, and the next is right.
-    for contents in ["secreT", "secret"] { guess(rival, contents) }
+    // In the first world, one guess is right. The wrong one has to come last, or both worlds would
+    // be left holding the secret.
+    for contents in ["secret", "secreT"] { guess(rival, contents) }
     try_to_settle(rival, "secret")
   })
 }
