@@ -30,11 +30,15 @@ spec fn vouch_alike(a: Tally, b: Tally, file: Str) -> Bool {
     and a.settlement?.reason == b.settlement?.reason
 }
 
+spec fn rows_of(state: State, version: Str) -> [(Target, Tally)] {
+  state.tallies.all().under(version).to_list()
+}
+
 // Two stores agree on what's public. They may differ in anything that isn't named here.
 pub spec fn look_alike(a: State, b: State) -> Bool {
   identical(a.releases, b.releases)
     and (every version: Text {
-      a.tallies.keys_in(:under(version)) == b.tallies.keys_in(:under(version))
+      rows_of(a, version).map(row => row.0) == rows_of(b, version).map(row => row.0)
     })
     and (every target: Target {
       match (a.tallies.row(target), b.tallies.row(target)) {
@@ -130,14 +134,18 @@ pub proof fn platforms_are_alike(a: State, b: State, version: Str) {
     in_a == in_b
   }
 
-  prove every target in a.tallies.keys_in(:under(version)) {
-    if a.tallies.row(target) is some(ours) and b.tallies.row(target) is some(theirs) {
-      releases.platform_view(target.1, ours) == releases.platform_view(target.1, theirs)
-    }
+  (ours, theirs) = (rows_of(a, version), rows_of(b, version))
+  prove every at in 0..ours.size {
+    ours[at].0 == theirs[at].0
+      and a.tallies.row(ours[at].0) == ours[at].1
+      and b.tallies.row(ours[at].0) == theirs[at].1
+  }
+
+  prove every at in 0..ours.size {
+    releases.platform_view(ours[at].0.1, ours[at].1)
+      == releases.platform_view(ours[at].0.1, theirs[at].1)
   } by {
-    if a.tallies.row(target) is some(ours) and b.tallies.row(target) is some(theirs) {
-      views_are_alike(target.1, ours, theirs)
-    }
+    views_are_alike(ours[at].0.1, ours[at].1, theirs[at].1)
   }
 }
 

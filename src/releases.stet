@@ -61,9 +61,8 @@ fn view(state: State, version: Str, release: Release) -> ReleaseView {
 }
 
 pub fn platforms_of(state: State, version: Str) -> List<PlatformView> {
-  state.tallies.keys_in(:under(version)).map(target => {
-    platform_view(target.1, state.tallies.get(target) else panic("its key was just listed"))
-  })
+  rows = state.tallies.all().under(version).to_list()
+  rows.map(((target, tally)) => platform_view(target.1, tally))
 }
 
 type Platforms = List<Name>
