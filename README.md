@@ -63,30 +63,85 @@ takes `limit` (up to 200), and `from`, which is the `next` of the page before.
 | `GET /healthz` | Anyone | Says that the server is up |
 
 ## What's checked
+The numbers are those of the rules in NOTES.md. A proof says nothing of a request that panics,
+unless it says so here.
+
+### Agreement and disputes (1, 2 and 4)
 **Proved,** given the record of who uploaded which file:
-- The download route picks only a file that the required number of different organizations, and at
-  least two, uploaded. If another file has reached agreement too, a maintainer's settlement chose
-  this one and rejected that one.
+- The download route picks a file exactly when the required number of different organizations, and
+  at least two, uploaded it, and a maintainer's settlement chose it over any other that has reached
+  agreement.
 - A platform is pending only while no file has reached agreement, and disputed only if two have.
-- Adding, replacing or withdrawing an upload in that record never ends a dispute, or puts another
-  file in a confirmed one's place.
+- Whatever the route, an upload that has reached agreement stays until its release is deleted.
+- Adding, replacing or withdrawing an upload never ends a dispute, or puts another file in a
+  confirmed one's place.
+- A settlement is recorded exactly when it chooses one of several agreed files and rejects just the
+  others, and that file is then confirmed. Every dispute can be settled for any of its files.
+- An upload that has passed the other checks is recorded, unless its builder's earlier one, of
+  another file, has reached agreement.
+
+**Checked at run time:** an upload joins a group only after it's compared with that group's file.
+The comparison is proved to be byte for byte, given the bytes that were read.
+
+**Only tested:** that the routes pass on what they were sent, saving an upload and sending it back
+unchanged, and that a dispute cuts off a download in progress.
+
+### Files that aren't confirmed (3)
+Anyone may see a platform's status and its number of builds, and a confirmed file with its
+organizations and its settlement's author, time and reason.
+
+**Proved:**
+- A release's reply, the platforms in the list of releases, and a download's choice or refusal depend
+  on no environment, and on nothing else about the uploads (src/privacy.stet).
+- Nor does the answer to recording an upload, except that a builder can learn that its own earlier
+  upload has reached agreement.
 - Only the download route and maintainers' routes use the code that sends or excerpts a stored file.
-- Each side of a range in a comparison is within its file's size, and doesn't start before `from`
-  unless it's empty.
+
+**Only tested:** that the handlers add nothing, which releases are on a page, and every other route.
+Those tests run the server twice, with different secrets, and compare what outsiders are sent.
+
+**Not hidden:** a builder that uploads the very same file as another can tell so from the time that
+it takes, or from its quota. See the open question in NOTES.md.
+
+### Who may change what (5)
+**Proved** for every route and for the cleanup, and checked again at each change:
+- Only a maintainer changes builders, releases, platforms and settlements. A builder keeps its
+  organization, and a release isn't edited.
+- A builder uploads only in its own name and for its own organization. It can't withdraw another's
+  upload, or change another's environment.
+- A group's record of its file is never edited.
+
+**Checked at run time:** a builder's quota, and that it hasn't been revoked during an upload.
+
+**Only tested:** signing in, which tells those proofs who is calling.
+
+### What's kept (6)
+**Proved:** a new store has a record of the file and the build for every upload, and none without an
+upload, and every change keeps that true. So a download or a list of groups never panics for want of
+one. Nothing checks this of rows that an earlier version saved.
+
+**Only tested:** that each recorded file is on the disk, and that others are removed; and races,
+crashes and a full disk, in simulation.
+
+### Comparisons (7, 8 and 9)
+**Proved,** given that reading a stored file returns its bytes. src/contents.stet says where two
+files differ.
+- Every byte that differs, from `from` up to the next page, is in a range. So two different files
+  always have one.
+- Each range that's found begins and ends with a byte that differs. There's a next page only after a
+  full one, and it begins further on.
+- Each side of a range is within its file, and doesn't start before `from` unless it's empty. Its hex
+  is its first 64 bytes, so setting `from` to a byte that differs shows that byte.
 - Of two groups' environments, the settings that are reported are exactly those for which the
   groups have no value in common.
 
-**Checked at run time:**
-- An upload joins a group only after it's compared with that group's file, byte for byte.
-- Every change to the data has to follow these rules. Only a maintainer changes builders, releases
-  and settlements. A builder uploads only in its own name, and for its own organization. An upload
-  that has reached agreement stays until its release is deleted.
+**Only tested:** that the route passes on the right files, environments and `from`; where one range
+ends and the next begins, and their counts; that moving `from` also shows the equal bytes inside a
+range; the nearby text; and the settings' values and order.
 
-**Only tested:** signing in; saving an upload and its record, and sending it back unchanged; which
-bytes the ranges cover and count, that the route passes `from` on, and that moving it shows every
-byte of every range; the nearby text, and the settings' values and order; races, crashes and a full
-disk, in simulation; and that a dispute cuts off a download in progress. test/largest.sh runs
+### The whole server
+src/model.tests compares it with a plain list of uploads, over drawn steps. test/largest.sh runs
 256 MiB files through the built server.
 
-**Trusted:** that the organizations that maintainers register are really independent, and that
-builders really build the source, and describe their environments truthfully.
+**Trusted:** Stet's store; that the organizations that maintainers register are really independent;
+and that builders really build the source, and describe their environments truthfully.
