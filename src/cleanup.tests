@@ -1,0 +1,36 @@
+import server/scenarios { count_files_containing, kill, main_host, program_is_running, start, wait }
+import ./scenes { with_server }
+
+with scenarios
+
+// The paths of the store's own files, as against the uploads.
+fn store_paths() -> List<Text> {
+  main_host().edit_disk(disk => disk.files.keys()).filter(path => not path.contains("/files/"))
+}
+
+test "a server that finds uploads but no store doesn't start, and leaves them alone" {
+  with_server(() => {
+    scenes.declare_and_upload("a1=the-tool b1=the-tool")
+    kill()
+    for path in store_paths() { scenarios.remove_file(path) }
+
+    // The second try finds the empty store that the first one made.
+    for _ in 0..2 {
+      start([])
+      wait(1s)
+      expect count_files_containing("the-tool") == 1
+      expect not program_is_running()
+    }
+  })
+}
+
+test "a folder among the uploads, as at the top of a disk, doesn't stop the server" {
+  with_server(() => {
+    if each(false, true) { scenes.declare_and_upload("a1=the-tool") }
+    kill()
+    scenarios.write_file("data/files/lost+found/12", "recovered")
+    start([])
+    expect scenarios.anonymous().get("/healthz").status() == 200
+    expect count_files_containing("recovered") == 1
+  })
+}
