@@ -1,4 +1,4 @@
-import server/scenarios { count_files_containing, kill, main_host, program_is_running, start, wait }
+import server/scenarios { checkpoint, count_files_containing, kill, main_host, start, wait }
 import ./scenes { with_server }
 
 with scenarios
@@ -16,10 +16,11 @@ test "a server that finds uploads but no store doesn't start, and leaves them al
 
     // The second try finds the empty store that the first one made.
     for _ in 0..2 {
+      since = checkpoint()
       start([])
       wait(1s)
       expect count_files_containing("the-tool") == 1
-      expect not program_is_running()
+      expect since.exit_codes() == [1] and since.was_logged("Restore the store")
     }
   })
 }
@@ -32,5 +33,27 @@ test "a folder among the uploads, as at the top of a disk, doesn't stop the serv
     start([])
     expect scenarios.anonymous().get("/healthz").status() == 200
     expect count_files_containing("recovered") == 1
+  })
+}
+
+test "whichever of the store's files are missing at a start, putting them back loses nothing" {
+  with_server(() => {
+    scenes.declare_and_upload("a1=the-tool b1=the-tool")
+    kill()
+    backup = store_paths().map(path => {
+      (copy path, scenarios.read_file_bytes(path) else panic("it was just listed"))
+    })
+
+    for (path, _) in backup {
+      if each(false, true) { scenarios.remove_file(path) }
+    }
+
+    since = checkpoint()
+    start([])
+    wait(1m)
+    if since.exit_codes().is_empty() { kill() }  // It can do without some of them.
+    for (path, contents) in backup { scenarios.write_file(path, contents) }
+    start([])
+    expect scenes.downloaded().body == "the-tool"
   })
 }
