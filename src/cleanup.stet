@@ -1,4 +1,5 @@
 // Removes the stored files that are no longer candidates.
+import error
 import io
 import tasks
 import server/http
@@ -8,8 +9,20 @@ import ./stored_files
 
 // Frees the uploads that a crash cut off. Call it before serving, while none is under way.
 pub fn remove_unfinished() {
-  kept = database.state().candidates.all().values().map(candidate => copy candidate.file.id)
-  stored_files.remove_all_except(Set.of(kept))
+  saved = database.state()
+  ids = stored_files.ids_on_disk()
+
+  // Only a builder uploads, and none is ever removed, so these can't be this store's files.
+  if saved.builders.size() == 0 and not ids.is_empty() {
+    fail error.other(
+      "the data folder has files/, but not their store. Restore the store, or move files/ away"
+    )
+  }
+
+  kept = Set.of(saved.candidates.all().values().map(candidate => copy candidate.file.id))
+  for id in ids {
+    if not kept.has(id) { stored_files.remove(id) }
+  }
 }
 
 pub fn run_in_background(edit router: http.Router<Text>) {

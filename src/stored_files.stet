@@ -40,10 +40,10 @@ pub fn save(max_bytes: Int, source: fn() -> List<u8>? fails error.Error) -> File
 
 pub fn remove(id: Str) { io.remove(path_of(id)) }
 
-pub fn remove_all_except(ids: Set<Text>) {
-  for id in io.list_names(settings.Given<Folder>.get().path) {
-    if not ids.has(id) { remove(id) }
-  }
+// This includes what an unfinished `save` left, but not a folder, such as a disk's lost+found.
+pub fn ids_on_disk() -> List<Text> {
+  entries = io.list(settings.Given<Folder>.get().path)
+  entries.filter(entry => entry.stat.kind is :file).map(entry => copy entry.name)
 }
 
 // Returns the bytes from `start` up to `end`, or up to the file's end if that comes first.
