@@ -51,3 +51,13 @@ test "downloads stop when a second file reaches agreement, and more votes don't 
     expect refusal(downloaded()) == "409 disputed"
   })
 }
+
+test "a confirmed file that has changed on the disk isn't downloaded" {
+  with_server(() => {
+    scenes.declare_and_upload("a1=good b1=good")
+    scenes.damage_stored_file("evil")
+    since = scenarios.checkpoint()
+    expect downloaded().end is not :status(200)
+    expect since.was_logged("is damaged")
+  })
+}

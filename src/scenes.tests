@@ -84,6 +84,13 @@ pub fn settle(
 
 pub fn downloaded() -> Reply { anonymous().get("/releases/1.0/linux/download") }
 
+// Changes the only stored file behind the server's back, as a bad disk or a bad restore would.
+pub fn damage_stored_file(contents: [u8]) {
+  [row] = scenarios.stored_rows("candidates") else panic("the scene should have one file")
+  id = json.parse(row.value).at("file").at("id").text() catch _ { panic("a candidate has a file") }
+  scenarios.write_file("data/files/{id}", contents)
+}
+
 pub fn hash_of(contents: [u8]) -> Text { codec.hex(sha256.sha256(contents)) }
 
 // A refusal's status and code, such as "409 name_taken".

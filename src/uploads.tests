@@ -27,12 +27,13 @@ test "uploads that differ at all don't agree" {
 }
 
 // Nobody knows two files with the same SHA-256, so this changes the first one on the disk.
-test "a matching hash isn't enough to join a group" {
+test "a matching hash isn't enough to join a group, and the builder isn't blamed" {
   with_server(() => {
     scenes.declare_and_upload("a1=the-tool")
-    id = json.parse(scenarios.stored_rows("candidates")[0].value).at("file").at("id").text()
-    scenarios.write_file("data/files/{id}", "the-fool")
-    expect refusal(scenes.upload(new_builder("b1", "b"), "the-tool")) == "409 hash_collision"
+    scenes.damage_stored_file("the-fool")
+    since = scenarios.checkpoint()
+    expect scenes.upload(new_builder("b1", "b"), "the-tool").status() == 500
+    expect since.was_logged("is damaged")
     expect refusal(scenes.downloaded()) == "409 pending"
   })
 }
