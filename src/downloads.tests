@@ -61,3 +61,28 @@ test "a confirmed file that has changed on the disk isn't downloaded" {
     expect since.was_logged("is damaged")
   })
 }
+
+test "however a file is damaged, a download that completes has the confirmed bytes" {
+  set_time_limit(120s)
+  with_server(() => {
+    _ = declare("1.0")
+    size = each(1, 1 << 16, (1 << 17) + 1)  // A file is sent in chunks of 64 KiB.
+    contents = List.filled_by(size, at => u8(at % 251))
+    for name in ["a", "b"] { _ = status_after(new_builder(name, name), contents) }
+
+    var versions: List<List<u8>> = [concat([contents, "more"])]
+    for at in [0, size / 2, size - 1] {
+      versions.push(contents[..at])
+      versions.push(concat([contents[..at], [~contents[at]], contents[at + 1..]]))
+    }
+
+    for damaged in versions {
+      scenes.damage_stored_file(damaged)
+      reply = downloaded()
+      if reply.end is :status(200) { expect reply.bytes() == contents }
+    }
+
+    scenes.damage_stored_file(contents)  // An operator puts it right.
+    expect downloaded().status() == 200 and downloaded().bytes() == contents
+  })
+}
