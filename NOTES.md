@@ -44,6 +44,8 @@
 - A maintainer can replace a settlement. Its author, time and reason are public, but environments and
   the hashes of unconfirmed files are only for maintainers.
 - A download can't be resumed, and one in progress is cut off within about a second of a dispute.
+- If a stored file is damaged, its downloads are cut off before their end, and an upload that doesn't
+  match it for that reason gets 500. The log names the file, for the operator to replace.
 - Files are compared at equal offsets. If their sizes differ, the ending that they share is set aside
   first. Moved content isn't tracked in any other way.
 - A range ends at 8 equal bytes. Its first 64 bytes are shown in hex, along with the readable text

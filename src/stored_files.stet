@@ -53,8 +53,12 @@ pub fn read(file: File, start: Int, end: Int) -> List<u8> {
   // A read doesn't wait, so without this a loop of them would hold up other requests.
   if not tasks.yield_now() { fail error.new(503, "the request was canceled") }
 
-  io.open(path_of(file.id)).read_exact(start, min(end, file.size) - start)
-    else fail error.other("the stored file {file.id} has been cut short")
+  io.open(path_of(file.id)).read_exact(start, min(end, file.size) - start) else fail file.damaged()
+}
+
+// The error for a file that no longer has the bytes that were saved. Only the log shows its text.
+pub fn File.damaged(self) -> error.Error {
+  error.other("the stored file {@id} is damaged. Replace it with one whose SHA-256 is {@sha256}")
 }
 
 // The file has this size, and each read of it so far gave what these bytes have there.
@@ -93,8 +97,13 @@ pub fn send(edit out: http.Stream, file: File, name: Str) {
   opened = io.open(path_of(file.id))
   if not out.start_download(name, file.size) { return }
 
-  var at: Size = 0
-  while opened.next_at(edit at) is some(chunk) {
+  var at: Size = 0, hash = Sha256()
+  while at < file.size {
+    chunk = opened.next_at(edit at) else fail file.damaged()
+    hash.add(chunk)
+
+    // Without its last chunk, a damaged file can't pass for a finished download.
+    if at >= file.size and codec.hex(hash.digest()) != file.sha256 { fail file.damaged() }
     if not out.write(chunk) { return }
   }
 }

@@ -89,9 +89,8 @@ fn count(
         fail failure.no_effect_error()
       }
 
-      if not is_same {
-        fail error.conflict("A different file has the same SHA-256.", code: "hash_collision")
-      }
+      // Nobody knows two files with the same SHA-256, so the fault is ours and not the builder's.
+      if not is_same { fail earlier.file.damaged() }
     }
 
     counted: PlatformView? = database.change(caller.by, (state, tx) => {
