@@ -165,3 +165,25 @@ test "on a full disk, uploads are refused, but the server starts and downloads g
     expect scenes.downloaded().body == "good"
   })
 }
+
+// The server signs a builder in again within 30 s, and cancels its upload if it has been revoked.
+// With a slow disk, these times put that before, during and after the saving of the file.
+test "an upload leaves nothing behind, whenever it's canceled" {
+  with_server(() => {
+    scenes.declare_and_upload("a1=the-tool")
+    slow = new_builder("b1", "b").with_slow_body(10s + 500ms * each(0..50))
+    contents = each("the-tool", "the-fool")
+    _ = tasks.all(
+      () => scenes.upload(slow, contents),
+      () => {
+        scenarios.wait(5s)
+        expect maintainer().delete("/builders/b1").status() == 204
+        set_disk_fault(:slow(1s), optional: true)
+      },
+    )
+
+    set_disk_fault(:ok)
+    expect becomes_true(1m, () => count_files_containing("the-tool") == 1)
+    expect count_files_containing("the-fool") == 0
+  })
+}
