@@ -34,7 +34,7 @@ upload() {
 
 hash_of() { sha256sum "$1" | cut -d' ' -f1; }
 
-trap 'kill $server 2>/dev/null || true' EXIT
+trap 'kill $server 2>/dev/null || true; wait' EXIT
 start
 linux=/releases/1.0/linux
 call $maintainer /releases --json '{"version":"1.0","source":"commit 4f2a","platforms":["linux"]}' |
