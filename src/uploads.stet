@@ -18,7 +18,9 @@ const max_environment_bytes = 16 << 10
 const max_form_bytes = max_file_bytes + (64 << 10)
 
 pub fn add_routes(edit router: http.Router<Text>) {
-  router.with(http.Options { max_body: max_form_bytes, stream_body: true }, group => {
+  // An upload is compared with its group's file, which can take a second. Other requests run
+  // between blocks.
+  router.with(http.Options { max_body: max_form_bytes, stream_body: true, cpu: 20s }, group => {
     group.write_stream("PUT /releases/:version/:platform/build", upload)
   })
 }
