@@ -13,7 +13,10 @@ import ./state { database, Builder }
 pub fn add_routes(edit router: http.Router<Text>) {
   router.write("POST /builders", register)
   router.read("GET /builders", list)
-  router.write("DELETE /builders/:name", revoke)
+
+  // This may have an upload to withdraw from every platform of every release. Other writes wait for
+  // it, so that none of those can confirm a file meanwhile.
+  router.with(http.Options { cpu: 30s }, group => group.write("DELETE /builders/:name", revoke))
 }
 
 data NewBuilder is Json { name: Name, organization: Name }

@@ -13,7 +13,9 @@ pub fn add_routes(edit router: http.Router<Text>) {
   router.write("POST /releases", declare)
   router.read("GET /releases", list)
   router.read("GET /releases/:version", show)
-  router.write("DELETE /releases/:version", delete)
+
+  // This removes all of the release's uploads in one change.
+  router.with(http.Options { cpu: 30s }, group => group.write("DELETE /releases/:version", delete))
 }
 
 pub type Stage = pending | confirmed | disputed
