@@ -57,3 +57,17 @@ test "whichever of the store's files are missing at a start, putting them back l
     expect scenes.downloaded().body == "the-tool"
   })
 }
+
+test "the cleanup keeps up with a builder that replaces its uploads as fast as it can" {
+  set_time_limit(120s)
+  with_server(() => {
+    _ = scenes.declare("1.0")
+    a1 = scenes.new_builder("a1", "a")
+    for number in 0..100 { _ = scenes.status_after(a1, "attempt {number}") }
+
+    // Uploads wait for the disk side by side, so the cleanup can't afford to wait for each file.
+    scenarios.set_disk_fault(:slow(500ms))
+    wait(15s)
+    expect count_files_containing("attempt ") == 1 and scenarios.stored_rows("dropped").is_empty()
+  })
+}

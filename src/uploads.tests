@@ -187,3 +187,21 @@ test "an upload leaves nothing behind, whenever it's canceled" {
     expect count_files_containing("the-fool") == 0
   })
 }
+
+test "a builder can send all 100 platforms at once, but can't fill the disk with unfinished uploads" {
+  set_time_limit(120s)
+  with_server(() => {
+    _ = declare("1.0")
+    (slow, b1) = (new_builder("a1", "a").with_slow_body(10s), new_builder("b1", "b"))
+    (statuses, other) = tasks.all(
+      () => tasks.map_index(150, _ => scenes.upload(slow, "the tool").status()),
+      () => {
+        scenarios.wait(5s)
+        scenes.upload(b1, "the tool").status()
+      },
+    )
+
+    expect statuses.count(status => status == 200) == 128 and other == 200
+    expect statuses.count(status => status == 429) == 22
+  })
+}
