@@ -31,6 +31,8 @@
 - A file is 1 byte to 256 MiB. An environment has at least one setting, and is at most 16 KiB.
 - A builder may store 64 GiB. Identical files for a platform are stored once, and count against
   their first uploader.
+- A builder or a maintainer may have 128 requests under way, and gets 429 for more. Unfinished uploads
+  don't count against the quota.
 - If one organization's builders disagree, it counts once for each file that one of them uploaded.
 - A builder may upload again, so that it can mend its environment and join the others. The new upload
   replaces its old one, unless the old file has reached the required agreement.

@@ -51,7 +51,12 @@ pub fn main() {
   data = settings.path("DATA") else "data"
   folder = stored_files.Folder { path: "{data}/files" }
   maintainers = config.tokens_from_env("MAINTAINER_TOKENS")
-  http_config = http.Config { max_body: 65_536, staff_role: maintainer_role }
+  http_config = http.Config {
+    max_body: 65_536,
+    staff_role: maintainer_role,
+    // An unfinished upload takes up disk outside any quota. This allows one for each platform.
+    calls_per_tenant: 128,
+  }
 
   // Check the settings first, since opening the data may upgrade it, and that can't be undone.
   http_config.validate(host)
