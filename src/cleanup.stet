@@ -20,9 +20,7 @@ pub fn remove_unfinished() {
   }
 
   kept = Set.of(saved.candidates.all().values().map(candidate => copy candidate.file.id))
-  for id in ids {
-    if not kept.has(id) { stored_files.remove(id) }
-  }
+  stored_files.remove(ids.filter(id => not kept.has(id)))
 }
 
 pub fn run_in_background(edit router: http.Router<Text>) {
@@ -33,9 +31,13 @@ pub fn run_in_background(edit router: http.Router<Text>) {
   })
 }
 
+// One file at a time would fall behind a builder that keeps replacing its uploads.
 fn remove_dropped() {
-  for id in database.state().dropped.all().keys() {
-    stored_files.remove(id)
-    database.change(rules.no_caller(), (state, _) => state.dropped.remove(id))
+  dropped = database.state().dropped.all().keys()
+  for ids in dropped.chunks(1_000) {
+    stored_files.remove(ids)
+    database.change(rules.no_caller(), (state, _) => {
+      for id in ids { state.dropped.remove(id) }
+    })
   }
 }

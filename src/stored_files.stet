@@ -17,7 +17,8 @@ pub data Folder { path: Path }
 // A file is written once, under a random id, and never changed.
 pub data File { id: Text, size: Size, sha256: Text }
 
-fn path_of(id: Str) -> Path { "{settings.Given<Folder>.get().path}/{id}" }
+fn folder() -> Path { settings.Given<Folder>.get().path }
+fn path_of(id: Str) -> Path { "{folder()}/{id}" }
 
 // Saves the chunks that `source` returns. The file survives a power loss once this has returned.
 pub fn save(max_bytes: Int, source: fn() -> List<u8>? fails error.Error) -> File {
@@ -38,11 +39,19 @@ pub fn save(max_bytes: Int, source: fn() -> List<u8>? fails error.Error) -> File
   File { id, size, sha256: codec.hex(hash.digest()) }
 }
 
-pub fn remove(id: Str) { io.remove(path_of(id)) }
+// This waits for the disk just once, however many files there are.
+pub fn remove(ids: [Text]) {
+  for id in ids {
+    io.remove(path_of(id), durable: false)
+    _ = tasks.yield_now()  // Freeing a large file takes a while, so let other requests run.
+  }
+
+  io.sync(folder())
+}
 
 // This includes what an unfinished `save` left, but not a folder, such as a disk's lost+found.
 pub fn ids_on_disk() -> List<Text> {
-  entries = io.list(settings.Given<Folder>.get().path)
+  entries = io.list(folder())
   entries.filter(entry => entry.stat.kind is :file).map(entry => copy entry.name)
 }
 

@@ -168,7 +168,7 @@ fn already_agreed() -> error.Error {
 }
 
 fn discard(file: File) {
-  as_cleanup(() => stored_files.remove(file.id)) catch failure {
+  as_cleanup(() => stored_files.remove([file.id])) catch failure {
     Log.line("an unneeded upload stays on disk until the next start: {failure}")
   }
 }
