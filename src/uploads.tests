@@ -205,3 +205,17 @@ test "a builder can send all 100 platforms at once, but can't fill the disk with
     expect statuses.count(status => status == 429) == 22
   })
 }
+
+// As with `curl -F file=tool -F log=@build.log`, which is missing an @.
+test "a form's other attachment isn't taken for the build" {
+  with_server(() => {
+    _ = declare("1.0")
+    reply = send_form(new_builder("a1", "a"), [
+      :field("file", "tool"),
+      :file("log", "build.log", "", "make: done"),
+      :field("environment", `{"cc":"gcc"}`),
+    ])
+
+    expect reply.status() == 400 and reply.text_at("error") == "no_file"
+  })
+}
