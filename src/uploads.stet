@@ -38,8 +38,8 @@ fn upload(
 
   var form = multipart.form(request.header("content-type"), max_files: 1)
   form.max_total_field_bytes = "environment".size + max_environment_bytes
-  if form.next_file(() => out.next_chunk(request)) is none {
-    fail error.bad_request("The form needs a file.", code: "no_file")
+  if form.next_file(() => out.next_chunk(request))?.field_name != "file" {
+    fail error.bad_request("The form needs a file, in the field `file`.", code: "no_file")
   }
 
   file = stored_files.save(max_file_bytes, () => form.next_chunk(() => out.next_chunk(request)))
