@@ -35,7 +35,7 @@ pub fn offered_file(state: State, target: Target) -> File {
 }
 
 pub fn download(_: Anyone, edit out: http.Stream, version: Version, platform: Name) {
-  claim before send_while_offered(_, _, sent) {
+  claim before stored_files.send(_, sent, _) {
     any offered_file(_, asked) returned offered { asked == (version, platform) and sent == offered }
   }
 
