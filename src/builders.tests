@@ -75,6 +75,21 @@ test "a revoked builder's upload no longer counts toward agreement" {
   })
 }
 
+test "revoking a builder withdraws its uploads for every release and platform, and nobody else's" {
+  with_server(() => {
+    (a1, b1) = (new_builder("a1", "a"), new_builder("b1", "b"))
+    for version in ["1.0", "2.0"] { _ = scenes.declare(version) }
+    for target in ["1.0/linux", "1.0/mac", "2.0/linux", "2.0/mac"] {
+      _ = scenes.upload(a1, "malware", target: target)
+      _ = scenes.upload(b1, "the tool", target: target)
+    }
+
+    _ = maintainer().delete("/builders/a1")
+    expect becomes_true(1m, () => count_files_containing("malware") == 0)
+    expect count_files_containing("the tool") == 4
+  })
+}
+
 test "revoking a builder neither takes back a confirmed file nor ends a dispute" {
   with_server(() => {
     scenes.declare_and_upload("a1=good b1=good c1=evil")

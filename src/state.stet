@@ -168,7 +168,7 @@ pub fn State.save_tally(edit self, target: Target, tally: Tally) {
 
 // Withdraws each of a builder's uploads whose file hasn't reached agreement.
 pub fn State.withdraw_uploads(edit self, builder: Str) {
-  claim @has_only_withdrawn(old self)
+  claim every target: Target { @has_withdrawn(builder, target, old self) }
   claim if (old self).is_whole() { @is_whole() }
   claim every key: KeyInTarget {
     @candidates.row(key) is none or @candidates.row(key) == (old @candidates).row(key)
@@ -181,6 +181,8 @@ pub fn State.withdraw_uploads(edit self, builder: Str) {
       @tallies.row(targets[at]) == (old @tallies).row(targets[at])
     }
 
+    invariant every at in 0..done { @has_withdrawn(builder, targets[at], old self) }
+
     var tally = @tallies.get(target) else panic("its key was just listed")
     votes_before = tally.votes.size
     tally.withdraw(builder)
@@ -188,18 +190,16 @@ pub fn State.withdraw_uploads(edit self, builder: Str) {
   }
 }
 
-// The tallies are as they were, except that some votes for files that weren't agreed are gone.
-spec fn State.has_only_withdrawn(self, before: State) -> Bool {
-  every target: Target {
-    match (before.tallies.row(target), @tallies.row(target)) {
-      (some(earlier), some(tally)) => tally.required == earlier.required
-        and tally.settlement == earlier.settlement
-        and (every vote in tally.votes { earlier.votes.has(vote) })
-        and every vote in earlier.votes {
-          tally.votes.has(vote) or not earlier.is_agreed(vote.file)
-        }
-      (was, now) => was is none and now is none
-    }
+// The tally is as it was, except that just this builder's vote is gone, if its file wasn't agreed.
+spec fn State.has_withdrawn(self, builder: Str, target: Target, before: State) -> Bool {
+  match (before.tallies.row(target), @tallies.row(target)) {
+    (some(earlier), some(tally)) => tally.required == earlier.required
+      and tally.settlement == earlier.settlement
+      and (every vote in tally.votes { earlier.votes.has(vote) })
+      and every vote in earlier.votes {
+        tally.votes.has(vote) == (vote.builder != builder or earlier.is_agreed(vote.file))
+      }
+    (was, now) => was is none and now is none
   }
 }
 
