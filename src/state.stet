@@ -227,6 +227,14 @@ pub State is saved_state.Stored {
     kept_stays_put = tx.keeps_rule("a builder keeps its organization", stays_put)
     proved require kept_stays_put
 
+    // Otherwise the name on an old upload could come to mean someone else.
+    same_token = builders.all_changes(before.builders, (_, was, now) => {
+      was is none or now?.token_hash is none or was?.token_hash == now?.token_hash
+    })
+
+    kept_same_token = tx.keeps_rule("a builder never gets another token", same_token)
+    proved require kept_same_token
+
     // Builders vouched for the source as it was declared, so a release is never edited.
     declared = releases.all_changes(before.releases, (_, was, now) => {
       by_maintainer and (was is none or now is none)

@@ -5,6 +5,7 @@ import ./agreement { Settlement, Vote }
 fn sample() -> State {
   var state = State {}
   for name in ["a", "b", "c"] { register(edit state, "{name}1", name) }
+  set_token(edit state, "revoked", none)
   declare(edit state, "1.0", "commit 4f2a")
   for name in ["a", "b"] {
     cast(edit state, "{name}1", name, "x")
@@ -51,6 +52,16 @@ test "a builder keeps its organization" {
   rule = "a builder keeps its organization"
   expect as_maintainer(state => register(edit state, "a1", "d")) == rule
   expect as_maintainer(state => state.builders.remove("a1")) == rule
+}
+
+test "a builder never gets another token" {
+  expect as_maintainer(state => set_token(edit state, "a1", none)) is none
+  expect as_maintainer(state => set_token(edit state, each("a1", "revoked"), "another"))
+    == "a builder never gets another token"
+}
+
+fn set_token(edit state: State, name: Str, token_hash: Text?) {
+  state.builders.put(name, Builder { organization: "a", token_hash })
 }
 
 test "a release stays as a maintainer declared it" {
