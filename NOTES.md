@@ -6,6 +6,15 @@
   none of the builder's quota, so one whose 64 GiB are used up is refused only for a file that nobody
   has uploaded. We take rule 3 to allow that, since the builder has to have the whole file already.
   If it doesn't, every upload has to count against its builder, and take the same time.
+- **Should a release say which organizations joined only after it was confirmed?** Today a builder
+  can download the confirmed file, upload it, and be listed like those that built it. Only the first
+  `required` in the list can't have done that. The others could be marked, or left out.
+- **Should environments count against a builder's quota?** Today they don't. The largest takes about
+  170 KB of memory, so a builder that sends one for each of 5,000 platforms, over all releases, fills a
+  1 GB server. Everyone's uploads then get 507 until it's revoked. A quota would prevent that, but
+  would one day refuse an honest builder.
+- **Should an upload replace a stored file that's damaged or missing?** Today it gets 500, and the
+  operator has to put the file back. Replacing it would mean trusting the hash alone.
 
 ## Rules that must always hold
 1. I can only download a file that the required number of organizations, and at least two, each

@@ -76,16 +76,20 @@ unless it says so here.
 - Whatever the route, an upload that has reached agreement stays until its release is deleted.
 - Adding, replacing or withdrawing an upload never ends a dispute, or puts another file in a
   confirmed one's place.
+- Withdrawing a builder's uploads removes each that hasn't reached agreement, from every release, and
+  no other.
 - A settlement is recorded exactly when it chooses one of several agreed files and rejects just the
   others, and that file is then confirmed. Every dispute can be settled for any of its files.
 - An upload that has passed the other checks is recorded, unless its builder's earlier one, of
   another file, has reached agreement.
 
 **Checked at run time:** an upload joins a group only after it's compared with that group's file.
-The comparison is proved to be byte for byte, given the bytes that were read.
+The comparison is proved to be byte for byte, given the bytes that were read. A download is finished
+only if its bytes have the recorded SHA-256.
 
 **Only tested:** that the routes pass on what they were sent, saving an upload and sending it back
-unchanged, and that a dispute cuts off a download in progress.
+unchanged, that revoking a builder withdraws its uploads, that deleting a release stops its
+downloads, and that a dispute cuts off a download in progress.
 
 ### Files that aren't confirmed (3)
 Anyone may see a platform's status and its number of builds, and a confirmed file with its
@@ -107,12 +111,13 @@ it takes, or from its quota. See the open question in NOTES.md.
 ### Who may change what (5)
 **Proved** for every route and for the cleanup, and checked again at each change:
 - Only a maintainer changes builders, releases, platforms and settlements. A builder keeps its
-  organization, and a release isn't edited.
+  organization and never gets another token, and a release isn't edited.
 - A builder uploads only in its own name and for its own organization. It can't withdraw another's
   upload, or change another's environment.
 - A group's record of its file is never edited.
 
-**Checked at run time:** a builder's quota, and that it hasn't been revoked during an upload.
+**Checked at run time:** a builder's quota, how many requests it has under way, and that it hasn't
+been revoked during an upload.
 
 **Only tested:** signing in, which tells those proofs who is calling.
 
@@ -121,8 +126,8 @@ it takes, or from its quota. See the open question in NOTES.md.
 upload, and every change keeps that true. So a download or a list of groups never panics for want of
 one. Nothing checks this of rows that an earlier version saved.
 
-**Only tested:** that each recorded file is on the disk, and that others are removed; and races,
-crashes and a full disk, in simulation.
+**Only tested:** that each recorded file is on the disk, and that others are removed; that a start
+without the store loses no upload; and races, crashes and a full disk, in simulation.
 
 ### Comparisons (7, 8 and 9)
 **Proved,** given that reading a stored file returns its bytes. src/contents.stet says where two
@@ -142,7 +147,8 @@ range; the nearby text; and the settings' values and order.
 
 ### The whole server
 src/model.tests compares it with a plain list of uploads, over drawn steps. test/largest.sh runs
-256 MiB files through the built server.
+256 MiB files through the built server, and test/many-uploads.sh revokes a builder with 30,000
+uploads. slow/slow-machine.sh, which is run by hand, repeats the first under valgrind.
 
 **Trusted:** Stet's store; that the organizations that maintainers register are really independent;
 and that builders really build the source, and describe their environments truthfully.
