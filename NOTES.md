@@ -1,20 +1,11 @@
 # Notes
 
 ## Open questions
-- **May a builder learn that its own upload matches a file that isn't confirmed?** Today it can, even
-  if the match confirms nothing. A match takes longer, since the two files are compared, and it uses
-  none of the builder's quota, so one whose 64 GiB are used up is refused only for a file that nobody
-  has uploaded. We take rule 3 to allow that, since the builder has to have the whole file already.
-  If it doesn't, every upload has to count against its builder, and take the same time.
-- **Should a release say which organizations joined only after it was confirmed?** Today a builder
-  can download the confirmed file, upload it, and be listed like those that built it. Only the first
-  `required` in the list can't have done that. The others could be marked, or left out.
-- **Should environments count against a builder's quota?** Today they don't. The largest takes about
-  170 KB of memory, so a builder that sends one for each of 5,000 platforms, over all releases, fills a
-  1 GB server. Everyone's uploads then get 507 until it's revoked. A quota would prevent that, but
-  would one day refuse an honest builder.
-- **Should an upload replace a stored file that's damaged or missing?** Today it gets 500, and the
-  operator has to put the file back. Replacing it would mean trusting the hash alone.
+- **Should a comparison's settings leave out late uploads?** Today they count, like any build in a
+  group. So a builder that has one of two disputed files, and hasn't uploaded either yet, can upload
+  it with the other group's TZ, and the comparison then no longer reports TZ. Its build is marked as
+  late, and revoking it brings the setting back. Leaving them out would prevent that, but would also
+  ignore an honest late build which shows that a setting isn't the cause.
 
 ## Rules that must always hold
 1. I can only download a file that the required number of organizations, and at least two, each
@@ -30,6 +21,12 @@
 8. By moving `from`, I can see every byte of every range, in either file.
 9. A side of a range that has any bytes never starts before `from`, and no side reaches outside its
    file.
+10. Revoking a builder never changes whether a platform is pending, confirmed or disputed, or which
+    file it offers.
+11. Every file that has reached agreement has exactly the required number of organizations that
+    aren't late.
+12. The uploads that made an agreement stay, with the environments and times that they had then,
+    until their release is deleted.
 
 ## Other rules
 - Names of builders, organizations and platforms are 1 to 100 lower-case letters, digits or `._+-`,
@@ -40,23 +37,31 @@
 - A file is 1 byte to 256 MiB. An environment has at least one setting, and is at most 16 KiB.
 - A builder may store 64 GiB. Identical files for a platform are stored once, and count against
   their first uploader.
+- Environments count against no quota. Revoking the builder is the remedy.
+- A builder may learn, by the time or its quota, that its own upload matches a file that isn't
+  confirmed. It has the whole file already.
 - A builder or a maintainer may have 128 requests under way, and gets 429 for more. Unfinished uploads
   don't count against the quota.
 - If one organization's builders disagree, it counts once for each file that one of them uploaded.
 - A builder may upload again, so that it can mend its environment and join the others. The new upload
-  replaces its old one, unless the old file has reached the required agreement.
-- Revoking a builder withdraws only those of its uploads whose files haven't reached the required
-  agreement. To stop offering a confirmed file, a maintainer deletes the release.
-- An upload that comes after confirmation counts, though by then its builder could have downloaded
-  the file. A file's organizations are listed in the order that they joined.
-- Uploading the same file again updates the build's environment and time, and nothing else. An upload
-  ignores `idempotency-key`.
+  replaces its old one, unless the old file has reached the required agreement, even if it was late.
+- An upload is late if its file had already reached the required agreement when it was counted,
+  whether or not that file was on offer. An organization is late for a file if all its uploads of
+  that file are late. That goes for uploads that an earlier version stored, too.
+- A file's organizations are listed in the order that they joined. Wherever they're shown, so are the
+  late ones, in the same order. Late uploads count in `organizations`, `builds` and the groups' order.
+- Revoking a builder withdraws its uploads, with their environments, except those whose files have
+  reached agreement and that aren't late. Revoking it again withdraws any late ones that an earlier
+  version left. To stop offering a confirmed file, a maintainer deletes the release.
+- Uploading the same file again updates the build's environment and time, until that file has reached
+  agreement. After that it gets 200 and changes nothing. An upload ignores `idempotency-key`.
 - A settlement doesn't cover a file that reaches agreement later. That's a new dispute.
 - A maintainer can replace a settlement. Its author, time and reason are public, but environments and
   the hashes of unconfirmed files are only for maintainers.
 - A download can't be resumed, and one in progress is cut off within about a second of a dispute.
 - If a stored file is damaged, its downloads are cut off before their end, and an upload that doesn't
-  match it for that reason gets 500. The log names the file, for the operator to replace.
+  match it for that reason gets 500. The log names the file. An upload doesn't replace a damaged or
+  missing file. The operator does.
 - Files are compared at equal offsets. If their sizes differ, the ending that they share is set aside
   first. Moved content isn't tracked in any other way.
 - A range ends at 8 equal bytes. Its first 64 bytes are shown in hex, along with the readable text
