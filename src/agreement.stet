@@ -23,6 +23,7 @@ pub type Status = pending | confirmed(Text) | disputed
 
 pub type Tally {
   pub readonly required: Required,
+  // These are in the order that they were cast, which is what tells the late ones from the others.
   pub readonly votes: List<Vote> = [],
   pub readonly settlement: Settlement? = none,
 }
@@ -76,6 +77,28 @@ pub fn Tally.is_agreed(self, file: Str) -> Bool {
   }
 
   @organizations(file).size >= @required
+}
+
+// The votes for a file that were cast after it had reached agreement.
+pub fn Tally.late_votes(self, file: Str) -> List<Vote> {
+  @votes[@late_from(file)..].filter(vote => vote.file == file)
+}
+
+// The position after the vote that completed a file's agreement, or the end if none has.
+fn Tally.late_from(self, file: Str) -> Int {
+  var names = List<Text>()
+  for at, vote in @votes {
+    if names.size == @required { return at }
+    if vote.file == file { names.push_unique(vote.organization) }
+  }
+
+  @votes.size
+}
+
+// The organizations whose votes for a file are all late.
+pub fn Tally.late_organizations(self, file: Str) -> List<Text> {
+  on_time = organizations_in(@votes[..@late_from(file)], file)
+  @organizations(file).filter(name => not on_time.has(name))
 }
 
 // The files that have a vote.

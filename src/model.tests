@@ -33,6 +33,7 @@ type Steps = List<Step> where it.size <= 10
 
 type Model {
   uploads: List<(Builder, File)> = [],
+  late: List<Builder> = [],
   revoked: List<Builder> = [],
   rejected: List<File> = [],
 }
@@ -44,6 +45,12 @@ fn Model.backers(self, file: File) -> List<Text> {
   }
 
   names
+}
+
+fn Model.late_backers(self, file: File) -> List<Text> {
+  @backers(file).filter(name => @uploads.all(((builder, uploaded)) => {
+    uploaded != file or builder.organization != name or @late.has(builder)
+  }))
 }
 
 fn Model.agreed(self) -> List<File> { File.all.filter(file => @backers(file).size >= 2) }
@@ -64,6 +71,7 @@ fn Model.upload(edit self, builder: Builder, file: File) -> Int {
   if @uploads.has((builder, file)) { return 200 }
   @withdraw(builder)
   if @uploads.any(upload => upload.0 == builder) { return 409 }
+  if @agreed().has(file) { @late.push(builder) }
   @uploads.push((builder, file))
   200
 }
@@ -127,8 +135,10 @@ fn expect_public_replies(model: Model) {
     .put("required", 2)
     .put("builds", model.uploads.size)
   if model.offered() is some(file) {
-    var shown =
-      json.object().put("sha256", hash_of(file.contents)).put("organizations", model.backers(file))
+    var shown = json.object()
+      .put("sha256", hash_of(file.contents))
+      .put("organizations", model.backers(file))
+      .put("late_organizations", model.late_backers(file))
     if not model.rejected.is_empty() {
       at = release.text_at("platforms.0.file.settled.at")
       shown = shown.object(
@@ -157,9 +167,23 @@ fn expect_stored_files(model: Model) {
       expect reply.body == file.contents and count_files_containing(file.contents) == 1
     }
   }
+}
 
+fn expect_groups(model: Model) {
   groups = maintainer().get("/releases/1.0/linux/groups")
   expect groups.body.count(`"environment"`) == model.uploads.size
+
+  files = Set.of(model.uploads.map(upload => upload.1)).keys()
+  for rank, file in files.sorted_by(file => -model.backers(file).size) {
+    group = "groups.{rank}"
+    expect groups.json_at("{group}.organizations") == json.encode(model.backers(file))
+    expect groups.json_at("{group}.late_organizations") == json.encode(model.late_backers(file))
+    for at, (builder, _) in model.uploads.filter(upload => upload.1 == file) {
+      build = "{group}.builds.{at}"
+      expect groups.text_at("{build}.builder") == builder.name
+      expect groups.json_at("{build}.is_late") == "{model.late.has(builder)}"
+    }
+  }
 }
 
 fn play(steps: [Step]) {
@@ -169,6 +193,7 @@ fn play(steps: [Step]) {
     var model = Model {}
     for step in steps { take_step(edit model, clients, step) }
     expect_stored_files(model)
+    expect_groups(model)
   })
 }
 
@@ -195,4 +220,10 @@ test "and after a third file reopens a settled dispute" (steps: Steps) {
   set_time_limit(120s)
   reopening: List<Step> = [:settle(:x), :upload(:d1, :z)]
   play(dispute + reopening + steps)
+}
+
+test "and after late uploads, from a new organization and from one that agreed" (steps: Steps) {
+  set_time_limit(120s)
+  joining: List<Step> = [:upload(:a1, :x), :upload(:b1, :x), :upload(:c1, :x), :upload(:a2, :x)]
+  play(joining + steps)
 }

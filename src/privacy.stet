@@ -25,6 +25,7 @@ spec fn has_agreement(tally: Tally) -> Bool {
 
 spec fn vouch_alike(a: Tally, b: Tally, file: Str) -> Bool {
   a.organizations(file) == b.organizations(file)
+    and a.late_organizations(file) == b.late_organizations(file)
     and a.settlement?.maintainer == b.settlement?.maintainer
     and a.settlement?.at == b.settlement?.at
     and a.settlement?.reason == b.settlement?.reason

@@ -21,7 +21,13 @@ pub fn add_routes(edit router: http.Router<Text>) {
 pub type Stage = pending | confirmed | disputed
 
 pub data Settled { by: Text, at: Moment, reason: Text }
-pub data ConfirmedFile { sha256: Text, organizations: List<Text>, settled: Settled? }
+
+pub data ConfirmedFile {
+  sha256: Text,
+  organizations: List<Text>,
+  late_organizations: List<Text>,
+  settled: Settled?,
+}
 
 pub data PlatformView is Json {
   platform: Text,
@@ -40,7 +46,13 @@ pub fn platform_view(platform: Str, tally: Tally) -> PlatformView {
     :confirmed(sha256) => {
       settled =
         tally.settlement.map(it => Settled { by: it.maintainer, at: it.at, reason: it.reason })
-      file = ConfirmedFile { sha256, organizations: tally.organizations(sha256), settled }
+      file = ConfirmedFile {
+        sha256,
+        organizations: tally.organizations(sha256),
+        late_organizations: tally.late_organizations(sha256),
+        settled,
+      }
+
       :confirmed
     }
   }

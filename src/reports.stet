@@ -25,13 +25,20 @@ pub fn add_routes(edit router: http.Router<Text>) {
   })
 }
 
-data BuildView { builder: Text, organization: Text, uploaded_at: Moment, environment: Environment }
+data BuildView {
+  builder: Text,
+  organization: Text,
+  is_late: Bool,
+  uploaded_at: Moment,
+  environment: Environment,
+}
 
 // The builds that have the same bytes.
 data Group {
   sha256: Text,
   size: Int,
   organizations: List<Text>,
+  late_organizations: List<Text>,
   is_agreed: Bool,
   builds: List<BuildView>,
 }
@@ -43,30 +50,35 @@ fn groups_of(state: State, target: Target) -> List<Group> {
     if state.is_whole() { state.candidates.has((asked.0, asked.1, sha256)) }
   }
 
-  claim before build_view(_, asked, vote) {
+  claim before build_view(_, asked, vote, _) {
     if state.is_whole() { state.builds.has((asked.0, asked.1, vote.builder)) }
   }
 
   tally = error.found(state.tallies.get(target))
-  groups = tally.files().map(sha256 => Group {
-    sha256,
-    size: state.candidate(target, sha256).size,
-    organizations: tally.organizations(sha256),
-    is_agreed: tally.is_agreed(sha256),
-    builds: tally.votes
-      .filter(vote => vote.file == sha256)
-      .map(vote => build_view(state, target, vote)),
+  groups = tally.files().map(sha256 => {
+    late_votes = tally.late_votes(sha256)
+    Group {
+      sha256,
+      size: state.candidate(target, sha256).size,
+      organizations: tally.organizations(sha256),
+      late_organizations: tally.late_organizations(sha256),
+      is_agreed: tally.is_agreed(sha256),
+      builds: tally.votes
+        .filter(vote => vote.file == sha256)
+        .map(vote => build_view(state, target, vote, late_votes.has(vote))),
+    }
   })
 
   groups.sorted_by(group => -group.organizations.size)
 }
 
-fn build_view(state: State, target: Target, vote: Vote) -> BuildView {
+fn build_view(state: State, target: Target, vote: Vote, is_late: Bool) -> BuildView {
   Vote { builder, organization, .. } = vote
   build = state.builds.get((target.0, target.1, builder)) else panic("every vote has a build")
   BuildView {
     builder,
     organization,
+    is_late,
     uploaded_at: build.uploaded_at,
     environment: build.environment,
   }
@@ -92,7 +104,7 @@ fn send_candidate(
 // `left` and `right` are groups' hashes, and `from` is an offset in their files.
 data Wanted is http.Query { left: Text?, right: Text?, from: Size = 0, limit: PageSize = 50 }
 
-data Compared { sha256: Text, size: Int, organizations: List<Text> }
+data Compared { sha256: Text, size: Int, organizations: List<Text>, late_organizations: List<Text> }
 
 data Comparison is Json {
   left: Compared,
@@ -150,5 +162,10 @@ fn pick(groups: [Group], named: Str?, other_side: Str?) -> Group {
 fn Group.environments(self) -> List<Environment> { @builds.map(build => copy build.environment) }
 
 fn Group.summary(self) -> Compared {
-  Compared { sha256: @sha256, size: @size, organizations: @organizations }
+  Compared {
+    sha256: @sha256,
+    size: @size,
+    organizations: @organizations,
+    late_organizations: @late_organizations,
+  }
 }
