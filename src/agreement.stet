@@ -37,7 +37,7 @@ pub type Tally {
   // Agreement can't be taken back, so no builder can end a dispute or swap a confirmed file.
   claim every method {
     @required == old @required and every vote in old @votes {
-      if (old self).is_agreed(vote.file) { @votes.has(vote) }
+      if (old self).made_agreement(vote) { @votes.has(vote) }
     }
   }
 
@@ -82,6 +82,13 @@ pub fn Tally.is_agreed(self, file: Str) -> Bool {
 // The votes for a file that were cast after it had reached agreement.
 pub fn Tally.late_votes(self, file: Str) -> List<Vote> {
   @votes[@late_from(file)..].filter(vote => vote.file == file)
+}
+
+pub fn Tally.is_late(self, vote: Vote) -> Bool { @late_votes(vote.file).has(vote) }
+
+// This is one of the votes by which its file reached agreement.
+pub fn Tally.made_agreement(self, vote: Vote) -> Bool {
+  @votes.has(vote) and not @is_late(vote) and @is_agreed(vote.file)
 }
 
 // The position after the vote that completed a file's agreement, or the end if none has.
@@ -172,6 +179,7 @@ pub fn Tally.cast(edit self, vote: Vote) -> Bool {
   claim result == (old self).accepts(vote)
   claim every other in old @votes { other.builder == vote.builder or @votes.has(other) }
   claim every other in @votes { other == vote or (old @votes).has(other) }
+  claim every other in old @votes { @votes.has(other) or not (old self).is_agreed(other.file) }
   claim @keeps_outcome_of(old self)
 
   if @votes.has(vote) { return true }
@@ -186,16 +194,17 @@ pub fn Tally.cast(edit self, vote: Vote) -> Bool {
   true
 }
 
-// Removes a builder's vote, unless its file has reached agreement.
+// Removes a builder's vote, unless it made an agreement.
 pub fn Tally.withdraw(edit self, builder: Str) {
   claim every vote in @votes { (old @votes).has(vote) }
   claim every vote in old @votes {
-    @votes.has(vote) == (vote.builder != builder or (old self).is_agreed(vote.file))
+    @votes.has(vote) == (vote.builder != builder or (old self).made_agreement(vote))
   }
 
   claim @keeps_outcome_of(old self)
 
-  if not @is_bound(builder) { @votes.retain(vote => vote.builder != builder) }
+  if @votes.any(vote => vote.builder == builder and @made_agreement(vote)) { return }
+  @votes.retain(vote => vote.builder != builder)
   if @settlement is some(ruling) {
     proof support_lasts(old @votes, @votes, ruling.chosen)
   }

@@ -60,7 +60,8 @@ fn revoke(caller: Maintainer, request: Request, name: Name) -> Response {
       fail error.not_found()
     }
 
-    // Its token may have been stolen, so what it uploaded mustn't go on to confirm a file.
+    // Its token may have been stolen, so what it uploaded mustn't go on to confirm a file. Its late
+    // uploads may be copies, so they go too.
     state.withdraw_uploads(name)
     http.empty(204)
   })

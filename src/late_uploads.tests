@@ -1,7 +1,7 @@
 // Follows late uploads through the routes. A and B are two files' contents.
 import json
 import tasks
-import server/scenarios { Reply, TestClient, anonymous }
+import server/scenarios { Reply, TestClient, anonymous, power_loss, start, stored_rows }
 import ./scenes { maintainer, refusal }
 
 with scenarios
@@ -31,6 +31,12 @@ fn Builders.upload(self, in_turn: [Builder], contents: Str, zone: Str = "UTC") {
   for builder in in_turn {
     environment = json.object().put("TZ", zone).finish()
     expect scenes.upload(@client(builder), contents, environment).status() == 200
+  }
+}
+
+fn revoke(in_turn: [Builder]) {
+  for builder in in_turn {
+    expect maintainer().delete("/builders/{builder.name}").status() == 204
   }
 }
 
@@ -99,5 +105,60 @@ test "of uploads at the same time, just the required number aren't late" {
     _ = simulate(only: [], () => tasks.map_index(4, at => builders.upload([racing[at]], "A")))
     expect builds_in(0).count("(late)") == 2
     expect groups().int_at("groups.0.late_organizations.size") == 2
+  })
+}
+
+test "revoking takes a late upload and its environment, and leaves those that made the agreement" {
+  with_builders(builders => {
+    builders.upload([:ann, :bo, :cy], "A")
+    revoke([:ann, :bo, :cy])
+    if each(false, true) {
+      power_loss()
+      start([])
+    }
+
+    expect platform("status") == `"confirmed"` and scenes.downloaded().body == "A"
+    expect platform("builds") == "2" and stored_rows("builds").size == 2
+    expect platform("file.organizations") == `["acme","borealis"]`
+    expect platform("file.late_organizations") == "[]"
+    expect builds_in(0) == "ann, bo"
+  })
+}
+
+test "a builder can be late though its organization isn't" {
+  with_builders(builders => {
+    builders.upload([:ann, :bo, :al], "A")
+    expect builds_in(0) == "ann, bo, al (late)" and platform("file.late_organizations") == "[]"
+    revoke([:ann])
+    expect platform("builds") == "3"
+    revoke([:al])
+    expect platform("builds") == "2" and platform("file.organizations") == `["acme","borealis"]`
+  })
+}
+
+test "a dispute outlasts the revoking of its builders, and can still be settled" {
+  with_builders(builders => {
+    builders.upload([:ann, :bo, :cy], "A")
+    builders.upload([:di, :ed, :al], "B")
+    revoke([:cy, :al, :di])
+    expect platform("status") == `"disputed"` and platform("builds") == "4"
+    expect scenes.settle(maintainer(), "B", ["A"]).status() == 200
+    expect scenes.downloaded().body == "B"
+  })
+}
+
+test "an upload that races with its builder's revocation stays only if it made the agreement" {
+  with_builders(builders => {
+    builders.upload([:ann], "A")
+    _ = simulate(only: [], () => {
+      tasks.all(
+        () => builders.upload([:bo], "A"),
+        () => scenes.upload(builders.client(:cy), "A"),
+        () => revoke([:cy]),
+      )
+    })
+
+    expect builds_in(0) is "ann, bo" | "ann, cy, bo (late)"
+    expect scenes.downloaded().body == "A"
   })
 }

@@ -105,6 +105,7 @@ fn take_step(edit model: Model, clients: [TestClient], step: Step) {
       expect maintainer().delete("/builders/{builder.name}").status() == 204
       model.revoked.push(builder)
       model.withdraw(builder)
+      if model.late.has(builder) { model.uploads.retain(upload => upload.0 != builder) }
     }
     :settle(chosen) => settle_both(edit model, chosen, model.rivals_of(chosen))
     :settle_against(chosen, rejected) => settle_both(edit model, chosen, [rejected])

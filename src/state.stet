@@ -166,7 +166,7 @@ pub fn State.save_tally(edit self, target: Target, tally: Tally) {
   @drop_builds(builds.filter(key => not tally.votes.any(vote => vote.builder == key.2)))
 }
 
-// Withdraws each of a builder's uploads whose file hasn't reached agreement.
+// Withdraws each of a builder's uploads that's late, or whose file hasn't reached agreement.
 pub fn State.withdraw_uploads(edit self, builder: Str) {
   claim every target: Target { @has_withdrawn(builder, target, old self) }
   claim if (old self).is_whole() { @is_whole() }
@@ -190,14 +190,14 @@ pub fn State.withdraw_uploads(edit self, builder: Str) {
   }
 }
 
-// The tally is as it was, except that just this builder's vote is gone, if its file wasn't agreed.
+// The tally is as it was, except that just this builder's vote is gone, if it made no agreement.
 spec fn State.has_withdrawn(self, builder: Str, target: Target, before: State) -> Bool {
   match (before.tallies.row(target), @tallies.row(target)) {
     (some(earlier), some(tally)) => tally.required == earlier.required
       and tally.settlement == earlier.settlement
       and (every vote in tally.votes { earlier.votes.has(vote) })
       and every vote in earlier.votes {
-        tally.votes.has(vote) == (vote.builder != builder or earlier.is_agreed(vote.file))
+        tally.votes.has(vote) == (vote.builder != builder or earlier.made_agreement(vote))
       }
     (was, now) => was is none and now is none
   }
@@ -284,11 +284,23 @@ pub State is saved_state.Stored {
       earlier = was else return true
       tally = now else return not releases.has(version)
       tally.required == earlier.required
-        and earlier.votes.all(vote => tally.votes.has(vote) or not earlier.is_agreed(vote.file))
+        and earlier.votes.all(vote => tally.votes.has(vote) or not earlier.made_agreement(vote))
     })
 
     kept_lasts = tx.keeps_rule("agreement lasts as long as its release", lasts)
     proved require kept_lasts
+
+    late_stays = tallies.all_changes(before.tallies, (_, was, now) => {
+      (some(earlier), some(tally)) = (was, now) else return true
+      earlier.votes.all(vote => {
+        tally.votes.has(vote)
+          or not earlier.is_late(vote)
+          or (builders.get(vote.builder) is some(builder) and builder.token_hash is none)
+      })
+    })
+
+    kept_late_stays = tx.keeps_rule("a late vote stays until its builder is revoked", late_stays)
+    proved require kept_late_stays
 
     settled = tallies.all_changes(before.tallies, (_, was, now) => {
       by_maintainer or was?.settlement == now?.settlement

@@ -12,6 +12,8 @@ fn sample() -> State {
     cast(edit state, "{name}2", name, "y")
   }
 
+  register(edit state, "a3", "a")
+  cast(edit state, "a3", "a", "x")  // This one is late.
   cast(edit state, "e1", "e", "z")
   add_candidate(edit state, "x", "x")
   state
@@ -154,6 +156,35 @@ test "agreement lasts as long as its release" {
   expect as_maintainer(state => state.tallies.put(("1.0", "linux"), Tally(2))) == rule
   expect as_maintainer(state => state.tallies.remove(("1.0", "linux"))) == rule
   expect as_maintainer(delete_release) is none
+}
+
+test "not even revoking a builder takes a vote that made an agreement" {
+  broken = as_maintainer(state => {
+    set_token(edit state, "a1", none)
+    remove_vote(edit state, "a1")
+  })
+
+  expect broken == "agreement lasts as long as its release"
+}
+
+test "a late vote stays until its builder is revoked" {
+  rule = "a late vote stays until its builder is revoked"
+  expect as_builder("a3", state => state.withdraw_uploads("a3")) == rule
+  expect as_maintainer(state => state.withdraw_uploads("a3")) == rule
+  expect as_maintainer(state => revoke(edit state, "a3")) is none
+}
+
+fn revoke(edit state: State, builder: Str) {
+  set_token(edit state, builder, none)
+  state.withdraw_uploads(builder)
+}
+
+// Replaces the whole tally, since its own methods wouldn't do this.
+fn remove_vote(edit state: State, builder: Str) {
+  earlier = state.tallies.get(("1.0", "linux")) else panic("the sample has this tally")
+  var tally = Tally(2)
+  for vote in earlier.votes.filter(vote => vote.builder != builder) { expect tally.cast(vote) }
+  state.tallies.put(("1.0", "linux"), tally)
 }
 
 fn delete_release(edit state: State) {
