@@ -212,7 +212,8 @@ pub fn Tally.withdraw(edit self, builder: Str) {
   proof outcome_lasts(old self, self)
 }
 
-fn Tally.is_bound(self, builder: Str) -> Bool {
+// The builder's vote is for a file that has reached agreement.
+pub fn Tally.is_bound(self, builder: Str) -> Bool {
   @votes.any(vote => vote.builder == builder and @is_agreed(vote.file))
 }
 

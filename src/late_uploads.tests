@@ -1,7 +1,7 @@
 // Follows late uploads through the routes. A and B are two files' contents.
 import json
 import tasks
-import server/scenarios { Reply, TestClient, anonymous, power_loss, start, stored_rows }
+import server/scenarios { Reply, TestClient, anonymous, power_loss, start, stored_rows, wait }
 import ./scenes { maintainer, refusal }
 
 with scenarios
@@ -160,5 +160,57 @@ test "an upload that races with its builder's revocation stays only if it made t
 
     expect builds_in(0) is "ann, bo" | "ann, cy, bo (late)"
     expect scenes.downloaded().body == "A"
+  })
+}
+
+test "sending an agreed file again can't rewrite the evidence in a dispute" {
+  with_builders(builders => {
+    builders.upload([:ann, :bo], "A", "UTC")
+    builders.upload([:di, :ed], "B", "CET")
+    first = groups().json_at("groups.1.builds.0")
+    wait(1m)
+    builders.upload([:di], "B", "UTC")
+    expect groups().json_at("groups.1.builds.0") == first and builds_in(1) == "di, ed"
+    expect comparison().json_at("settings") == `[{"name":"TZ","left":["UTC"],"right":["CET"]}]`
+  })
+}
+
+test "a late upload keeps its environment and time too" {
+  with_builders(builders => {
+    builders.upload([:cy], "B", "EST")
+    builders.upload([:ann, :bo, :cy], "A", "UTC")
+    first = groups()
+    expect first.text_at("groups.0.builds.2.environment.TZ") == "UTC"
+    wait(1m)
+    builders.upload([:cy], "A", "CET")
+    expect groups().body == first.body
+  })
+}
+
+test "before agreement, sending a file again updates its environment and time" {
+  with_builders(builders => {
+    builders.upload([:ann], "A", "CET")
+    first_time = groups().text_at("groups.0.builds.0.uploaded_at")
+    wait(1m)
+    builders.upload([:ann], "A", "UTC")
+    second_time = groups().text_at("groups.0.builds.0.uploaded_at")
+    wait(1m)
+    builders.upload([:bo], "A")
+    expect groups().text_at("groups.0.builds.0.uploaded_at") == second_time
+    expect second_time > first_time
+    expect groups().text_at("groups.0.builds.0.environment.TZ") == "UTC"
+    expect builds_in(0) == "ann, bo"
+  })
+}
+
+// See the open question in NOTES.md.
+test "a late upload's settings are compared, until its builder is revoked" {
+  with_builders(builders => {
+    builders.upload([:ann, :bo], "A", "UTC")
+    builders.upload([:di, :ed], "B", "CET")
+    builders.upload([:cy], "A", "CET")
+    expect comparison().json_at("settings") == "[]"
+    revoke([:cy])
+    expect comparison().text_at("settings.0.name") == "TZ"
   })
 }

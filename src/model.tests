@@ -34,6 +34,8 @@ type Steps = List<Step> where it.size <= 10
 type Model {
   uploads: List<(Builder, File)> = [],
   late: List<Builder> = [],
+  sent: Int = 0,  // Each upload has its own number as its environment.
+  environments: Map<Builder, Int> = Map(),
   revoked: List<Builder> = [],
   rejected: List<File> = [],
 }
@@ -68,11 +70,16 @@ fn Model.status(self) -> Str {
 // Returns the HTTP status, as `settle` does.
 fn Model.upload(edit self, builder: Builder, file: File) -> Int {
   if @revoked.has(builder) { return 401 }
-  if @uploads.has((builder, file)) { return 200 }
+  if @uploads.has((builder, file)) {
+    if not @agreed().has(file) { @environments[builder] = @sent }
+    return 200
+  }
+
   @withdraw(builder)
   if @uploads.any(upload => upload.0 == builder) { return 409 }
   if @agreed().has(file) { @late.push(builder) }
   @uploads.push((builder, file))
+  @environments[builder] = @sent
   200
 }
 
@@ -92,10 +99,13 @@ fn Model.settle(edit self, chosen: File, rejected: [File]) -> Int {
   200
 }
 
+fn environment(number: Int) -> Text { json.object().put("upload", "{number}").finish() }
+
 fn take_step(edit model: Model, clients: [TestClient], step: Step) {
   match step {
     :upload(builder, file) => {
-      reply = scenes.upload(clients[Int(builder)], file.contents)
+      model.sent += 1
+      reply = scenes.upload(clients[Int(builder)], file.contents, environment(model.sent))
       expect reply.status() == model.upload(builder, file)
       if reply.status() == 200 {
         expect reply.body == anonymous().get("/releases/1.0").json_at("platforms.0")
@@ -183,6 +193,8 @@ fn expect_groups(model: Model) {
       build = "{group}.builds.{at}"
       expect groups.text_at("{build}.builder") == builder.name
       expect groups.json_at("{build}.is_late") == "{model.late.has(builder)}"
+      expect groups.json_at("{build}.environment")
+        == model.environments.get(builder).map(environment)
     }
   }
 }

@@ -302,6 +302,17 @@ pub State is saved_state.Stored {
     kept_late_stays = tx.keeps_rule("a late vote stays until its builder is revoked", late_stays)
     proved require kept_late_stays
 
+    same_build = builds.all_changes(before.builds, ((version, platform, builder), was, now) => {
+      if was is none { return true }
+      earlier = before.tallies.get((version, platform)) else return true
+      tally = tallies.get((version, platform)) else return true
+      not earlier.is_bound(builder)
+        or (now is none and tally.votes.all(vote => vote.builder != builder))
+    })
+
+    kept_same_build = tx.keeps_rule("an agreed vote keeps its environment and time", same_build)
+    proved require kept_same_build
+
     settled = tallies.all_changes(before.tallies, (_, was, now) => {
       by_maintainer or was?.settlement == now?.settlement
     })

@@ -16,6 +16,7 @@ fn sample() -> State {
   cast(edit state, "a3", "a", "x")  // This one is late.
   cast(edit state, "e1", "e", "z")
   add_candidate(edit state, "x", "x")
+  for name in ["b2", "a3", "e1"] { describe(edit state, name) }
   state
 }
 
@@ -104,8 +105,8 @@ test "a builder withdraws only its own vote" {
     == "a builder withdraws only its own vote"
 }
 
-fn describe(edit state: State, builder: Str) {
-  build = Build { environment: Map.of_pairs([("cc", "gcc")]), uploaded_at: Moment.epoch() }
+fn describe(edit state: State, builder: Str, cc: Str = "gcc", after: Duration = 0s) {
+  build = Build { environment: Map.of_pairs([("cc", cc)]), uploaded_at: Moment.epoch() + after }
   state.builds.put(("1.0", "linux", builder), build)
 }
 
@@ -114,6 +115,16 @@ test "a builder describes only its own build" {
   expect as_builder("a1", state => describe(edit state, "a1")) is none
   expect as_builder("b1", state => describe(edit state, "a1")) == rule
   expect as_maintainer(state => describe(edit state, "a1")) == rule
+}
+
+test "an agreed vote keeps its environment and time" {
+  rule = "an agreed vote keeps its environment and time"
+  expect as_builder("e1", state => describe(edit state, "e1", "clang", 1s)) is none
+  for name in ["b2", "a3"] {
+    expect as_builder(name, state => describe(edit state, name, "clang")) == rule
+    expect as_builder(name, state => describe(edit state, name, after: 1s)) == rule
+    expect as_maintainer(state => state.builds.remove(("1.0", "linux", name))) == rule
+  }
 }
 
 fn add_candidate(edit state: State, key: Str, sha256: Str, size: Size = 1) {

@@ -139,11 +139,17 @@ pub fn record(
     state.tallies.row(target) is some(tally) and result == releases.platform_view(target.1, tally)
   }
 
-  claim if succeeds { state.builds.row((target.0, target.1, builder)) == build }
+  // Sending an agreed file again can't rewrite the evidence. Any other upload's build is saved.
+  claim if succeeds and (old state).tallies.row(target) is some(tally) {
+    key = (target.0, target.1, builder)
+    state.builds.row(key)
+      == if tally.is_bound(builder) { (old state).builds.row(key) } else { build }
+  }
 
   (version, platform) = target
   registered = state.builders.get(builder) else panic("a builder is never removed")
   var tally = error.found(state.tallies.get(target))
+  was_bound = tally.is_bound(builder)
   if not tally.cast(Vote { builder, organization: registered.organization, file: file.sha256 }) {
     fail already_agreed()
   }
@@ -155,7 +161,7 @@ pub fn record(
     })
   }
 
-  state.builds.put((version, platform, builder), build)
+  if not was_bound { state.builds.put((version, platform, builder), build) }
   state.save_tally(target, tally)
   releases.platform_view(platform, tally)
 }
