@@ -214,3 +214,16 @@ test "a late upload's settings are compared, until its builder is revoked" {
     expect comparison().text_at("settings.0.name") == "TZ"
   })
 }
+
+// The last version without late uploads wrote this, apart from the padding that's cut off. Ann, Bo
+// and Cy uploaded A, Ann uploaded it again, and Cy was revoked. So Ann's build has the latest time.
+const old_data = embed "../test/before-late-uploads/"
+
+test "uploads that an earlier version stored follow the same rules" {
+  scenes.with_server_on(old_data, () => {
+    expect builds_in(0) == "ann, bo, cy (late)"
+    revoke([:cy])
+    expect platform("builds") == "2" and builds_in(0) == "ann, bo"
+    expect scenes.downloaded().body == "A"
+  })
+}

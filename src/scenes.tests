@@ -8,8 +8,16 @@ import ./main
 
 const maintainer_token = "a-long-token-for-the-tests"
 
-pub fn with_server(scene: fn()) {
-  scenarios.run(main.main, settings: ["MAINTAINER_TOKENS=mia:{maintainer_token}"], scene)
+pub fn with_server(scene: fn()) { with_server_on([], scene) }
+
+// The disk starts with these files, each a path and its contents.
+pub fn with_server_on(files: [(Str, [u8])], scene: fn()) {
+  scenarios.run(
+    main.main,
+    settings: ["MAINTAINER_TOKENS=mia:{maintainer_token}"],
+    files: files,
+    scene,
+  )
 }
 
 pub fn maintainer() -> TestClient {

@@ -1,0 +1,2 @@
+
+2081427202 3940 14 2 2086
