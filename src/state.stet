@@ -279,33 +279,25 @@ pub State is saved_state.Stored {
     kept_own_builds = tx.keeps_rule("a builder describes only its own build", own_builds)
     proved require kept_own_builds
 
-    // Tally's methods are proved to keep this. The rule stops a route from replacing the whole row.
+    // A vote for an agreed file can go only if it's late, and its builder has been revoked.
     lasts = tallies.all_changes(before.tallies, ((version, _), was, now) => {
       earlier = was else return true
       tally = now else return not releases.has(version)
-      tally.required == earlier.required
-        and earlier.votes.all(vote => tally.votes.has(vote) or not earlier.made_agreement(vote))
+      tally.required == earlier.required and earlier.votes.all(vote => {
+        if tally.votes.has(vote) or not earlier.is_agreed(vote.file) { return true }
+        earlier.is_late(vote)
+          and builders.get(vote.builder) is some(builder)
+          and builder.token_hash is none
+      })
     })
 
     kept_lasts = tx.keeps_rule("agreement lasts as long as its release", lasts)
     proved require kept_lasts
 
-    late_stays = tallies.all_changes(before.tallies, (_, was, now) => {
-      (some(earlier), some(tally)) = (was, now) else return true
-      earlier.votes.all(vote => {
-        tally.votes.has(vote)
-          or not earlier.is_late(vote)
-          or (builders.get(vote.builder) is some(builder) and builder.token_hash is none)
-      })
-    })
-
-    kept_late_stays = tx.keeps_rule("a late vote stays until its builder is revoked", late_stays)
-    proved require kept_late_stays
-
     same_build = builds.all_changes(before.builds, ((version, platform, builder), was, now) => {
       if was is none { return true }
-      earlier = before.tallies.get((version, platform)) else return true
       tally = tallies.get((version, platform)) else return true
+      earlier = before.tallies.get((version, platform)) else return true
       not earlier.is_bound(builder)
         or (now is none and tally.votes.all(vote => vote.builder != builder))
     })

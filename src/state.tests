@@ -179,7 +179,7 @@ test "not even revoking a builder takes a vote that made an agreement" {
 }
 
 test "a late vote stays until its builder is revoked" {
-  rule = "a late vote stays until its builder is revoked"
+  rule = "agreement lasts as long as its release"
   expect as_builder("a3", state => state.withdraw_uploads("a3")) == rule
   expect as_maintainer(state => state.withdraw_uploads("a3")) == rule
   expect as_maintainer(state => revoke(edit state, "a3")) is none
