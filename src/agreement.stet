@@ -49,6 +49,7 @@ pub fn Tally.new(required: Required) -> Tally { Tally { required } }
 pub fn Tally.organizations(self, file: Str) -> List<Text> { organizations_in(@votes, file) }
 
 fn organizations_in(votes: [Vote], file: Str) -> List<Text> {
+  claim result == joined(votes, file)
   claim result.all_distinct(name => name)
   claim every name in result {
     any vote in votes { vote.file == file and vote.organization == name }
@@ -66,6 +67,13 @@ fn organizations_in(votes: [Vote], file: Str) -> List<Text> {
   names
 }
 
+// A file's organizations, in the order that they joined.
+spec fn joined(votes: [Vote], file: Str) -> [Text] {
+  last = votes.last() else return []
+  earlier = joined(votes[..votes.size - 1], file)
+  if last.file == file and not earlier.has(last.organization) { earlier + [last.organization] } else { earlier }
+}
+
 pub fn Tally.is_agreed(self, file: Str) -> Bool {
   // No organization can get a file through by itself.
   claim if result {
@@ -81,6 +89,11 @@ pub fn Tally.is_agreed(self, file: Str) -> Bool {
 
 // The votes for a file that were cast after it had reached agreement.
 pub fn Tally.late_votes(self, file: Str) -> List<Vote> {
+  claim every vote in result { vote.file == file and @votes.has(vote) }
+  claim every at in 0..@votes.size {
+    result.has(@votes[at]) == (@votes[at].file == file and at >= @late_from(file))
+  }
+
   @votes[@late_from(file)..].filter(vote => vote.file == file)
 }
 
@@ -93,8 +106,16 @@ pub fn Tally.made_agreement(self, vote: Vote) -> Bool {
 
 // The position after the vote that completed a file's agreement, or the end if none has.
 fn Tally.late_from(self, file: Str) -> Int {
+  claim 0 <= result <= @votes.size
+  claim every at in 0..result { organizations_in(@votes[..at], file).size < @required }
+  claim organizations_in(@votes[..result], file).size <= @required
+  claim result == @votes.size or organizations_in(@votes[..result], file).size == @required
+
   var names = List<Text>()
   for at, vote in @votes {
+    invariant names == joined(@votes[..at], file) and names.size <= @required
+    invariant every earlier in 0..at { joined(@votes[..earlier], file).size < @required }
+
     if names.size == @required { return at }
     if vote.file == file { names.push_unique(vote.organization) }
   }
@@ -104,6 +125,12 @@ fn Tally.late_from(self, file: Str) -> Int {
 
 // The organizations whose votes for a file are all late.
 pub fn Tally.late_organizations(self, file: Str) -> List<Text> {
+  claim every name: Text {
+    result.has(name) == (@organizations(file).has(name) and every vote in @votes {
+      if vote.file == file and vote.organization == name { @is_late(vote) }
+    })
+  }
+
   on_time = organizations_in(@votes[..@late_from(file)], file)
   @organizations(file).filter(name => not on_time.has(name))
 }
@@ -206,7 +233,8 @@ pub fn Tally.withdraw(edit self, builder: Str) {
   if @votes.any(vote => vote.builder == builder and @made_agreement(vote)) { return }
   @votes.retain(vote => vote.builder != builder)
   if @settlement is some(ruling) {
-    proof support_lasts(old @votes, @votes, ruling.chosen)
+    proof on_time_votes_agree(old self, ruling.chosen)
+    proof support_lasts((old @votes)[..(old self).late_from(ruling.chosen)], @votes, ruling.chosen)
   }
 
   proof outcome_lasts(old self, self)
@@ -268,15 +296,18 @@ proof fn support_lasts(before: [Vote], after: [Vote], file: Str) {
 
 proof fn agreement_lasts(before: Tally, after: Tally, file: Str) {
   require after.required == before.required
-  require every vote in before.votes { not before.is_agreed(vote.file) or after.votes.has(vote) }
+  require every vote in before.votes { not before.made_agreement(vote) or after.votes.has(vote) }
   claim if before.is_agreed(file) { after.is_agreed(file) }
 
-  if before.is_agreed(file) { support_lasts(before.votes, after.votes, file) }
+  if before.is_agreed(file) {
+    on_time_votes_agree(before, file)
+    support_lasts(before.votes[..before.late_from(file)], after.votes, file)
+  }
 }
 
 proof fn outcome_lasts(before: Tally, after: Tally) {
   require after.required == before.required and after.settlement == before.settlement
-  require every vote in before.votes { not before.is_agreed(vote.file) or after.votes.has(vote) }
+  require every vote in before.votes { not before.made_agreement(vote) or after.votes.has(vote) }
   claim before.status() is :pending
     or after.status() is :disputed
     or after.status() == before.status()
@@ -285,5 +316,25 @@ proof fn outcome_lasts(before: Tally, after: Tally) {
     if before.is_agreed(vote.file) { after.is_agreed(vote.file) }
   } by {
     agreement_lasts(before, after, vote.file)
+  }
+}
+
+proof fn on_time_votes_agree(tally: Tally, file: Str) {
+  require tally.is_agreed(file)
+  claim organizations_in(tally.votes[..tally.late_from(file)], file).size == tally.required
+  claim every vote in tally.votes[..tally.late_from(file)] {
+    if vote.file == file { tally.made_agreement(vote) }
+  }
+}
+
+// A vote is late exactly if the votes before it had already brought its file to agreement.
+pub proof fn late_follows_agreement(tally: Tally, at: Int) {
+  require 0 <= at < tally.votes.size
+  claim tally.is_late(tally.votes[at])
+    == (organizations_in(tally.votes[..at], tally.votes[at].file).size >= tally.required)
+
+  file = tally.votes[at].file
+  if tally.late_from(file) <= at {
+    support_lasts(tally.votes[..tally.late_from(file)], tally.votes[..at], file)
   }
 }
