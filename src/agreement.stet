@@ -40,6 +40,8 @@ pub type Tally {
       if (old self).made_agreement(vote) { @votes.has(vote) }
     }
   }
+  // A vote never becomes late, or stops being late.
+  claim every method { @keeps_lateness_of(old self) }
 
 pub Tally is store.Row
 
@@ -71,7 +73,11 @@ fn organizations_in(votes: [Vote], file: Str) -> List<Text> {
 spec fn joined(votes: [Vote], file: Str) -> [Text] {
   last = votes.last() else return []
   earlier = joined(votes[..votes.size - 1], file)
-  if last.file == file and not earlier.has(last.organization) { earlier + [last.organization] } else { earlier }
+  if last.file == file and not earlier.has(last.organization) {
+    earlier + [last.organization]
+  } else {
+    earlier
+  }
 }
 
 pub fn Tally.is_agreed(self, file: Str) -> Bool {
@@ -126,12 +132,22 @@ fn Tally.late_from(self, file: Str) -> Int {
 // The organizations whose votes for a file are all late.
 pub fn Tally.late_organizations(self, file: Str) -> List<Text> {
   claim every name: Text {
-    result.has(name) == (@organizations(file).has(name) and every vote in @votes {
-      if vote.file == file and vote.organization == name { @is_late(vote) }
-    })
+    result.has(name)
+      == (@organizations(file).has(name) and every vote in @votes {
+        if vote.file == file and vote.organization == name { @is_late(vote) }
+      })
   }
 
+  // So an agreed file has exactly the required number that aren't late, and they're listed first.
+  claim @organizations(file) == @organizations(file).first_items(@required) + result
+
   on_time = organizations_in(@votes[..@late_from(file)], file)
+  proof joining_keeps_order(@votes, @late_from(file), file)
+  spec others = @organizations(file)[on_time.size..]
+  prove @organizations(file) == on_time + others
+  proof filter_join(on_time, others, name => not on_time.has(name))
+  proof filter_none(on_time, name => not on_time.has(name))
+  proof filter_all(others, name => not on_time.has(name))
   @organizations(file).filter(name => not on_time.has(name))
 }
 
@@ -208,6 +224,9 @@ pub fn Tally.cast(edit self, vote: Vote) -> Bool {
   claim every other in @votes { other == vote or (old @votes).has(other) }
   claim every other in old @votes { @votes.has(other) or not (old self).is_agreed(other.file) }
   claim @keeps_outcome_of(old self)
+  claim if result and not (old @votes).has(vote) {
+    @is_late(vote) == (old self).is_agreed(vote.file)
+  }
 
   if @votes.has(vote) { return true }
   if @is_bound(vote.builder) { return false }
@@ -218,6 +237,7 @@ pub fn Tally.cast(edit self, vote: Vote) -> Bool {
   }
 
   proof outcome_lasts(old self, self)
+  proof lateness_after_cast(old self, self, vote)
   true
 }
 
@@ -228,7 +248,7 @@ pub fn Tally.withdraw(edit self, builder: Str) {
     @votes.has(vote) == (vote.builder != builder or (old self).made_agreement(vote))
   }
 
-  claim @keeps_outcome_of(old self)
+  claim @status() == (old self).status()
 
   if @votes.any(vote => vote.builder == builder and @made_agreement(vote)) { return }
   @votes.retain(vote => vote.builder != builder)
@@ -237,7 +257,8 @@ pub fn Tally.withdraw(edit self, builder: Str) {
     proof support_lasts((old @votes)[..(old self).late_from(ruling.chosen)], @votes, ruling.chosen)
   }
 
-  proof outcome_lasts(old self, self)
+  proof status_stays(old self, self)
+  proof lateness_lasts(old self, self, builder)
 }
 
 // The builder's vote is for a file that has reached agreement.
@@ -248,6 +269,12 @@ pub fn Tally.is_bound(self, builder: Str) -> Bool {
 // Only a maintainer ends a dispute, or puts another file in a confirmed one's place.
 spec fn Tally.keeps_outcome_of(self, before: Tally) -> Bool {
   before.status() is :pending or @status() is :disputed or @status() == before.status()
+}
+
+pub spec fn Tally.keeps_lateness_of(self, before: Tally) -> Bool {
+  every vote in @votes {
+    if before.votes.has(vote) { @is_late(vote) == before.is_late(vote) }
+  }
 }
 
 // This chooses one of several agreed files, and rejects just the others.
@@ -337,4 +364,79 @@ pub proof fn late_follows_agreement(tally: Tally, at: Int) {
   if tally.late_from(file) <= at {
     support_lasts(tally.votes[..tally.late_from(file)], tally.votes[..at], file)
   }
+}
+
+proof fn joining_keeps_order(votes: [Vote], count: Int, file: Str) {
+  require 0 <= count <= votes.size
+  claim joined(votes[..count], file).is_prefix_of(joined(votes, file))
+
+  if count < votes.size { joining_keeps_order(votes[..votes.size - 1], count, file) }
+}
+
+pub proof fn status_stays(before: Tally, after: Tally) {
+  require after.required == before.required and after.settlement == before.settlement
+  require every vote in before.votes { not before.made_agreement(vote) or after.votes.has(vote) }
+  require every vote in after.votes { before.votes.has(vote) }
+  claim after.status() == before.status()
+
+  prove every file: Text { after.is_agreed(file) == before.is_agreed(file) } by {
+    agreement_lasts(before, after, file)
+    support_lasts(after.votes, before.votes, file)
+  }
+
+  outcome_lasts(before, after)
+  prove if before.status() is :confirmed(file) { after.may_offer(file) }
+}
+
+// Taking out a vote that made no agreement doesn't change which of the others are late.
+proof fn lateness_lasts(before: Tally, after: Tally, builder: Str) {
+  require after.required == before.required
+  require every vote in before.votes { vote.builder != builder or not before.made_agreement(vote) }
+  require before.votes.filter(vote => vote.builder != builder).is_prefix_of(after.votes)
+  claim every vote in before.votes {
+    if vote.builder != builder { after.is_late(vote) == before.is_late(vote) }
+  }
+
+  prove every at in 0..before.votes.size {
+    if before.votes[at].builder != builder {
+      after.is_late(before.votes[at]) == before.is_late(before.votes[at])
+    }
+  } by {
+    if before.votes[at].builder != builder {
+      file = before.votes[at].file
+      ahead = before.votes[..at].filter(vote => vote.builder != builder)
+      others_keep_order(before.votes, at, builder)
+      prove after.votes[..ahead.size] == ahead and after.votes[ahead.size] == before.votes[at]
+      late_follows_agreement(before, at)
+      late_follows_agreement(after, ahead.size)
+      support_lasts(after.votes[..ahead.size], before.votes[..at], file)
+      if before.is_late(before.votes[at]) {
+        support_lasts(before.votes[..at], before.votes, file)
+        on_time_votes_agree(before, file)
+        support_lasts(before.votes[..before.late_from(file)], after.votes[..ahead.size], file)
+      }
+    }
+  }
+}
+
+proof fn others_keep_order(votes: [Vote], at: Int, builder: Str) {
+  require 0 <= at < votes.size and votes[at].builder != builder
+  claim (votes[..at].filter(vote => vote.builder != builder) + [votes[at]]).is_prefix_of(
+    votes.filter(vote => vote.builder != builder)
+  )
+
+  filter_join(votes[..at + 1], votes[at + 1..], vote => vote.builder != builder)
+}
+
+proof fn lateness_after_cast(before: Tally, after: Tally, cast: Vote) {
+  require after.required == before.required and not before.is_bound(cast.builder)
+  require not before.votes.has(cast)
+  require after.votes == before.votes.filter(vote => vote.builder != cast.builder) + [cast]
+  claim after.keeps_lateness_of(before) and after.is_late(cast) == before.is_agreed(cast.file)
+
+  lateness_lasts(before, after, cast.builder)
+  last = after.votes.size - 1
+  late_follows_agreement(after, last)
+  support_lasts(after.votes[..last], before.votes, cast.file)
+  if before.is_agreed(cast.file) { support_lasts(before.votes, after.votes[..last], cast.file) }
 }

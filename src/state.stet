@@ -169,6 +169,16 @@ pub fn State.save_tally(edit self, target: Target, tally: Tally) {
 // Withdraws each of a builder's uploads that's late, or whose file hasn't reached agreement.
 pub fn State.withdraw_uploads(edit self, builder: Str) {
   claim every target: Target { @has_withdrawn(builder, target, old self) }
+  claim every target: Target {
+    if (old @tallies).row(target) is some(earlier) and @tallies.row(target) is some(tally) {
+      tally.status() == earlier.status()
+    }
+  } by {
+    if (old @tallies).row(target) is some(earlier) and @tallies.row(target) is some(tally) {
+      agreement.status_stays(earlier, tally)
+    }
+  }
+
   claim if (old self).is_whole() { @is_whole() }
   claim every key: KeyInTarget {
     @candidates.row(key) is none or @candidates.row(key) == (old @candidates).row(key)
@@ -336,6 +346,13 @@ pub State is saved_state.Stored {
 
     if not tx.skips_proof {
       proved require if before.is_whole() { after.is_whole() }
+
+      // A route that reordered the votes could make one late, and then withdraw it.
+      proved require every target: Target {
+        if before.tallies.row(target) is some(earlier) and tallies.row(target) is some(tally) {
+          tally.keeps_lateness_of(earlier)
+        }
+      }
     }
   }
 }
