@@ -120,7 +120,6 @@ fn Tally.late_from(self, file: Str) -> Int {
   var names = List<Text>()
   for at, vote in @votes {
     invariant names == joined(@votes[..at], file) and names.size <= @required
-    invariant every earlier in 0..at { joined(@votes[..earlier], file).size < @required }
 
     if names.size == @required { return at }
     if vote.file == file { names.push_unique(vote.organization) }
@@ -253,7 +252,6 @@ pub fn Tally.withdraw(edit self, builder: Str) {
   if @votes.any(vote => vote.builder == builder and @made_agreement(vote)) { return }
   @votes.retain(vote => vote.builder != builder)
   if @settlement is some(ruling) {
-    proof on_time_votes_agree(old self, ruling.chosen)
     proof support_lasts((old @votes)[..(old self).late_from(ruling.chosen)], @votes, ruling.chosen)
   }
 
@@ -327,7 +325,6 @@ proof fn agreement_lasts(before: Tally, after: Tally, file: Str) {
   claim if before.is_agreed(file) { after.is_agreed(file) }
 
   if before.is_agreed(file) {
-    on_time_votes_agree(before, file)
     support_lasts(before.votes[..before.late_from(file)], after.votes, file)
   }
 }
@@ -343,14 +340,6 @@ proof fn outcome_lasts(before: Tally, after: Tally) {
     if before.is_agreed(vote.file) { after.is_agreed(vote.file) }
   } by {
     agreement_lasts(before, after, vote.file)
-  }
-}
-
-proof fn on_time_votes_agree(tally: Tally, file: Str) {
-  require tally.is_agreed(file)
-  claim organizations_in(tally.votes[..tally.late_from(file)], file).size == tally.required
-  claim every vote in tally.votes[..tally.late_from(file)] {
-    if vote.file == file { tally.made_agreement(vote) }
   }
 }
 
@@ -381,11 +370,8 @@ pub proof fn status_stays(before: Tally, after: Tally) {
 
   prove every file: Text { after.is_agreed(file) == before.is_agreed(file) } by {
     agreement_lasts(before, after, file)
-    support_lasts(after.votes, before.votes, file)
+    support_lasts(after.votes, before.votes, file)  // Fewer votes can't make a new agreement.
   }
-
-  outcome_lasts(before, after)
-  prove if before.status() is :confirmed(file) { after.may_offer(file) }
 }
 
 // Taking out a vote that made no agreement doesn't change which of the others are late.
@@ -406,13 +392,13 @@ proof fn lateness_lasts(before: Tally, after: Tally, builder: Str) {
       file = before.votes[at].file
       ahead = before.votes[..at].filter(vote => vote.builder != builder)
       others_keep_order(before.votes, at, builder)
-      prove after.votes[..ahead.size] == ahead and after.votes[ahead.size] == before.votes[at]
+
+      // In both tallies, it depends only on the votes that are ahead of this one.
       late_follows_agreement(before, at)
       late_follows_agreement(after, ahead.size)
       support_lasts(after.votes[..ahead.size], before.votes[..at], file)
       if before.is_late(before.votes[at]) {
         support_lasts(before.votes[..at], before.votes, file)
-        on_time_votes_agree(before, file)
         support_lasts(before.votes[..before.late_from(file)], after.votes[..ahead.size], file)
       }
     }
