@@ -1,6 +1,6 @@
 #!/bin/sh
 # Revokes a builder that has uploaded for 30,000 platforms, each time with an environment of nearly
-# 16 KiB, through the built server.
+# 16 KiB, through the built server. Then it revokes one that has made 500 such uploads late.
 set -e
 
 maintainer=a-long-token-for-this-script
@@ -36,10 +36,20 @@ for version in $(seq 300); do
     --json "{\"version\":\"$version\",\"source\":\"s\",\"platforms\":[$platforms]}" >/dev/null
 done
 
-thief=$(call $maintainer /builders --json '{"name":"thief","organization":"acme"}' |
-  sed 's/.*"token":"\([^"]*\)".*/\1/')
-call "$thief" '/releases/[1-300]/p[1-100]/build' --parallel --parallel-max 100 --fail-early -X PUT \
-  -H 'content-type: multipart/form-data; boundary=b' --data-binary @form | has 30000 '"builds":1'
+# Registers a builder, which has an organization to itself, and uploads for that many releases.
+upload() {
+  builder=$(call $maintainer /builders --json "{\"name\":\"$1\",\"organization\":\"$1\"}" |
+    sed 's/.*"token":"\([^"]*\)".*/\1/')
+  call "$builder" "/releases/[1-$2]/p[1-100]/build" --parallel --parallel-max 100 --fail-early \
+    -X PUT -H 'content-type: multipart/form-data; boundary=b' --data-binary @form
+}
 
+upload thief 300 | has 30000 '"builds":1'
 call $maintainer /builders/thief -X DELETE
 call $maintainer '/releases/[1-300]' | has 30000 '"builds":0'
+
+upload ann 5 | has 500 '"pending"'
+upload bo 5 | has 500 '"late_organizations":\[\]'
+upload copier 5 | has 500 '"late_organizations":\["copier"\]'
+call $maintainer /builders/copier -X DELETE
+call $maintainer '/releases/[1-5]' | has 500 '"confirmed","required":2,"builds":2'
