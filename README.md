@@ -44,13 +44,32 @@ Bo builds again, and then anyone can download the file:
     upload $BO 'built at 12:00' '{"cc":"gcc 13","TZ":"UTC"}'
     curl -f $URL/releases/1.0/linux/download
 
+## Late uploads
+Once a file is confirmed, anyone can download it, so uploading it no longer shows that one built it.
+An upload is *late* if its file had already reached the required agreement when the upload was
+counted, even if a dispute kept that file from being offered. An organization is late if all its
+uploads of that file are. Here the reply has `"late_organizations":["cygnus"]`:
+
+    upload $(register cy cygnus) 'built at 12:00' '{"cc":"gcc 13","TZ":"UTC"}'
+
+- **To judge a download,** go by the `organizations` that aren't in `late_organizations`. There are
+  always exactly `required` of them. The late ones may have built the file, or just copied it.
+- **Maintainers** also see `late_organizations` in each group and each side of a comparison, and
+  `is_late` on each build.
+- **A late upload still counts** in `organizations`, in `builds`, in the order of groups and in a
+  comparison's settings, and its builder can't replace it with another file.
+- **Revoking a builder** withdraws all its uploads, with their environments, except those that made
+  an agreement. If it was revoked before late uploads were told apart, revoke it again.
+- **Sending a file again** after it has reached agreement gets 200, but changes nothing. The build
+  keeps its environment and time, and doesn't become late.
+
 ## Routes
 Below, `…` is `/releases/:version/:platform`. An error is `{"error": code, "message": text}`. A list
 takes `limit` (up to 200), and `from`, which is the `next` of the page before.
 
 | Route | Who | What it does |
 |-|-|-|
-| `GET /releases`, `GET /releases/:version` | Anyone | Shows each platform as `pending`, `confirmed` or `disputed`, with a confirmed file's SHA-256 and organizations |
+| `GET /releases`, `GET /releases/:version` | Anyone | Shows each platform as `pending`, `confirmed` or `disputed`, with a confirmed file's SHA-256, organizations and late organizations |
 | `GET …/download` | Anyone | Sends the confirmed file, or else 409 `pending` or `disputed` |
 | `PUT …/build` | Builder | Takes a form with a `file`, and an `environment` that's a JSON object of strings |
 | `POST /builders` | Maintainer | Takes `{name, organization}`, and shows the builder's token, once |
@@ -73,11 +92,12 @@ unless it says so here.
   at least two, uploaded it, and a maintainer's settlement chose it over any other that has reached
   agreement.
 - A platform is pending only while no file has reached agreement, and disputed only if two have.
-- Whatever the route, an upload that has reached agreement stays until its release is deleted.
+- Whatever the route, an upload of an agreed file stays until its release is deleted, unless it's
+  late and its builder has been revoked.
 - Adding, replacing or withdrawing an upload never ends a dispute, or puts another file in a
   confirmed one's place.
-- Withdrawing a builder's uploads removes each that hasn't reached agreement, from every release, and
-  no other.
+- Withdrawing a builder's uploads removes each that's late or hasn't reached agreement, from every
+  release, and no other.
 - A settlement is recorded exactly when it chooses one of several agreed files and rejects just the
   others, and that file is then confirmed. Every dispute can be settled for any of its files.
 - An upload that has passed the other checks is recorded, unless its builder's earlier one, of
@@ -91,9 +111,23 @@ only if its bytes have the recorded SHA-256.
 unchanged, that revoking a builder withdraws its uploads, that deleting a release stops its
 downloads, and that a dispute cuts off a download in progress.
 
+### Late uploads (10, 11 and 12)
+**Proved,** given the same record:
+- A new upload is late exactly if its file had already reached agreement. No route makes an upload
+  late afterwards, or stops it being late.
+- An organization is late exactly if all its uploads of the file are. An agreed file has exactly the
+  required number that aren't, and they come first.
+- Withdrawing a builder's uploads changes no platform's status, nor which file is confirmed.
+- Whatever the route, an upload's environment and time don't change once its file has reached
+  agreement. Before that, recording it again saves the new ones.
+
+**Only tested:** that replies show those uploads and organizations as late, and that an earlier
+version's store gives the right ones. If that version let a builder overwrite an environment or a
+time, the first one is lost.
+
 ### Files that aren't confirmed (3)
 Anyone may see a platform's status and its number of builds, and a confirmed file with its
-organizations and its settlement's author, time and reason.
+organizations, which of them are late, and its settlement's author, time and reason.
 
 **Proved:**
 - A release's reply, the platforms in the list of releases, and a download's choice or refusal depend
@@ -106,7 +140,7 @@ organizations and its settlement's author, time and reason.
 Those tests run the server twice, with different secrets, and compare what outsiders are sent.
 
 **Not hidden:** a builder that uploads the very same file as another can tell so from the time that
-it takes, or from its quota. See the open question in NOTES.md.
+it takes, or from its quota. It has the whole file already.
 
 ### Who may change what (5)
 **Proved** for every route and for the cleanup, and checked again at each change:
@@ -148,7 +182,8 @@ range; the nearby text; and the settings' values and order.
 ### The whole server
 src/model.tests compares it with a plain list of uploads, over drawn steps. test/largest.sh runs
 256 MiB files through the built server, and test/many-uploads.sh revokes a builder with 30,000
-uploads. slow/slow-machine.sh, which is run by hand, repeats the first under valgrind.
+uploads, and one with 500 late ones. slow/slow-machine.sh, which is run by hand, repeats the first
+under valgrind.
 
 **Trusted:** Stet's store; that the organizations that maintainers register are really independent;
 and that builders really build the source, and describe their environments truthfully.
