@@ -1,11 +1,10 @@
 # Notes
 
 ## Open questions
-- **Should a comparison's settings leave out late uploads?** Today they count, like any build in a
-  group. So a builder that has one of two disputed files, and hasn't uploaded either yet, can upload
-  it with the other group's TZ, and the comparison then no longer reports TZ. Its build is marked as
-  late, and revoking it brings the setting back. Leaving them out would prevent that, but would also
-  ignore an honest late build which shows that a setting isn't the cause.
+- **Should `packaging_only` be true when what differs could change what's installed?** It follows the
+  ticket, so it's true whenever the entries' details and order match. But a tar's extended attributes
+  and device numbers aren't among those details, and nor is a program in front of a zip. So it
+  doesn't show that the difference is harmless, and README.md says so.
 
 ## Rules that must always hold
 1. I can only download a file that the required number of organizations, and at least two, each
@@ -17,7 +16,8 @@
 5. Only a maintainer registers builders, declares releases and settles disputes, and a builder
    uploads only in its own name.
 6. An upload or a settlement that was acknowledged survives a crash.
-7. A comparison leaves out no byte that differs, and no setting that separates the two groups.
+7. A comparison leaves out no byte that differs, and no setting that separates the two groups'
+   uploads that aren't late.
 8. By moving `from`, I can see every byte of every range, in either file.
 9. A side of a range that has any bytes never starts before `from`, and no side reaches outside its
    file.
@@ -27,6 +27,12 @@
     aren't late.
 12. The uploads that made an agreement stay, with the environments and times that they had then,
     until their release is deleted.
+13. A listing of two archives leaves out no entry that differs or that only one has, and lists none
+    that's the same.
+14. Archives agree only byte for byte, and nobody but a maintainer sees inside one that isn't
+    confirmed.
+15. However an archive was made, one comparison of it can't stop the server, hold up other requests,
+    take more than 256 MB of memory, or leave files behind.
 
 ## Other rules
 - Names of builders, organizations and platforms are 1 to 100 lower-case letters, digits or `._+-`,
@@ -72,3 +78,17 @@
   beyond that file's end.
 - A setting that a builder left out has the value null. Separating settings with the fewest values
   come first, since one that varies within a group is a less likely cause.
+- A comparison's settings leave out late uploads, on both routes. Groups still list their environments.
+- Both archives are read to their ends before anything is shown, so a refusal of either comes before
+  `no_entry`. An empty `entry=` asks for the entry whose name is empty.
+- A tar has to end with two blocks of zeros, and zeros alone are a tar with no entries. What follows
+  the end is packaging, unless it has another tar header, which makes the archive unreadable.
+- A gzipped tar may have several gzip members, and zeros after the last.
+- Long names and pax headers aren't entries. An entry's own pax header outranks a global one, which
+  outranks a GNU long name. Fractions of a second are rounded down.
+- An owner's user and group are compared byte for byte. Bytes that aren't UTF-8 show as U+FFFD.
+- A zip's central directory says which entries it has, and in what order. It's unreadable if an
+  entry's own header contradicts that, if entries overlap, or if it uses ZIP64's sizes or end record.
+  A script or a program in front of a zip is packaging.
+- A zip's entry has a mode, or is a symlink, only if it records Unix attributes. Its DOS time is
+  shown as it's stored, even if there's no such date.
