@@ -56,8 +56,9 @@ uploads of that file are. Here the reply has `"late_organizations":["cygnus"]`:
   always exactly `required` of them. The late ones may have built the file, or just copied it.
 - **Maintainers** also see `late_organizations` in each group and each side of a comparison, and
   `is_late` on each build.
-- **A late upload still counts** in `organizations`, in `builds`, in the order of groups and in a
-  comparison's settings, and its builder can't replace it with another file.
+- **A late upload still counts** in `organizations`, in `builds` and in the order of groups, and its
+  builder can't replace it with another file. A comparison's `settings` leave it out, since it doesn't
+  show how the file was built.
 - **Revoking a builder** withdraws all its uploads, with their environments, except those that made
   an agreement. If it was revoked before late uploads were told apart, revoke it again.
 - **Sending a file again** after it has reached agreement gets 200, but changes nothing. The build

@@ -203,13 +203,13 @@ test "before agreement, sending a file again updates its environment and time" {
   })
 }
 
-// See the open question in NOTES.md.
-test "a late upload's settings are compared, until its builder is revoked" {
+test "a late upload can't hide a setting, though its group lists its environment" {
   with_builders(builders => {
     builders.upload([:ann, :bo], "A", "UTC")
     builders.upload([:di, :ed], "B", "CET")
     builders.upload([:cy], "A", "CET")
-    expect comparison().json_at("settings") == "[]"
+    expect comparison().json_at("settings") == `[{"name":"TZ","left":["UTC"],"right":["CET"]}]`
+    expect groups().text_at("groups.0.builds.2.environment.TZ") == "CET"
     revoke([:cy])
     expect comparison().text_at("settings.0.name") == "TZ"
   })

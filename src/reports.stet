@@ -159,7 +159,11 @@ fn pick(groups: [Group], named: Str?, other_side: Str?) -> Group {
   )
 }
 
-fn Group.environments(self) -> List<Environment> { @builds.map(build => copy build.environment) }
+// A late upload may be a copy, so it doesn't show how the file was built. A group's first upload is
+// never late.
+fn Group.environments(self) -> List<Environment> {
+  @builds.filter(build => not build.is_late).map(build => copy build.environment)
+}
 
 fn Group.summary(self) -> Compared {
   Compared {
