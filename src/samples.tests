@@ -13,3 +13,54 @@ pub fn noise(size: Size) -> List<u8> {
   var rng = random.new(1)
   List.filled_by(size, _ => u8(rng.below(16)))
 }
+
+// An entry to put in an archive.
+pub data Item {
+  name: Text,
+  content: List<u8> = [],
+  typeflag: u8 = '0',
+  target: Text = "",
+  mode: Int = 0o644,
+  user: Text = "root",
+  mtime: Int = 1_700_000_000,
+}
+
+pub fn item(name: Str, content: [u8]) -> Item { Item { name, content } }
+
+// The entries of a small release.
+pub fn app(run: [u8] = "built at 12:00") -> List<Item> {
+  [item("app/run", run), item("app/README", "hello")]
+}
+
+pub fn patched(bytes: [u8], at: Int, patch: [u8]) -> List<u8> {
+  concat([bytes[..at], patch, bytes[at + patch.size..]])
+}
+
+// Changes a tar's first header, and mends its checksum.
+pub fn with_field(tar: [u8], at: Int, field: [u8]) -> List<u8> {
+  blank = patched(patched(tar, at, field), 148, " ".repeat(8))
+  patched(blank, 148, "{blank[..512].sum(byte => Int(byte)).to_radix(8, 6)}\0")
+}
+
+fn tar_entry(entry: Item) -> List<u8> {
+  var header = List.filled(512, u8(0))
+  fields: List<(Int, Text)> = [
+    (0, entry.name.first_bytes(100)),
+    (100, entry.mode.to_radix(8, 7)),
+    (108, "0000000"),
+    (116, "0000000"),
+    (124, entry.content.size.to_radix(8, 11)),
+    (136, entry.mtime.to_radix(8, 11)),
+    (157, entry.target),
+    (257, "ustar\000"),
+    (265, entry.user),
+    (297, "root"),
+  ]
+
+  for (at, text) in fields { header = patched(header, at, text) }
+  var bytes = with_field(header, 156, [entry.typeflag]) + entry.content
+  bytes.grow_to(bytes.size.round_up(512), 0)
+  bytes
+}
+
+pub fn tar_of(items: [Item]) -> List<u8> { concat([items.flat_map(tar_entry), [0; 1_024]]) }

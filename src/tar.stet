@@ -1,0 +1,168 @@
+// Reads the entries of a tar.
+import time
+import ./entries { Collector, Details, Entries, Entry, Kind, Owner }
+import ./stored_files { File }
+import ./unpacking { Packed, Reader, Refusal }
+
+pub const block_size = 512
+
+// Headers and padding have a limit of their own, so that they don't count against the contents'.
+const max_overhead_bytes = 512 << 20
+
+// Where a header has each field.
+table Field | start: Int | width: Int {
+  path      | 0          | 100
+  mode      | 100        | 8
+  uid       | 108        | 8
+  gid       | 116        | 8
+  size      | 124        | 12
+  mtime     | 136        | 12
+  checksum  | 148        | 8
+  typeflag  | 156        | 1
+  linkpath  | 157        | 100
+  magic     | 257        | 6
+  uname     | 265        | 32
+  gname     | 297        | 32
+  prefix    | 345        | 155
+}
+
+// `offset` is where it is in the tar.
+data Header { block: List<u8>, offset: Size } where block.size == block_size
+
+fn malformed() -> Refusal { :unreadable("has a malformed tar header") }
+
+// The bytes begin with a header whose checksum holds.
+pub fn is_header(bytes: [u8]) -> Bool {
+  has_magic(bytes)
+    and bytes.size >= block_size
+    and Header { block: bytes[..block_size], offset: 0 }.is_intact()
+}
+
+// A tar may be damaged, or have nothing but the zeros that end it.
+pub fn could_begin_with(bytes: [u8]) -> Bool { has_magic(bytes) or is_zero_block(bytes) }
+
+fn has_magic(bytes: [u8]) -> Bool {
+  bytes.slice(Field.magic.start, bytes.size) is some(rest) and rest.starts_with("ustar")
+}
+
+fn is_zero_block(bytes: [u8]) -> Bool { bytes == [u8(0); block_size] }
+
+pub fn read(file: File, packed: Packed) -> Entries {
+  var reader = Reader(file, packed), found = Collector()
+  while not is_zero_block(reader.peek(block_size)) {
+    header = Header { offset: reader.position(), block: reader.bytes(block_size) }
+    if not header.is_intact() { fail Refusal.unreadable("fails a checksum") }
+    found.add(header.name(), read_entry(header, edit reader, edit found, packed))
+    reader.skip(reader.position().round_up(block_size) - reader.position())
+    check_overhead(reader, found)
+  }
+
+  read_ending(edit reader, found)
+  found.finish()
+}
+
+fn check_overhead(reader: Reader, found: Collector) {
+  if reader.position() - found.content_bytes > max_overhead_bytes {
+    fail Refusal.too_large("has over 512 MiB of headers and padding")
+  }
+}
+
+fn read_entry(header: Header, edit reader: Reader, edit found: Collector, packed: Packed) -> Entry {
+  if header.typeflag() == 'S' { fail Refusal.unreadable("has a sparse file") }
+
+  var offset = reader.position()
+  content = match header.typeflag() {
+    '1' | '2' => {
+      offset = header.offset + Field.linkpath.start
+      found.link_content(header.text(:linkpath))
+    }
+    // No data follows a device, a directory or a pipe, whatever size its header gives.
+    '3'..='6' => found.read_content(edit reader, 0)
+    else => found.read_content(edit reader, Size.of(header.number(:size)) else fail malformed())
+  }
+
+  details = Details {
+    kind: kind_of(header.typeflag(), header.name()),
+    content,
+    mode: header.number(:mode) & 0o7777,
+    owner: Owner {
+      uid: header.number(:uid),
+      gid: header.number(:gid),
+      user: header.text(:uname),
+      group: header.text(:gname),
+    },
+    modified: utc_text(header.number(:mtime)),
+  }
+
+  Entry { details, packed, offset }
+}
+
+fn kind_of(typeflag: u8, name: [u8]) -> Kind {
+  match typeflag {
+    0 if name.ends_with("/") => :directory
+    0 | '0' | '7' => :file
+    '1' => :hardlink
+    '2' => :symlink
+    '5' | 'D' => :directory
+    else => :other
+  }
+}
+
+// A tar ends with two blocks of zeros. POSIX allows anything after those, but another header would
+// be an entry that some tools unpack, and that we'd leave out.
+fn read_ending(edit reader: Reader, found: Collector) {
+  has_headers = reader.position() > 0
+  reader.skip(block_size)
+  if not is_zero_block(reader.peek(block_size)) {
+    fail if has_headers { Refusal.unreadable("lacks a tar's ending") } else { :not_an_archive }
+  }
+
+  while not reader.is_at_end() {
+    block = reader.peek(block_size)
+    if not has_headers and not is_zero_block(block) { fail Refusal.not_an_archive }
+    if is_header(block) { fail Refusal.unreadable("has entries after its ending") }
+    reader.skip(block.size)
+    check_overhead(reader, found)
+  }
+}
+
+fn Header.bytes(self, field: Field) -> [u8] { @block[field.start..field.start + field.width] }
+fn Header.text(self, field: Field) -> [u8] { @bytes(field).cut(0).0 }
+fn Header.typeflag(self) -> u8 { @block[Field.typeflag.start] }
+fn Header.number(self, field: Field) -> Int { number_in(@bytes(field)) else fail malformed() }
+
+fn Header.name(self) -> List<u8> {
+  // GNU's magic ends with a space, and its headers keep other things where the prefix would be.
+  if @text(:magic) != "ustar".bytes or @text(:prefix).is_empty() { return @text(:path) }
+  concat([@text(:prefix), "/", @text(:path)])
+}
+
+// The checksum's own field counts as spaces. Some old programs add the bytes up as signed.
+fn Header.is_intact(self) -> Bool {
+  recorded = number_in(@bytes(:checksum)) else return false
+  sum = @block.sum(byte => Int(byte)) + @bytes(:checksum).sum(byte => Int(' ') - Int(byte))
+  recorded == sum or recorded == sum - 256 * @block.count(byte => byte >= 0x80)
+}
+
+// A number is in octal, or if its first bit is set, in two's complement.
+fn number_in(field: [u8]) -> Int? {
+  if field[0] < 0x80 {
+    digits = field.trim_start_chars(padding).cut(0).0.trim_end()
+    return if digits.is_empty() { 0 } else { digits.parse_digits(8) }
+  }
+
+  var number = Int(field[0] & 0x3f) - Int(field[0] & 0x40)
+  for byte in field[1..] { number = (try number.checked_mul(256)) + byte }
+  number
+}
+
+const padding = ascii_set(" \0")
+
+// A `time.Date` stops at the year 9999, but the calendar repeats every 400 years.
+const seconds_in_400_years = 146_097 * 86_400
+
+fn utc_text(seconds: Int) -> Text {
+  moment = Moment.from_seconds(seconds.floor_mod(seconds_in_400_years))
+  year = time.date(moment).year + 400 * seconds.floor_div(seconds_in_400_years)
+  "{year.zero_pad(4)}{time.format_ms(moment)[4..19]}"
+}

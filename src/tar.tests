@@ -1,0 +1,95 @@
+import settings
+import sha256
+import system { FakeDisk }
+import ./samples { app, item, patched, tar_of, with_field, Item }
+
+with Fs, Disk, FileInfo, FileControl = FakeDisk.new(),
+  settings.Given = settings.give(stored_files.Folder { path: "." })
+
+// Also expects each entry to say where its content is.
+fn entries_of(tar: [u8]) -> Entries {
+  found = read(samples.stored(tar), Packed { start: 0, end: tar.size })
+  for _, entry in found {
+    content = entry.details.content
+    expect sha256.sha256(tar[entry.offset..entry.offset + content.size]) == content.sha256
+  }
+
+  found
+}
+
+fn first_of(tar: [u8]) -> Details { entries_of(tar).value_at(0).details }
+
+test "an entry has its header's details" {
+  details = first_of(tar_of([Item { ..item("run", "hello"), mode: 0o104755, user: "ann" }]))
+  expect details.kind == :file and details.mode == 0o4755
+  expect details.content.size == 5 and details.content.sha256 == sha256.sha256("hello")
+  expect details.owner == Owner { uid: 0, gid: 0, user: "ann".bytes, group: "root".bytes }
+  expect details.modified == "2023-11-14T22:13:20"
+}
+
+test "a link's content is its target, and only a file's size counts" {
+  (typeflag, kind, size): (u8, Kind, Int) =
+    each(('1', :hardlink, 3), ('2', :symlink, 3), ('5', :directory, 0), ('6', :other, 0))
+  tar = with_field(
+    tar_of([Item { name: "a", typeflag, target: "lib" }] + app()),
+    124,
+    "00000001000",
+  )
+  expect entries_of(tar).size == 3
+  expect first_of(tar).kind == kind and first_of(tar).content.size == size
+}
+
+test "a name has a prefix, except in GNU's format" {
+  tar = with_field(tar_of(app()), 345, "opt")
+  expect entries_of(tar).key_at(0) == "opt/app/run"
+  expect entries_of(with_field(tar, 257, "ustar  \0")).key_at(0) == "app/run"
+}
+
+test number_in {
+  "0000644\0"                          => 0o644
+  "   644 \0"                          => 0o644
+  "\0\0\0\0"                           => 0
+  "0000648\0"                          => none
+  "-000001\0"                          => none
+  [0x80, 0, 1, 0]                      => 256
+  [0xff, 0xff, 0xff, 0xfe]             => -2
+  [0x80, 1, 0, 0, 0, 0, 0, 0, 0, 0, 0] => none
+}
+
+test utc_text {
+  -1              => "1969-12-31T23:59:59"
+  951_782_400     => "2000-02-29T00:00:00"
+  253_402_300_801 => "10000-01-01T00:00:01"
+  Int.max_value() => "292277026596-12-04T15:30:07"
+  Int.min_value() => "-292277022657-01-27T08:29:52"
+}
+
+test "a tar that's cut short is refused, even between entries" {
+  tar = tar_of(app())
+  for size in 256..tar.size by 256 { expect entries_of(tar[..size]) fails Refusal.unreadable(_) }
+}
+
+test "a damaged or sparse tar is refused" {
+  tar = tar_of(app())
+  damaged = each(
+    patched(tar, 1_024, "b"),
+    patched(tar, 1_024, [0; 512]),
+    with_field(tar, 124, "fourteen"),
+    with_field(tar, 124, [0xff; 12]),
+    with_field(tar, 156, "S"),
+  )
+
+  expect entries_of(damaged) fails Refusal.unreadable(_)
+}
+
+test "anything may follow the ending, except more entries" {
+  tar = tar_of(app())
+  expect entries_of(concat([tar, [0; 512], "signature"])).size == 2
+  expect entries_of(tar + tar_of([item("hidden", "")])) fails Refusal.unreadable(_)
+}
+
+test "zeros are an empty tar, unless something follows them" {
+  expect entries_of([0; 10_240]).is_empty()
+  expect entries_of([0; 512]) fails Refusal.not_an_archive
+  expect entries_of(concat([[0; 32_768], "CD001"])) fails Refusal.not_an_archive
+}
