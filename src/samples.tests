@@ -64,3 +64,19 @@ fn tar_entry(entry: Item) -> List<u8> {
 }
 
 pub fn tar_of(items: [Item]) -> List<u8> { concat([items.flat_map(tar_entry), [0; 1_024]]) }
+
+// GNU's way to give the next entry a long name, or with 'K', a long target.
+pub fn long_name(name: Str, typeflag: u8 = 'L') -> Item {
+  Item { name: "././@LongLink", content: concat([name, [0]]), typeflag }
+}
+
+// A pax header for the next entry, or with 'g', for all later ones. A record is like "path=app".
+pub fn pax(records: [Str], typeflag: u8 = 'x') -> Item {
+  lines = records.map(record => {
+    rest = " {record}\n"
+    digits = "{rest.size + "{rest.size}".size}".size
+    "{rest.size + digits}{rest}"
+  })
+
+  Item { name: "PaxHeader", content: lines.join("").into_bytes(), typeflag }
+}

@@ -1,4 +1,4 @@
-// Reads the entries of a tar.
+// Reads the entries of a tar, in the ustar, GNU or pax format.
 import time
 import ./entries { Collector, Details, Entries, Entry, Kind, Owner }
 import ./stored_files { File }
@@ -9,7 +9,10 @@ pub const block_size = 512
 // Headers and padding have a limit of their own, so that they don't count against the contents'.
 const max_overhead_bytes = 512 << 20
 
-// Where a header has each field.
+// A long name or a pax header is held in memory.
+const max_extension_bytes = 1 << 20
+
+// Where a header has each field. Those that a pax header can replace have its names for them.
 table Field | start: Int | width: Int {
   path      | 0          | 100
   mode      | 100        | 8
@@ -29,11 +32,24 @@ table Field | start: Int | width: Int {
 // `offset` is where it is in the tar.
 data Header { block: List<u8>, offset: Size } where block.size == block_size
 
+// A field's value, and where that is in the tar.
+data Value { bytes: List<u8>, offset: Size }
+
+// What earlier headers give in place of the next entry's fields. As in GNU tar, the first has
+// priority.
+type Extensions {
+  pax: Map<Field, Value> = Map(),
+  global_pax: Map<Field, Value> = Map(),
+  long_names: Map<Field, Value> = Map(),
+  awaits_entry: Bool = false,
+}
+
+fn sparse() -> Refusal { :unreadable("has a sparse file") }
 fn malformed() -> Refusal { :unreadable("has a malformed tar header") }
 
-// The bytes begin with a header whose checksum holds.
+// The bytes begin with a header whose checksum holds. GNU's volume label has no magic.
 pub fn is_header(bytes: [u8]) -> Bool {
-  has_magic(bytes)
+  (has_magic(bytes) or bytes.get(Field.typeflag.start) == 'V')
     and bytes.size >= block_size
     and Header { block: bytes[..block_size], offset: 0 }.is_intact()
 }
@@ -48,15 +64,23 @@ fn has_magic(bytes: [u8]) -> Bool {
 fn is_zero_block(bytes: [u8]) -> Bool { bytes == [u8(0); block_size] }
 
 pub fn read(file: File, packed: Packed) -> Entries {
-  var reader = Reader(file, packed), found = Collector()
+  var reader = Reader(file, packed), found = Collector(), extensions = Extensions {}
   while not is_zero_block(reader.peek(block_size)) {
     header = Header { offset: reader.position(), block: reader.bytes(block_size) }
     if not header.is_intact() { fail Refusal.unreadable("fails a checksum") }
-    found.add(header.name(), read_entry(header, edit reader, edit found, packed))
+    if header.typeflag() is 'x' | 'g' | 'L' | 'K' {
+      extensions.read(header, edit reader)
+    } else {
+      (name, entry) = read_entry(header, extensions, edit reader, edit found, packed)
+      found.add(name, entry)
+      extensions.end_entry()
+    }
+
     reader.skip(reader.position().round_up(block_size) - reader.position())
     check_overhead(reader, found)
   }
 
+  if extensions.awaits_entry { fail malformed() }
   read_ending(edit reader, found)
   found.finish()
 }
@@ -67,34 +91,111 @@ fn check_overhead(reader: Reader, found: Collector) {
   }
 }
 
-fn read_entry(header: Header, edit reader: Reader, edit found: Collector, packed: Packed) -> Entry {
-  if header.typeflag() == 'S' { fail Refusal.unreadable("has a sparse file") }
-
+fn read_entry(
+  header: Header,
+  extensions: Extensions,
+  edit reader: Reader,
+  edit found: Collector,
+  packed: Packed,
+) -> (List<u8>, Entry) {
   var offset = reader.position()
   content = match header.typeflag() {
+    'S' => fail sparse()
     '1' | '2' => {
-      offset = header.offset + Field.linkpath.start
-      found.link_content(header.text(:linkpath))
+      offset = extensions.get(:linkpath)?.offset else (header.offset + Field.linkpath.start)
+      found.link_content(extensions.text(:linkpath, header))
     }
     // No data follows a device, a directory or a pipe, whatever size its header gives.
     '3'..='6' => found.read_content(edit reader, 0)
-    else => found.read_content(edit reader, Size.of(header.number(:size)) else fail malformed())
+    else => found.read_content(edit reader, size_from(extensions.number(:size, header)))
   }
 
+  name = if extensions.get(:path) is some(path) { copy path.bytes } else { header.name() }
   details = Details {
-    kind: kind_of(header.typeflag(), header.name()),
+    kind: kind_of(header.typeflag(), name),
     content,
     mode: header.number(:mode) & 0o7777,
     owner: Owner {
-      uid: header.number(:uid),
-      gid: header.number(:gid),
-      user: header.text(:uname),
-      group: header.text(:gname),
+      uid: extensions.number(:uid, header),
+      gid: extensions.number(:gid, header),
+      user: extensions.text(:uname, header),
+      group: extensions.text(:gname, header),
     },
-    modified: utc_text(header.number(:mtime)),
+    modified: utc_text(extensions.number(:mtime, header)),
   }
 
-  Entry { details, packed, offset }
+  (name, Entry { details, packed, offset })
+}
+
+fn size_from(number: Int) -> Size { Size.of(number) else fail malformed() }
+
+fn Extensions.read(edit self, header: Header, edit reader: Reader) {
+  size = size_from(header.number(:size))
+  if size > max_extension_bytes {
+    fail Refusal.too_large("has a long name or a pax header of over 1 MiB")
+  }
+
+  value = Value { offset: reader.position(), bytes: reader.bytes(size) }
+  match header.typeflag() {
+    'g' => return add_pax_records(edit @global_pax, value)
+    'x' => add_pax_records(edit @pax, value)
+    else => {
+      field: Field = if header.typeflag() == 'L' { :path } else { :linkpath }
+      @long_names[field] = Value { bytes: value.bytes.cut(0).0, offset: value.offset }
+    }
+  }
+
+  @awaits_entry = true
+}
+
+fn Extensions.end_entry(edit self) {
+  @pax.clear()
+  @long_names.clear()
+  @awaits_entry = false
+}
+
+// Each record is like "12 path=app\n", and begins with its own size.
+fn add_pax_records(edit values: Map<Field, Value>, records: Value) {
+  var at = 0
+  while at < records.bytes.size {
+    rest = records.bytes[at..]
+    digits = rest.cut(' ').0
+    size = digits.parse_digits(10) else fail malformed()
+    record = rest.slice(digits.size + 1, size)?.strip_suffix("\n") else fail malformed()
+    (keyword, some(bytes)) = record.cut('=') else fail malformed()
+    if keyword.starts_with("GNU.sparse.") { fail sparse() }
+
+    at += size
+    if keyword.utf8() is some(name) and Field.from_name(name) is some(field) {
+      values[field] = Value { bytes, offset: records.offset + at - 1 - bytes.size }
+    }
+  }
+}
+
+fn Extensions.get(self, field: Field) -> read Value? {
+  @pax.get(field) else @global_pax.get(field) else @long_names.get(field)
+}
+
+fn Extensions.text(self, field: Field, header: Header) -> [u8] {
+  if @get(field) is some(value) { value.bytes } else { header.text(field) }
+}
+
+fn Extensions.number(self, field: Field, header: Header) -> Int {
+  if @get(field) is some(value) and not value.bytes.is_empty() {
+    number = if field is :mtime { whole_seconds(value.bytes) } else { value.bytes.parse_digits(10) }
+    return number else fail malformed()
+  }
+
+  header.number(field)
+}
+
+// Rounds a time such as "-1.5" down.
+fn whole_seconds(time_text: [u8]) -> Int? {
+  (whole, after_point) = time_text.cut('.')
+  fraction = after_point else []
+  if not fraction.all(digit => digit.is_digit()) { return none }
+  is_earlier = whole.starts_with("-") and fraction.any(digit => digit != '0')
+  (try whole.to_int()).checked_sub(if is_earlier { 1 } else { 0 })
 }
 
 fn kind_of(typeflag: u8, name: [u8]) -> Kind {

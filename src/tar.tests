@@ -1,7 +1,7 @@
 import settings
 import sha256
 import system { FakeDisk }
-import ./samples { app, item, patched, tar_of, with_field, Item }
+import ./samples { app, item, long_name, patched, pax, tar_of, with_field, Item }
 
 with Fs, Disk, FileInfo, FileControl = FakeDisk.new(),
   settings.Given = settings.give(stored_files.Folder { path: "." })
@@ -92,4 +92,63 @@ test "zeros are an empty tar, unless something follows them" {
   expect entries_of([0; 10_240]).is_empty()
   expect entries_of([0; 512]) fails Refusal.not_an_archive
   expect entries_of(concat([[0; 32_768], "CD001"])) fails Refusal.not_an_archive
+}
+
+test "a long name and a long target apply to just the next entry" {
+  (name, target) = ("n".repeat(150), "t".repeat(600))
+  extensions: List<Item> = each(
+    [long_name(name), long_name(target, 'K')],
+    [pax(["comment=a\nb=c", "path={name}", "linkpath={target}"])],
+  )
+
+  tar = tar_of(extensions + [Item { name, typeflag: '2', target: "short" }] + app())
+  expect entries_of(tar).keys().join(" ") == "{name} app/run app/README"
+  expect first_of(tar).content.sha256 == sha256.sha256(target)
+}
+
+test "a pax header replaces a size, an owner and a time" {
+  header = pax(["size=3", "uid=5000000", "gid=7", "uname=josé", "gname=", "mtime=60.9"])
+  details = first_of(tar_of([header] + app()))
+  expect details.content.size == 3 and details.modified == "1970-01-01T00:01:00"
+  expect details.owner == Owner { uid: 5_000_000, gid: 7, user: "josé".bytes, group: [] }
+}
+
+test "a global header applies to every later entry that doesn't have its own" {
+  (global, own) = (pax(["mtime=1"], 'g'), pax(["mtime=2"]))
+  found = entries_of(tar_of([item("a", ""), global, own, item("b", ""), item("c", "")]))
+  expect found.map((name, entry) => "{name}{entry.details.modified[16..]}").join(" ")
+    == "a:20 b:02 c:01"
+}
+
+test whole_seconds {
+  "12.999" => 12
+  "-1.5"   => -2
+  "-0.5"   => -1
+  "-1.0"   => -1
+  "1.5e3"  => none
+}
+
+test "a malformed or sparse pax header is refused" {
+  header = each(
+    Item { ..pax([]), content: "0 path=a\n".bytes },
+    Item { ..pax([]), content: "8 path=a\n".bytes },
+    Item { ..pax([]), content: "99 path=a\n".bytes },
+    pax(["path"]),
+    pax(["size=-1"]),
+    pax(["mtime=noon"]),
+    pax(["GNU.sparse.major=1"]),
+  )
+
+  expect entries_of(tar_of([header] + app())) fails Refusal.unreadable(_)
+}
+
+test "a long name needs an entry, and can't fill the memory" {
+  expect entries_of(tar_of(app() + [long_name("a")])) fails Refusal.unreadable(_)
+  huge = with_field(tar_of([long_name("a")] + app()), 124, "00004000001")
+  expect entries_of(huge) fails Refusal.too_large(_)
+}
+
+test "a tar may begin with GNU's volume label" {
+  tar = with_field(tar_of([Item { name: "label", typeflag: 'V' }] + app()), 257, [0; 8])
+  expect is_header(tar) and first_of(tar).kind == :other
 }
