@@ -33,11 +33,15 @@ pub fn Collector.new() -> Collector {
 
 pub fn Collector.finish(take self) -> Entries { take @entries }
 
-// Reads an entry's content, which is the reader's next `size` bytes.
-pub fn Collector.read_content(edit self, edit reader: Reader, size: Size) -> Digest {
+// Reads an entry's content, which is the reader's next `size` bytes, and shows it to `observe`.
+pub fn Collector.read_content(edit self, edit reader: Reader, size: Size, observe: fn([u8])) -> Digest {
   @count_content(size)
   var hash = Sha256()
-  reader.pass(size, piece => hash.add(piece))
+  reader.pass(size, piece => {
+    hash.add(piece)
+    observe(piece)
+  })
+
   Digest { size, sha256: hash.digest() }
 }
 

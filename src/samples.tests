@@ -1,4 +1,6 @@
 // Makes the files and archives that tests look into.
+import crc
+import gzip
 import random
 import streams
 import ./stored_files { File }
@@ -80,3 +82,27 @@ pub fn pax(records: [Str], typeflag: u8 = 'x') -> Item {
 
   Item { name: "PaxHeader", content: lines.join("").into_bytes(), typeflag }
 }
+
+// An item's mode is all of its Unix attributes. Every time is 2023-11-14T22:13:20.
+pub fn zip_of(items: [Item], is_deflated: Bool = true, has_descriptors: Bool = false) -> List<u8> {
+  var zip = List<u8>(), directory = List<u8>()
+  for entry in items {
+    Item { name, content, mode, .. } = entry
+    packed = if is_deflated { gzip.compress(content, :raw) } else { copy content }
+    (flags, method) = (if has_descriptors { 8 } else { 0 }, if is_deflated { 8 } else { 0 })
+    fields = le16s([20, flags, method, 0xb1aa, 0x576e])
+    totals = le32s([crc.crc32(0, content), packed.size, content.size])
+    directory += concat([le32s([0x0201_4b50]), [20, 3], fields, totals])
+    directory += concat([le16s([name.size, 0, 0, 0, 0, 0, mode]), le32s([zip.size]), name])
+
+    early_totals = if has_descriptors { le32s([0, 0, 0]) } else { copy totals }
+    zip += concat([le32s([0x0403_4b50]), fields, early_totals, le16s([name.size, 0]), name, packed])
+    if has_descriptors { zip += le32s([0x0807_4b50]) + totals }
+  }
+
+  ending = le32s([0x0605_4b50, 0]) + le16s([items.size, items.size])
+  concat([zip, directory, ending, le32s([directory.size, zip.size]), le16s([0])])
+}
+
+fn le16s(numbers: [Int]) -> List<u8> { numbers.flat_map(number => u16(number).le_bytes().list()) }
+fn le32s(numbers: [Int]) -> List<u8> { numbers.flat_map(number => u32(number).le_bytes().list()) }

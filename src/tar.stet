@@ -67,7 +67,7 @@ pub fn read(file: File, packed: Packed) -> Entries {
   var reader = Reader(file, packed), found = Collector(), extensions = Extensions {}
   while not is_zero_block(reader.peek(block_size)) {
     header = Header { offset: reader.position(), block: reader.bytes(block_size) }
-    if not header.is_intact() { fail Refusal.unreadable("fails a checksum") }
+    if not header.is_intact() { fail unpacking.bad_checksum() }
     if header.typeflag() is 'x' | 'g' | 'L' | 'K' {
       extensions.read(header, edit reader)
     } else {
@@ -106,8 +106,8 @@ fn read_entry(
       found.link_content(extensions.text(:linkpath, header))
     }
     // No data follows a device, a directory or a pipe, whatever size its header gives.
-    '3'..='6' => found.read_content(edit reader, 0)
-    else => found.read_content(edit reader, size_from(extensions.number(:size, header)))
+    '3'..='6' => found.read_content(edit reader, 0, _ => {})
+    else => found.read_content(edit reader, size_from(extensions.number(:size, header)), _ => {})
   }
 
   name = if extensions.get(:path) is some(path) { copy path.bytes } else { header.name() }

@@ -9,7 +9,8 @@ import ./stored_files { File }
 // Why we won't look inside a file. Each reason follows words such as "The left file".
 pub type Refusal = not_an_archive | unreadable(error.Sentence) | too_large(error.Sentence)
 
-pub fn cut_short() -> Refusal { :unreadable("is cut short") }
+fn cut_short() -> Refusal { :unreadable("is cut short") }
+pub fn bad_checksum() -> Refusal { :unreadable("fails a checksum") }
 
 // The bytes of a stored file from `start` up to `end`, which may be compressed.
 pub data Packed { start: Size, end: Size, compression: gzip.Format? = none }
@@ -40,7 +41,7 @@ fn next_stored(file: File, edit at: Size, end: Size) -> List<u8>? {
 fn refusal_for(failure: gzip.Error) -> Refusal {
   match failure {
     :truncated => cut_short()
-    :bad_checksum => :unreadable("fails a checksum")
+    :bad_checksum => bad_checksum()
     :corrupt | :trailing_data | :needs_dictionary => :unreadable("has malformed compressed data")
     :too_big => :too_large("unpacks to over 1 GiB")
   }
