@@ -67,6 +67,8 @@ fn tar_entry(entry: Item) -> List<u8> {
 
 pub fn tar_of(items: [Item]) -> List<u8> { concat([items.flat_map(tar_entry), [0; 1_024]]) }
 
+pub fn tar_gz_of(items: [Item]) -> List<u8> { gzip.compress(tar_of(items)) }
+
 // GNU's way to give the next entry a long name, or with 'K', a long target.
 pub fn long_name(name: Str, typeflag: u8 = 'L') -> Item {
   Item { name: "././@LongLink", content: concat([name, [0]]), typeflag }

@@ -17,6 +17,8 @@ table Record | signature: u32 | size: Size {
 
 fn Record.is_at(self, bytes: [u8], at: Int) -> Bool { bytes.le32(at) == @signature }
 
+pub fn has_signature(head: [u8]) -> Bool { Record.all.any(record => record.is_at(head, 0)) }
+
 fn malformed() -> Refusal { :unreadable("is a malformed zip") }
 fn needs_zip64() -> Refusal { :unreadable("needs ZIP64") }
 
@@ -57,8 +59,7 @@ pub fn read(file: File) -> Entries {
 // The record that ends a zip is followed by a comment of up to 64 KiB, and perhaps by zeros. But a
 // zip with something on both sides of it is only a part of some other file.
 fn find_directory(file: File) -> Directory {
-  head = stored_files.read(file, 0, 4)
-  begins_as_zip = Record.all.any(record => record.is_at(head, 0))
+  begins_as_zip = has_signature(stored_files.read(file, 0, 4))
   offset = max(file.size - Record.locator64.size - Record.ending.size - 0xffff, 0)
   tail = stored_files.read(file, offset, file.size)
   earliest_end = if begins_as_zip { tail.trim_end_chars("\0").size } else { tail.size }

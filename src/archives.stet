@@ -1,0 +1,54 @@
+// Opens a stored file as an archive, whose format it tells by the bytes.
+import error
+import ./byte_ranges { Side }
+import ./entries { Entries }
+import ./stored_files { File }
+import ./tar
+import ./unpacking { Packed, Reader, Refusal }
+import ./zip
+
+pub table Format | label: Str {
+  tar            | "tar"
+  tar_gz         | "tar.gz"
+  zip            | "zip"
+}
+
+pub data Archive { format: Format, entries: Entries }
+
+// Reads the whole file, and so checks every checksum. A refusal names the file by its side.
+pub fn open(side: Side, file: File) -> Archive {
+  read(file) catch Refusal(refusal) { fail error_for(side, refusal) }
+}
+
+fn error_for(side: Side, refusal: Refusal) -> error.Error {
+  match refusal {
+    :not_an_archive =>
+      error.new(422, "The {side} file isn't a tar, a tar.gz or a zip.", code: "not_an_archive")
+    :unreadable(reason) => error.new(422, "The {side} file {reason}.", code: "unreadable_archive")
+    :too_large(reason) => error.new(422, "The {side} file {reason}.", code: "archive_too_large")
+  }
+}
+
+// A tar begins with a name, which could look like any format. So a tar's checksum decides first.
+fn read(file: File) -> Archive {
+  plain = Packed { start: 0, end: file.size }
+  head = first_block(file, plain)
+  if tar.is_header(head) {
+    return Archive { format: :tar, entries: tar.read(file, plain) }
+  }
+
+  if head.starts_with([0x1f, 0x8b]) {
+    gzipped = Packed { ..plain, compression: :gzip }
+    if not tar.could_begin_with(first_block(file, gzipped)) { fail Refusal.not_an_archive }
+    Archive { format: :tar_gz, entries: tar.read(file, gzipped) }
+  } else if tar.could_begin_with(head) and not zip.has_signature(head) {
+    Archive { format: :tar, entries: tar.read(file, plain) }
+  } else {
+    Archive { format: :zip, entries: zip.read(file) }
+  }
+}
+
+fn first_block(file: File, packed: Packed) -> List<u8> {
+  var reader = Reader(file, packed)
+  reader.peek(tar.block_size)
+}
