@@ -34,7 +34,12 @@ pub fn Collector.new() -> Collector {
 pub fn Collector.finish(take self) -> Entries { take @entries }
 
 // Reads an entry's content, which is the reader's next `size` bytes, and shows it to `observe`.
-pub fn Collector.read_content(edit self, edit reader: Reader, size: Size, observe: fn([u8])) -> Digest {
+pub fn Collector.read_content(
+  edit self,
+  edit reader: Reader,
+  size: Size,
+  observe: fn([u8]),
+) -> Digest {
   @count_content(size)
   var hash = Sha256()
   reader.pass(size, piece => {

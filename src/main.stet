@@ -24,7 +24,11 @@ import ./uploads
 claim never uses stored_files.send except [downloads.download, reports.send_candidate]
 
 // Its bytes are read only to test them for equality, or for a maintainer.
-claim never uses stored_files.read except [stored_files.are_identical, reports.compare]
+claim never uses stored_files.read except [
+  stored_files.are_identical,
+  reports.compare,
+  reports.list_entries,
+]
 
 // It's removed only if it wasn't counted, or is no longer a candidate.
 claim never uses stored_files.remove except [

@@ -29,6 +29,7 @@ fn set_up(name: Str) -> Customer {
       "POST DELETE /releases/*",
       "/releases/:version/:platform/groups/*",
       "/releases/:version/:platform/differences",
+      "/releases/:version/:platform/entries",
       "/releases/:version/:platform/settlement",
     ],
   }

@@ -7,6 +7,13 @@ import ./scenes { maintainer, new_builder, with_server }
 
 with scenarios
 
+// Each has a run of its own, since their requests to every route are too many for one.
+type Outsider = builder | user
+
+fn Outsider.client(self, builder: TestClient) -> TestClient {
+  if self is :builder { builder } else { anonymous() }
+}
+
 // Sends a guess at another builder's file. A right one takes longer, since the two are then
 // compared (see NOTES.md), so this waits out the difference, which would otherwise shift every
 // later date.
@@ -17,12 +24,13 @@ fn guess(builder: TestClient, contents: Str) {
 
 test "no reply depends on a file that isn't confirmed" {
   set_time_limit(5m)
+  outsider = each(Outsider.all)
   two_worlds.run(with_server, worlds => {
     _ = scenes.declare("1.0", required: 3)
     (author, rival) = (new_builder("x1", "x"), new_builder("y1", "y"))
     _ = worlds.secretly_either(
       owner: maintainer(),
-      outsiders: [rival, anonymous()],
+      outsiders: [outsider.client(rival)],
       () => scenes.upload(author, "secret"),
       () => scenes.upload(author, "another"),
     )
@@ -42,12 +50,13 @@ fn try_to_settle(builder: TestClient, contents: Str) {
 
 test "no reply depends on another builder's environment, even once its file is confirmed" {
   set_time_limit(5m)
+  outsider = each(Outsider.all)
   two_worlds.run(with_server, worlds => {
     _ = scenes.declare("1.0")
     (author, rival) = (new_builder("x1", "x"), new_builder("y1", "y"))
     _ = worlds.secretly_either(
       owner: maintainer(),
-      outsiders: [rival, anonymous()],
+      outsiders: [outsider.client(rival)],
       () => scenes.upload(author, "good", `{"cc":"gcc"}`),
       () => scenes.upload(author, "good", `{"cc":"clang","TZ":"CET"}`),
     )

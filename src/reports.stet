@@ -1,17 +1,22 @@
 // The routes by which maintainers look into a disagreement. They show candidates that aren't
 // confirmed, so a builder that could call them could copy a file in place of building it.
+import codec
 import error
+import format { Flat }
 import json { Json }
 import server/http { Request }
 import server/verbs { Verbs }
 import ./access { Maintainer }
 import ./agreement { Vote }
+import ./archives
 import ./differences { Difference }
+import ./entries { Details, Kind }
+import ./entry_changes { Aspect, Change, Counts }
 import ./environments { Environment, Separator }
 import ./names { Name, Version }
 import ./paging { PageSize }
 import ./state { database, State, Target }
-import ./stored_files
+import ./stored_files { File }
 
 pub fn add_routes(edit router: http.Router<Text>) {
   claim before http.Router.adds(_, route, _) { route.entry is :staff }
@@ -19,9 +24,11 @@ pub fn add_routes(edit router: http.Router<Text>) {
   router.read("GET /releases/:version/:platform/groups", list_groups)
   router.stream("GET /releases/:version/:platform/groups/:sha256/file", send_candidate)
 
-  // Two of the largest files can take a second to compare. Other requests run between blocks.
-  router.with(http.Options { cpu: 20s }, group => {
+  // Two of the largest files can take a second to compare, and far longer to unpack. Other requests
+  // run between blocks.
+  router.with(http.Options { cpu: 20s, time_limit: 5m }, group => {
     group.read("GET /releases/:version/:platform/differences", compare)
+    group.read("GET /releases/:version/:platform/entries", list_entries)
   })
 }
 
@@ -121,31 +128,123 @@ fn compare(
   platform: Name,
   wanted: Wanted,
 ) -> Comparison {
-  target: Target = (version, platform)
+  pair = find_pair(request, (version, platform), wanted.left, wanted.right)
+  (ranges, next) = differences.between(
+    pair.left_file, pair.right_file, wanted.from, wanted.limit,
+  ) catch e {
+    pair.require_stored()
+    fail e
+  }
+
+  Comparison { left: pair.left, right: pair.right, settings: pair.settings, ranges, next }
+}
+
+// Here `from` is an entry's name.
+data WantedEntries is http.Query {
+  left: Text?,
+  right: Text?,
+  differs: Aspect?,
+  from: Text = "",
+  limit: PageSize = 50,
+}
+
+data ComparedArchive { group: Flat<Compared>, format: Text }
+
+data EntryList is Json {
+  left: ComparedArchive,
+  right: ComparedArchive,
+  settings: List<Separator>,
+  entries: List<EntryView>,
+  next: Text?,
+  counts: Counts,
+  order_differs: Bool,
+  packaging_only: Bool,
+}
+
+data EntryView { name: Text, left: DetailsView?, right: DetailsView?, differs: List<Aspect> }
+EntryView is Json { writes_null = true }
+
+data DetailsView { kind: Kind, size: Int, sha256: Text, mode: Text?, owner: Text?, modified: Text }
+DetailsView is Json { writes_null = true }
+
+fn list_entries(
+  _: Maintainer,
+  request: Request,
+  version: Version,
+  platform: Name,
+  wanted: WantedEntries,
+) -> EntryList {
+  pair = find_pair(request, (version, platform), wanted.left, wanted.right)
+  (left, right) = (
+    archives.open(:left, pair.left_file),
+    archives.open(:right, pair.right_file),
+  ) catch e {
+    pair.require_stored()
+    fail e
+  }
+
+  listing = request.compute(() => {
+    entry_changes.between(left.entries, right.entries, wanted.differs, wanted.from, wanted.limit)
+  })
+
+  EntryList {
+    left: ComparedArchive { group: Flat(pair.left), format: left.format.label },
+    right: ComparedArchive { group: Flat(pair.right), format: right.format.label },
+    settings: pair.settings,
+    entries: listing.changes.map(entry_view),
+    next: listing.next,
+    counts: listing.counts,
+    order_differs: listing.order_differs,
+    packaging_only: listing.are_alike and pair.left.sha256 != pair.right.sha256,
+  }
+}
+
+fn entry_view(change: Change) -> EntryView {
+  Change { name, left, right, differs } = change
+  EntryView { name, left: left.map(details_view), right: right.map(details_view), differs }
+}
+
+fn details_view(details: Details) -> DetailsView {
+  Details { kind, content, mode, owner, modified } = details
+  DetailsView {
+    kind,
+    size: content.size,
+    sha256: codec.hex(content.sha256),
+    mode: mode.map(bits => bits.to_radix(8, 4)),
+    owner: owner.map(it => "{it.uid}:{it.gid}:{it.user.utf8_lossy()}:{it.group.utf8_lossy()}"),
+    modified,
+  }
+}
+
+// The two groups that a request compares.
+data Pair {
+  target: Target,
+  left: Compared,
+  right: Compared,
+  left_file: File,
+  right_file: File,
+  settings: List<Separator>,
+}
+
+// A side that isn't named gets the leading group, apart from the other side's.
+fn find_pair(request: Request, target: Target, left_hash: Str?, right_hash: Str?) -> Pair {
   (left, right, left_file, right_file) = database.read(request, state => {
-    (first, second) = pair_from(groups_of(state, target), wanted)
+    groups = groups_of(state, target)
+    first = pick(groups, left_hash, right_hash)
+    second = pick(groups, right_hash, first.sha256)
     (first, second, state.candidate(target, first.sha256), state.candidate(target, second.sha256))
   })
 
   settings =
     request.compute(() => environments.separators(left.environments(), right.environments()))
-  (ranges, next) = differences.between(left_file, right_file, wanted.from, wanted.limit) catch e {
-    // A file can't be read once it has been replaced or deleted, which isn't the disk's fault.
-    for file in [left_file, right_file] {
-      _ = error.found(database.state().candidates.get((version, platform, file.sha256)))
-    }
-
-    fail e
-  }
-
-  Comparison { left: left.summary(), right: right.summary(), settings, ranges, next }
+  Pair { target, left: left.summary(), right: right.summary(), left_file, right_file, settings }
 }
 
-// A side that isn't named gets the leading group, apart from the other side's.
-fn pair_from(groups: [Group], wanted: Wanted) -> (Group, Group) {
-  left = pick(groups, wanted.left, wanted.right)
-  right = pick(groups, wanted.right, left.sha256)
-  (left, right)
+// A file can't be read once it has been replaced or deleted, which isn't the disk's fault.
+fn Pair.require_stored(self) {
+  for file in [@left_file, @right_file] {
+    _ = error.found(database.state().candidates.get((@target.0, @target.1, file.sha256)))
+  }
 }
 
 fn pick(groups: [Group], named: Str?, other_side: Str?) -> Group {

@@ -39,6 +39,7 @@ test "builders and users can't look at candidates, even their own" {
     _ = scenes.upload(b1, "own")
     paths: List<Text> = [
       "differences",
+      "entries",
       "groups",
       "groups/{hash_of("odd")}/file",
       "groups/{hash_of("own")}/file",

@@ -1,0 +1,200 @@
+// Looks inside archives through the routes.
+import tasks
+import server/scenarios { Reply, TestClient, anonymous }
+import ./samples { app, item, long_name, pax, tar_gz_of, tar_of, zip_of, Item }
+import ./scenes { hash_of, maintainer, new_builder, refusal }
+
+with scenarios
+
+const linux = "/releases/1.0/linux"
+
+// Ann uploads the left file, and then Bo the right. The scene is given Bo.
+fn with_pair(left: [u8], right: [u8], scene: fn(TestClient)) {
+  scenes.with_server(() => {
+    _ = scenes.declare("1.0")
+    (ann, bo) = (new_builder("ann", "acme"), new_builder("bo", "borealis"))
+    expect scenes.status_after(ann, left) == "pending"
+    expect scenes.status_after(bo, right) == "pending"
+    scene(bo)
+  })
+}
+
+fn get(path: Str) -> Reply { maintainer().get("{linux}/{path}") }
+
+// Lists a page's entries, as in `app/run["content"]`.
+fn changes(listing: Reply) -> Text {
+  rows = List.filled_by(listing.int_at("entries.size"), at => {
+    listing.text_at("entries.{at}.name") + listing.json_at("entries.{at}.differs")
+  })
+
+  rows.join(" ")
+}
+
+// Names the flags that are set.
+fn flags(listing: Reply) -> Text {
+  ["order_differs", "packaging_only"].filter(flag => listing.json_at(flag) != "false").join(" ")
+}
+
+fn pack(format: Str, items: [Item]) -> List<u8> {
+  match format {
+    "tar" => tar_of(items)
+    "zip" => zip_of(items)
+    else => tar_gz_of(items)
+  }
+}
+
+test "a listing has just the entry that changed, in each format" {
+  format = each("tar.gz", "tar", "zip")
+  left = pack(format, app())
+  with_pair(left, pack(format, app("built at 13:00")), bo => {
+    listing = get("entries")
+    expect listing.text_at("left.sha256") == hash_of(left)
+    expect listing.text_at("left.format") == format and listing.text_at("right.format") == format
+    expect changes(listing) == `app/run["content"]` and flags(listing) == ""
+    expect listing.json_at("counts")
+      == `{"presence":0,"kind":0,"content":1,"mode":0,"owner":0,"modified":0,"same":1}`
+
+    owner = if format == "zip" { "null" } else { `"0:0:root:root"` }
+    for (side, text) in [("left", "built at 12:00"), ("right", "built at 13:00")] {
+      expect listing.json_at("entries.0.{side}")
+        == `{"kind":"file","size":14,"sha256":"`
+          + hash_of(text)
+          + `","mode":"0644","owner":`
+          + owner
+          + `,"modified":"2023-11-14T22:13:20"}`
+    }
+
+    expect bo.get("{linux}/entries").status() == 403
+    expect anonymous().get("{linux}/entries").status() == 401
+  })
+}
+
+test "a listing shows an extra entry, other details and another order" {
+  readme = Item { ..app()[1], mode: 0o755, mtime: 1_700_000_060 }
+  with_pair(tar_gz_of(app()), tar_gz_of([readme, app()[0], item("app/Extra", "")]), _ => {
+    listing = get("entries")
+    expect changes(listing) == `app/Extra["presence"] app/README["mode","modified"]`
+    expect listing.json_at("entries.0.left") == "null" and flags(listing) == "order_differs"
+  })
+}
+
+test "archives that differ only in their packaging don't agree" {
+  left = tar_gz_of(app())
+  with_pair(left, tar_of(app()), _ => {
+    listing = get("entries")
+    expect listing.text_at("left.format") == "tar.gz" and listing.text_at("right.format") == "tar"
+    expect changes(listing) == "" and listing.int_at("counts.same") == 2
+    expect flags(listing) == "packaging_only" and get("groups").int_at("groups.size") == 2
+    expect flags(get("entries?left={hash_of(left)}&right={hash_of(left)}")) == ""
+  })
+}
+
+test "a tar's entries differ from a zip's in their owners" {
+  with_pair(tar_gz_of(app()), zip_of(app()), _ => {
+    expect changes(get("entries")) == `app/README["owner"] app/run["owner"]`
+    expect changes(get("entries?differs=content")) == ""
+      and flags(get("entries?differs=content")) == ""
+  })
+}
+
+test "a listing is paged and filtered, but always counts the whole archives" {
+  left = List.filled_by(300, at => item("f{at.zero_pad(3)}", "same"))
+  var right = left.map(entry => Item { ..entry, mtime: 1 })
+  right[250].content = "changed".bytes
+  with_pair(tar_gz_of(left), tar_gz_of(right), _ => {
+    first = get("entries?limit=200")
+    second = get("entries?limit=200&from={first.text_at("next")}")
+    filtered = get("entries?differs=content")
+    expect first.int_at("entries.size") == 200 and second.int_at("entries.size") == 100
+    expect changes(filtered) == `f250["content","modified"]`
+    expect not second.contains(`"next"`) and not filtered.contains(`"next"`)
+    for listing in [first, second, filtered] {
+      expect listing.json_at("counts")
+        == `{"presence":0,"kind":0,"content":1,"mode":0,"owner":0,"modified":300,"same":0}`
+    }
+
+    for query in ["differs=color", "differs=same", "limit=201"] {
+      expect get("entries?{query}").status() == 400
+    }
+  })
+}
+
+test "a symlink's long name is paired across GNU's format and pax" {
+  name = "n".repeat(150)
+  link = Item { name, typeflag: '2', target: "lib.so.1" }
+  left = tar_gz_of([long_name(name), link])
+  with_pair(left, tar_gz_of([pax(["path={name}"]), Item { ..link, target: "lib.so.2" }]), _ => {
+    listing = get("entries")
+    expect changes(listing) == name + `["content"]`
+    expect listing.text_at("entries.0.left.kind") == "symlink"
+    expect listing.int_at("entries.0.right.size") == 8
+  })
+}
+
+fn expect_refusal(code: Str, side: Str) {
+  reply = get("entries")
+  expect refusal(reply) == "422 {code}"
+  expect reply.text_at("message").starts_with("The {side} file ")
+}
+
+// test/archives.py has an entry that really is over 1 GiB.
+test "a file that can't be looked into is still compared by its bytes" {
+  left = tar_gz_of(app())
+  with_pair(left, "hello", bo => {
+    expect_refusal("not_an_archive", "right")
+    for (right, code) in [
+      (copy left[..left.size - 4], "unreadable_archive"),
+      (tar_gz_of(app() + [item("app/run", "")]), "unreadable_archive"),
+      (tar_gz_of([pax(["size={(1 << 30) + 1}"])] + app()), "archive_too_large"),
+    ] {
+      expect scenes.upload(bo, right).status() == 200
+      expect_refusal(code, "right")
+      expect get("differences").int_at("ranges.size") > 0
+    }
+  })
+}
+
+test "the left file's refusal comes first" {
+  with_pair(tar_of(app())[..600], "hello", _ => expect_refusal("unreadable_archive", "left"))
+}
+
+test "a listing needs two groups that exist" {
+  scenes.with_server(() => {
+    scenes.declare_and_upload("a1=x b1=x")
+    expect refusal(get("entries")) == "409 no_disagreement"
+    expect get("entries?left={hash_of("y")}").status() == 404
+  })
+}
+
+test "both routes leave late uploads out of their settings" {
+  scenes.with_server(() => {
+    _ = scenes.declare("1.0")
+    for (name, hour, zone) in [
+      ("ann", 12, "UTC"),
+      ("bo", 12, "UTC"),
+      ("di", 13, "CET"),
+      ("ed", 13, "CET"),
+      ("cy", 13, "UTC"),
+    ] {
+      file = tar_gz_of(app("built at {hour}:00"))
+      _ = scenes.upload(new_builder(name, name), file, "\{\"TZ\":\"{zone}\"}")
+    }
+
+    // Cy still counts in the groups' order, so its file is on the left.
+    for path in ["entries", "differences"] {
+      expect get(path).json_at("settings") == `[{"name":"TZ","left":["CET"],"right":["UTC"]}]`
+    }
+  })
+}
+
+test "a look inside is whole or refused, if its release is deleted at the same time" {
+  path = "entries"
+  with_pair(tar_gz_of(app()), zip_of(app("built at 13:00")), _ => {
+    whole = get(path).body
+    (reply, _) = simulate(only: [], () => {
+      tasks.all(() => get(path), () => maintainer().delete("/releases/1.0"))
+    })
+
+    expect reply.status() == 404 or reply.body == whole
+  })
+}
