@@ -1,4 +1,4 @@
-// Reads a part of a stored file in order, and decompresses it on the way. It holds only a chunk at
+// Reads a part of a stored file, and decompresses it on the way. It holds only a chunk at
 // a time, and lets other requests run between chunks.
 import error
 import gzip
@@ -18,17 +18,32 @@ pub data Packed { start: Size, end: Size, compression: gzip.Format? = none }
 // Deflate data can be made slow to decode, so it's taken in small chunks.
 const chunk_size = 16 << 10
 
+// This is only a backstop, since each format has a lower limit.
+const max_unpacked_bytes = 2 << 30
+
 unique type Source { file: File, packed: Packed, at: Size, decompressor: gzip.Decompressor? }
 
+fn Source.new(file: File, packed: Packed) -> Source {
+  decompressor = packed.compression.map(format => gzip.Decompressor(format, max_unpacked_bytes))
+  Source { file, packed, at: packed.start, decompressor }
+}
+
+// Does a little of the work, which may not yield any bytes. Returns none at the end.
 fn Source.next(edit self) -> List<u8>? {
   edit decompressor = @decompressor else return next_stored(@file, edit @at, @packed.end)
 
   // One stored chunk can unpack to a thousand times its size.
   if not tasks.yield_now() { fail error.new(503, "the request was canceled") }
 
-  decompressor.next(() => next_stored(@file, edit @at, @packed.end)) catch gzip.Error(failure) {
-    fail refusal_for(failure)
+  chunk = decompressor.read(4 * chunk_size) catch failure { fail refusal_for(failure) }
+  if not chunk.is_empty() { return chunk }
+  if next_stored(@file, edit @at, @packed.end) is some(stored) {
+    decompressor.push(stored)
+    return chunk
   }
+
+  decompressor.finish() catch failure { fail refusal_for(failure) }
+  none
 }
 
 fn next_stored(file: File, edit at: Size, end: Size) -> List<u8>? {
@@ -47,17 +62,10 @@ fn refusal_for(failure: gzip.Error) -> Refusal {
   }
 }
 
-// This is only a backstop, since each format has a lower limit.
-const max_unpacked_bytes = 2 << 30
-
 pub unique type Reader { source: Source, buffer: streams.Buffer }
 
 pub fn Reader.new(file: File, packed: Packed) -> Reader {
-  decompressor = packed.compression.map(format => gzip.Decompressor(format, max_unpacked_bytes))
-  Reader {
-    source: Source { file, packed, at: packed.start, decompressor },
-    buffer: streams.Buffer(),
-  }
+  Reader { source: Source(file, packed), buffer: streams.Buffer() }
 }
 
 // How many unpacked bytes come before the next one.
@@ -91,4 +99,73 @@ pub fn Reader.bytes(edit self, count: Size) -> List<u8> {
   var bytes = List<u8>()
   @pass(count, piece => bytes.extend(piece))
   bytes
+}
+
+// A whole file or an entry's content, which can be read at any offset.
+pub type Content {
+  file: File,
+  packed: Packed,
+  offset: Size,
+  pub readonly size: Size,
+  // Places where decompression can resume. They spare us holding the content in memory or a file.
+  bookmarks: List<gzip.Bookmark> = [],
+}
+
+pub fn whole(file: File) -> Content {
+  Content { file, packed: Packed { start: 0, end: file.size }, offset: 0, size: file.size }
+}
+
+// The `size` bytes at `offset` in what `packed` unpacks to. It gets a bookmark, which takes 33 KB,
+// for every `spacing` bytes that go into the decompressor or come out.
+pub fn part(
+  file: File,
+  packed: Packed,
+  offset: Size,
+  size: Size,
+  spacing: Size = 1 << 20,
+) -> Content {
+  var source = Source(file, packed), bookmarks = List<gzip.Bookmark>(), unpacked = 0, marked = 0
+  while packed.compression is not none and unpacked < offset + size {
+    unpacked += source.next_again().size
+    if source.at + unpacked - marked >= spacing and source.decompressor is some(decompressor) {
+      if unpacked <= offset { bookmarks.clear() }
+      bookmarks.push(decompressor.bookmark())
+      marked = source.at + unpacked
+    }
+  }
+
+  Content { file, packed, offset, size, bookmarks }
+}
+
+// Returns the bytes from `start` up to `end`, or up to the content's end if that comes first.
+pub fn read(content: Content, start: Int, end: Int) -> List<u8> {
+  require 0 <= start <= min(end, content.size)
+
+  Content { file, packed, offset, size, bookmarks } = content
+  (first, last) = (offset + start, offset + min(end, size))
+  if packed.compression is none {
+    return stored_files.read(file, packed.start + first, packed.start + last)
+  }
+
+  var source = Source(file, packed), unpacked = 0, bytes = List<u8>()
+  if bookmarks.last_where(mark => mark.output_offset <= first) is some(mark) {
+    source.decompressor = gzip.Decompressor.from_bookmark(mark)
+    source.at += mark.input_offset
+    unpacked = mark.output_offset
+  }
+
+  while unpacked < last {
+    chunk = source.next_again()
+    wanted = chunk.first_items(last - unpacked)
+    bytes.extend(wanted.last_items(max(unpacked + wanted.size - first, 0)))
+    unpacked += chunk.size
+  }
+
+  bytes
+}
+
+// These bytes were there when the archive was checked, so if they aren't now, it's the disk's
+// fault.
+fn Source.next_again(edit self) -> List<u8> {
+  (@next() catch Refusal(_) { none }) else fail @file.damaged()
 }

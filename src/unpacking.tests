@@ -35,3 +35,39 @@ test "gzip data with a bad ending is refused" {
   var reader = reader_of(damaged, :gzip)
   expect reader.peek(6) fails Refusal.unreadable(_)
 }
+
+const sample_size = 6 * chunk_size
+type Offset = Int where 0 <= it <= sample_size
+
+// A chunk's end then falls inside a header, a checksum or data that unpacks to nothing.
+fn in_members(plain: [u8]) -> List<u8> {
+  nothing = gzip.compress("").repeat(chunk_size / 19)
+  plain.chunks(chunk_size).map(piece => gzip.compress(piece) + nothing).flatten()
+}
+
+test "a part can be read at any offset" (offsets: [Offset; 4]) {
+  plain = samples.noise(sample_size)
+  (compression, bytes): (gzip.Format?, List<u8>) = match each("stored", "raw", "members") {
+    "stored" => (none, plain)
+    "raw" => (:raw, gzip.compress(plain, :raw))
+    else => (:gzip, in_members(plain))
+  }
+
+  [part_start, start, end, part_end] = offsets.sorted() else panic("there are four")
+  packed = Packed { start: 6, end: 6 + bytes.size, compression }
+  size = part_end - part_start
+  content = part(stored(concat(["before", bytes])), packed, part_start, size, spacing: 1)
+  expect read(content, start - part_start, end - part_start) == plain[start..end]
+  expect read(content, end - part_start, size + 64) == plain[end..part_end]
+}
+
+test "a bookmark works wherever in a gzip member a chunk ends" {
+  member = gzip.compress("0123456789")
+  name = "n".repeat(chunk_size - 3 * member.size + each(0..member.size))
+  named = concat([member[..3], [8], member[4..10], name, [0], member[10..]])
+  file = stored(named + member.repeat(3))
+  content = part(file, Packed { start: 0, end: file.size, compression: :gzip }, 0, 40, spacing: 1)
+  for start in 0..=40 {
+    expect read(content, start, 40) == "0123456789".repeat(4).bytes[start..]
+  }
+}
