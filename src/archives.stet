@@ -1,10 +1,10 @@
 // Opens a stored file as an archive, whose format it tells by the bytes.
 import error
 import ./byte_ranges { Side }
-import ./entries { Entries }
+import ./entries { Entries, Entry }
 import ./stored_files { File }
 import ./tar
-import ./unpacking { Packed, Reader, Refusal }
+import ./unpacking { Content, Packed, Reader, Refusal }
 import ./zip
 
 pub table Format | label: Str {
@@ -18,6 +18,21 @@ pub data Archive { format: Format, entries: Entries }
 // Reads the whole file, and so checks every checksum. A refusal names the file by its side.
 pub fn open(side: Side, file: File) -> Archive {
   read(file) catch Refusal(refusal) { fail error_for(side, refusal) }
+}
+
+// Returns the contents that two archives have under this name.
+pub fn contents_named(name: Str, left: File, right: File) -> (Content, Content) {
+  (some(in_left), some(in_right)) = (find(:left, left, name), find(:right, right, name)) else {
+    fail error.new(404, "The archives don't both have that entry.", code: "no_entry")
+  }
+
+  (content_of(left, in_left), content_of(right, in_right))
+}
+
+fn find(side: Side, file: File, name: Str) -> Entry? { copy open(side, file).entries.get(name) }
+
+fn content_of(file: File, entry: Entry) -> Content {
+  unpacking.part(file, entry.packed, entry.offset, entry.details.content.size)
 }
 
 fn error_for(side: Side, refusal: Refusal) -> error.Error {

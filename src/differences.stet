@@ -1,10 +1,11 @@
-// Describes where two stored files differ, and what each has there.
+// Describes where two files, or two entries' contents, differ, and what each has there.
 import codec
 import ./byte_ranges { is_in_bounds, Search, Span }
 import ./contents { Contents }
 import ./paging { PageSize }
 import ./readable { Snippet }
-import ./stored_files { block_size, File }
+import ./stored_files { block_size }
+import ./unpacking { Content }
 
 // A range may be most of the file, so only its start is shown.
 const shown_bytes = 64
@@ -23,7 +24,12 @@ spec fn Excerpt.is_from(self, bytes: [u8]) -> Bool {
 }
 
 // Returns the differences from the offset `from` on, and where the next begins if there are more.
-pub fn between(left: File, right: File, from: Size, limit: PageSize) -> (List<Difference>, Int?) {
+pub fn between(
+  left: Content,
+  right: Content,
+  from: Size,
+  limit: PageSize,
+) -> (List<Difference>, Int?) {
   claim if succeeds {
     every range in result.0 {
       is_in_bounds(range.left.start, range.left.end, from, left.size)
@@ -71,7 +77,7 @@ pub fn between(left: File, right: File, from: Size, limit: PageSize) -> (List<Di
   search = Search { left_size: left.size, right_size: right.size, from, limit, block_size }
 
   page = byte_ranges.find(search, (side, span) => {
-    stored_files.read(if side is :left { left } else { right }, span.start, span.end)
+    unpacking.read(if side is :left { left } else { right }, span.start, span.end)
   })
 
   prove every files: Contents {
@@ -100,7 +106,7 @@ pub fn between(left: File, right: File, from: Size, limit: PageSize) -> (List<Di
   (found, page.next)
 }
 
-fn excerpt(file: File, span: Span) -> Excerpt {
+fn excerpt(file: Content, span: Span) -> Excerpt {
   claim if succeeds { result.start == span.start and result.end == span.end }
   claim every bytes: List<u8> {
     if succeeds and file.holds(bytes) and 0 <= span.start <= span.end <= file.size {
@@ -111,7 +117,7 @@ fn excerpt(file: File, span: Span) -> Excerpt {
   Span { start, end } = span
   shown_end = min(end, start + shown_bytes)
   offset = max(start - context_bytes, 0)
-  nearby = stored_files.read(file, offset, shown_end + context_bytes)
+  nearby = unpacking.read(file, offset, shown_end + context_bytes)
   hex = codec.hex(nearby[start - offset..shown_end - offset])
   Excerpt { start, end, hex, nearby_text: readable.snippets(nearby, offset) }
 }

@@ -1,6 +1,6 @@
 import settings
-import streams
 import system { FakeDisk }
+import ./samples
 
 with Fs, Disk, FileInfo, FileControl = FakeDisk.new()
 
@@ -23,12 +23,10 @@ fn files_of(pieces: Pieces) -> (List<u8>, List<u8>) {
 }
 
 // A stored file, and the offsets in it that replies have shown so far.
-type Reader { contents: List<u8>, file: File, seen: Set<Int> = Set() }
+type Reader { contents: List<u8>, file: Content, seen: Set<Int> = Set() }
 
 fn Reader.new(contents: [u8]) -> Reader {
-  var at: Size = 0
-  file = stored_files.save(contents.size, () => streams.next_from(contents, edit at))
-  Reader { contents, file }
+  Reader { contents, file: unpacking.whole(samples.stored(contents)) }
 }
 
 fn Reader.look_at(edit self, side: Excerpt, from: Int) {

@@ -35,6 +35,17 @@ fn flags(listing: Reply) -> Text {
   ["order_differs", "packaging_only"].filter(flag => listing.json_at(flag) != "false").join(" ")
 }
 
+// Gives the count of differing bytes, and where each side begins and ends.
+fn only_range(query: Str) -> Text {
+  report = get("differences?{query}")
+  expect report.int_at("ranges.size") == 1
+  sides = ["left", "right"].map(side => {
+    "{report.int_at("ranges.0.{side}.start")}..{report.int_at("ranges.0.{side}.end")}"
+  })
+
+  "{report.int_at("ranges.0.differing_bytes")} in {sides.join(" and ")}"
+}
+
 fn pack(format: Str, items: [Item]) -> List<u8> {
   match format {
     "tar" => tar_of(items)
@@ -75,6 +86,9 @@ test "a listing shows an extra entry, other details and another order" {
     listing = get("entries")
     expect changes(listing) == `app/Extra["presence"] app/README["mode","modified"]`
     expect listing.json_at("entries.0.left") == "null" and flags(listing) == "order_differs"
+    for name in ["app/Extra", "./app/run", ""] {
+      expect refusal(get("differences?entry={name}")) == "404 no_entry"
+    }
   })
 }
 
@@ -128,13 +142,37 @@ test "a symlink's long name is paired across GNU's format and pax" {
     expect changes(listing) == name + `["content"]`
     expect listing.text_at("entries.0.left.kind") == "symlink"
     expect listing.int_at("entries.0.right.size") == 8
+    expect only_range("entry={name}") == "1 in 7..8 and 7..8"
+  })
+}
+
+test "an entry's ranges refer to its unpacked contents, whatever the two formats" {
+  left = pack(each("tar.gz", "tar", "zip"), app())
+  with_pair(left, pack(each("tar.gz", "tar", "zip"), app("built at 13:00")), _ => {
+    expect only_range("entry=app/run") == "1 in 10..11 and 10..11"
+    report = get("differences?entry=app/run")
+    expect report.text_at("left.sha256") == hash_of(left)
+    expect report.json_at("ranges.0.left")
+      == `{"start":10,"end":11,"hex":"32","nearby_text":[{"offset":0,"text":"built at 12:00"}]}`
+    expect report.json_at("ranges.0.right")
+      == `{"start":10,"end":11,"hex":"33","nearby_text":[{"offset":0,"text":"built at 13:00"}]}`
+    expect get("differences?entry=app/README").json_at("ranges") == "[]"
+  })
+}
+
+test "an entry may be empty" {
+  with_pair(tar_gz_of(app()), pack(each("tar.gz", "tar", "zip"), app("")), _ => {
+    expect only_range("entry=app/run") == "14 in 0..14 and 0..0"
+    expect only_range("entry=app/run&from=9") == "5 in 9..14 and 0..0"
   })
 }
 
 fn expect_refusal(code: Str, side: Str) {
-  reply = get("entries")
-  expect refusal(reply) == "422 {code}"
-  expect reply.text_at("message").starts_with("The {side} file ")
+  for path in ["entries", "differences?entry=app/run", "differences?entry=absent"] {
+    reply = get(path)
+    expect refusal(reply) == "422 {code}"
+    expect reply.text_at("message").starts_with("The {side} file ")
+  }
 }
 
 // test/archives.py has an entry that really is over 1 GiB.
@@ -188,7 +226,7 @@ test "both routes leave late uploads out of their settings" {
 }
 
 test "a look inside is whole or refused, if its release is deleted at the same time" {
-  path = "entries"
+  path = each("entries", "differences?entry=app/run")
   with_pair(tar_gz_of(app()), zip_of(app("built at 13:00")), _ => {
     whole = get(path).body
     (reply, _) = simulate(only: [], () => {

@@ -17,6 +17,7 @@ import ./names { Name, Version }
 import ./paging { PageSize }
 import ./state { database, State, Target }
 import ./stored_files { File }
+import ./unpacking
 
 pub fn add_routes(edit router: http.Router<Text>) {
   claim before http.Router.adds(_, route, _) { route.entry is :staff }
@@ -108,8 +109,14 @@ fn send_candidate(
   stored_files.send(edit out, file, "candidate-{sha256}")
 }
 
-// `left` and `right` are groups' hashes, and `from` is an offset in their files.
-data Wanted is http.Query { left: Text?, right: Text?, from: Size = 0, limit: PageSize = 50 }
+// `left` and `right` are groups' hashes, and `from` is an offset in their files, or in `entry`.
+data Wanted is http.Query {
+  left: Text?,
+  right: Text?,
+  entry: Text??,
+  from: Size = 0,
+  limit: PageSize = 50,
+}
 
 data Compared { sha256: Text, size: Int, organizations: List<Text>, late_organizations: List<Text> }
 
@@ -129,14 +136,22 @@ fn compare(
   wanted: Wanted,
 ) -> Comparison {
   pair = find_pair(request, (version, platform), wanted.left, wanted.right)
-  (ranges, next) = differences.between(
-    pair.left_file, pair.right_file, wanted.from, wanted.limit,
-  ) catch e {
+  (ranges, next) = find_ranges(pair, wanted) catch e {
     pair.require_stored()
     fail e
   }
 
   Comparison { left: pair.left, right: pair.right, settings: pair.settings, ranges, next }
+}
+
+fn find_ranges(pair: Pair, wanted: Wanted) -> (List<Difference>, Int?) {
+  (left, right) = match wanted.entry {
+    none => (unpacking.whole(pair.left_file), unpacking.whole(pair.right_file))
+    // A query's empty value is read as none, but an entry's name can be empty.
+    some(name) => archives.contents_named(name else "", pair.left_file, pair.right_file)
+  }
+
+  differences.between(left, right, wanted.from, wanted.limit)
 }
 
 // Here `from` is an entry's name.

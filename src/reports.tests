@@ -39,6 +39,7 @@ test "builders and users can't look at candidates, even their own" {
     _ = scenes.upload(b1, "own")
     paths: List<Text> = [
       "differences",
+      "differences?entry=app/run",
       "entries",
       "groups",
       "groups/{hash_of("odd")}/file",

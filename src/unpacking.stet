@@ -164,6 +164,15 @@ pub fn read(content: Content, start: Int, end: Int) -> List<u8> {
   bytes
 }
 
+// The content has this size, and each read of it so far gave what these bytes have there.
+pub spec fn Content.holds(self, bytes: [u8]) -> Bool {
+  @size == bytes.size and every read(asked, start, end) returned got {
+    if identical(asked, self) and 0 <= start <= min(end, bytes.size) {
+      got == bytes[start..min(end, bytes.size)]
+    }
+  }
+}
+
 // These bytes were there when the archive was checked, so if they aren't now, it's the disk's
 // fault.
 fn Source.next_again(edit self) -> List<u8> {
