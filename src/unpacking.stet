@@ -109,7 +109,7 @@ pub type Content {
   pub readonly size: Size,
   // Places where decompression can resume. They spare us holding the content in memory or a file.
   bookmarks: List<gzip.Bookmark> = [],
-}
+} where packed.compression is not none or packed.start + offset + size <= file.size
 
 pub fn whole(file: File) -> Content {
   Content { file, packed: Packed { start: 0, end: file.size }, offset: 0, size: file.size }
@@ -140,6 +140,14 @@ pub fn part(
 // Returns the bytes from `start` up to `end`, or up to the content's end if that comes first.
 pub fn read(content: Content, start: Int, end: Int) -> List<u8> {
   require 0 <= start <= min(end, content.size)
+  claim if succeeds { result.size == min(end, content.size) - start }
+
+  // So what's proved of a comparison of whole files rests only on `stored_files.read`.
+  claim every stored: List<u8> {
+    if succeeds and identical(content, whole(content.file)) and content.file.holds(stored) {
+      result == stored[start..min(end, stored.size)]
+    }
+  }
 
   Content { file, packed, offset, size, bookmarks } = content
   (first, last) = (offset + start, offset + min(end, size))
@@ -155,6 +163,8 @@ pub fn read(content: Content, start: Int, end: Int) -> List<u8> {
   }
 
   while unpacked < last {
+    invariant bytes.size == unpacked.clamp(first, last) - first
+
     chunk = source.next_again()
     wanted = chunk.first_items(last - unpacked)
     bytes.extend(wanted.last_items(max(unpacked + wanted.size - first, 0)))
