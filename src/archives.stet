@@ -22,9 +22,8 @@ pub fn open(side: Side, file: File) -> Archive {
 
 // Returns the contents that two archives have under this name.
 pub fn contents_named(name: Str, left: File, right: File) -> (Content, Content) {
-  (some(in_left), some(in_right)) = (find(:left, left, name), find(:right, right, name)) else {
-    fail error.new(404, "The archives don't both have that entry.", code: "no_entry")
-  }
+  (some(in_left), some(in_right)) = (find(:left, left, name), find(:right, right, name))
+    else fail error.new(404, "The archives don't both have that entry.", code: "no_entry")
 
   (content_of(left, in_left), content_of(right, in_right))
 }

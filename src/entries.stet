@@ -1,4 +1,6 @@
 // What an archive holds, whatever its format, and the limits on that.
+must only panic explicitly
+
 import sha256 { Sha256 }
 import ./unpacking { Packed, Reader, Refusal }
 
@@ -13,7 +15,7 @@ pub data Digest { size: Size, sha256: [u8; 32] }
 pub data Details { kind: Kind, content: Digest, mode: Int?, owner: Owner?, modified: Text }
 
 // Its content begins `offset` bytes into what `packed` unpacks to.
-pub data Entry { details: Details, packed: Packed, offset: Size }
+pub data Entry { details: Details, packed: Packed, offset: Int }
 
 // By name, in the archive's order.
 pub type Entries = Map<Text, Entry>
@@ -70,10 +72,11 @@ pub fn Collector.add(edit self, stored_name: [u8], take entry: Entry) {
     fail Refusal.too_large("has a name or an owner of over 8 KiB")
   }
 
-  @name_bytes += name.size + owner_bytes
-  if @name_bytes > max_total_name_bytes {
+  name_bytes = @name_bytes + name.size + owner_bytes
+  if name_bytes > max_total_name_bytes {
     fail Refusal.too_large("has over 32 MiB of names and owners")
   }
 
+  @name_bytes = name_bytes
   @entries[name] = entry
 }

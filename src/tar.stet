@@ -1,4 +1,6 @@
 // Reads the entries of a tar, in the ustar, GNU or pax format.
+must only panic explicitly
+
 import time
 import ./entries { Collector, Details, Entries, Entry, Kind, Owner }
 import ./stored_files { File }
@@ -33,7 +35,7 @@ table Field | start: Int | width: Int {
 data Header { block: List<u8>, offset: Size } where block.size == block_size
 
 // A field's value, and where that is in the tar.
-data Value { bytes: List<u8>, offset: Size }
+data Value { bytes: List<u8>, offset: Int }
 
 // What earlier headers give in place of the next entry's fields. As in GNU tar, the first has
 // priority.
@@ -98,7 +100,7 @@ fn read_entry(
   edit found: Collector,
   packed: Packed,
 ) -> (List<u8>, Entry) {
-  var offset = reader.position()
+  var offset: Int = reader.position()
   content = match header.typeflag() {
     'S' => fail sparse()
     '1' | '2' => {
@@ -135,13 +137,14 @@ fn Extensions.read(edit self, header: Header, edit reader: Reader) {
     fail Refusal.too_large("has a long name or a pax header of over 1 MiB")
   }
 
-  value = Value { offset: reader.position(), bytes: reader.bytes(size) }
+  offset = reader.position()
+  bytes = reader.bytes(size)
   match header.typeflag() {
-    'g' => return add_pax_records(edit @global_pax, value)
-    'x' => add_pax_records(edit @pax, value)
+    'g' => return add_pax_records(edit @global_pax, bytes, offset)
+    'x' => add_pax_records(edit @pax, bytes, offset)
     else => {
       field: Field = if header.typeflag() == 'L' { :path } else { :linkpath }
-      @long_names[field] = Value { bytes: value.bytes.cut(0).0, offset: value.offset }
+      @long_names[field] = Value { bytes: bytes.cut(0).0, offset }
     }
   }
 
@@ -155,10 +158,10 @@ fn Extensions.end_entry(edit self) {
 }
 
 // Each record is like "12 path=app\n", and begins with its own size.
-fn add_pax_records(edit values: Map<Field, Value>, records: Value) {
+fn add_pax_records(edit values: Map<Field, Value>, records: [u8], offset: Size) {
   var at = 0
-  while at < records.bytes.size {
-    rest = records.bytes[at..]
+  while at < records.size {
+    rest = records[at..]
     digits = rest.cut(' ').0
     size = digits.parse_digits(10) else fail malformed()
     record = rest.slice(digits.size + 1, size)?.strip_suffix("\n") else fail malformed()
@@ -167,7 +170,7 @@ fn add_pax_records(edit values: Map<Field, Value>, records: Value) {
 
     at += size
     if keyword.utf8() is some(name) and Field.from_name(name) is some(field) {
-      values[field] = Value { bytes, offset: records.offset + at - 1 - bytes.size }
+      values[field] = Value { bytes, offset: offset + at - 1 - bytes.size }
     }
   }
 }
@@ -247,6 +250,8 @@ fn Header.is_intact(self) -> Bool {
 
 // A number is in octal, or if its first bit is set, in two's complement.
 fn number_in(field: [u8]) -> Int? {
+  require field.size > 0
+
   if field[0] < 0x80 {
     digits = field.trim_start_chars(padding).cut(0).0.trim_end()
     return if digits.is_empty() { 0 } else { digits.parse_digits(8) }

@@ -96,8 +96,11 @@ pub fn Reader.skip(edit self, count: Size) {
 }
 
 pub fn Reader.bytes(edit self, count: Size) -> List<u8> {
-  var bytes = List<u8>()
-  @pass(count, piece => bytes.extend(piece))
+  claim if succeeds { result.size == count }
+
+  bytes = @peek(count)
+  if bytes.size < count { fail cut_short() }
+  @skip(count)
   bytes
 }
 

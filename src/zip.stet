@@ -1,4 +1,6 @@
 // Reads the entries of a zip, in the order of its central directory.
+must only panic explicitly
+
 import crc
 import gzip
 import ./byte_ranges { Span }
@@ -38,6 +40,7 @@ pub fn read(file: File) -> Entries {
     records.skip(record.load_le16(32))  // its comment
 
     start = directory.base + record.load_le32(42)
+    if start >= directory.start { fail malformed() }
     packed = find_content(file, header, start, directory.start)
     mark_used(edit used, Span { start, end: packed.end })
     attributes = unix_attributes(record)
@@ -59,6 +62,8 @@ pub fn read(file: File) -> Entries {
 // The record that ends a zip is followed by a comment of up to 64 KiB, and perhaps by zeros. But a
 // zip with something on both sides of it is only a part of some other file.
 fn find_directory(file: File) -> Directory {
+  claim if succeeds { 0 <= result.base <= result.start <= result.end <= file.size }
+
   begins_as_zip = has_signature(stored_files.read(file, 0, 4))
   offset = max(file.size - Record.locator64.size - Record.ending.size - 0xffff, 0)
   tail = stored_files.read(file, offset, file.size)
@@ -66,6 +71,8 @@ fn find_directory(file: File) -> Directory {
 
   var found = List<Directory>()
   for at in 0..=tail.size - Record.ending.size {
+    invariant every it in found { 0 <= it.base <= it.start <= it.end <= file.size }
+
     if not Record.ending.is_at(tail, at) { continue }
     record = tail[at..]
     comment_end = at + Record.ending.size + record.load_le16(20)
@@ -97,6 +104,8 @@ data Totals { checksum: u32, packed_size: Size, size: Size }
 
 // `fields` begin at the version that the entry needs, and `rest` is at the name.
 fn read_header(fields: [u8], edit rest: Reader) -> Header {
+  require fields.size >= 26
+
   (flags, method) = (fields.load_le16(2), fields.load_le16(4))
   if (flags & 0x41) != 0 { fail Refusal.unreadable("needs decryption") }
   if method is not 0 | 8 {
@@ -118,6 +127,8 @@ fn read_header(fields: [u8], edit rest: Reader) -> Header {
 
 // Tools that read a zip from its front go by each entry's own header, so that has to agree.
 fn find_content(file: File, listed: Header, start: Size, directory_start: Size) -> Packed {
+  require directory_start <= file.size
+
   var reader = Reader(file, Packed { start, end: directory_start })
   record = reader.bytes(Record.local.size)
   if not Record.local.is_at(record, 0) { fail malformed() }
@@ -169,6 +180,8 @@ fn read_content(
 
 // Only a zip that was made on Unix or macOS has these, and it needn't.
 fn unix_attributes(record: [u8]) -> Int? {
+  require record.size == Record.central.size
+
   attributes = Int(record.load_le16(40))
   if record[5] is 3 | 19 and attributes != 0 { attributes } else { none }
 }

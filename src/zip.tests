@@ -81,7 +81,7 @@ test "a refusal gives its reason" {
     (:ending, 4, [1], "is one part of a split zip"),
     (:ending, 8, [1, 0, 1, 0], "is a malformed zip"),  // The count leaves an entry out.
     (:ending, 8, [3, 0, 3, 0], "is cut short"),
-    (:central, 42, [0, 0, 0, 0x7f], "is cut short"),
+    (:central, 42, [0, 0, 0, 0x7f], "is a malformed zip"),
     (:local, 8, [8], "is a malformed zip"),
     (:local, 22, [4], "is a malformed zip"),
     (:local, 30, ['b'], "is a malformed zip"),
