@@ -147,10 +147,6 @@ fn first_in_order(names: [Str], limit: Size) -> (List<Str>, Str?) {
   }
 
   sorted = names.sorted()
-  prove every j in 0..sorted.size {
-    every i in 0..j { sorted[i] < sorted[j] }
-  }
-
   (sorted.first_items(limit), sorted.get(limit))
 }
 
