@@ -5,6 +5,8 @@
   ticket, so it's true whenever the entries' details and order match. But a tar's extended attributes
   and device numbers aren't among those details, and nor is a program in front of a zip. So it
   doesn't show that the difference is harmless, and README.md says so.
+- **Should the old V7 tar format be read too?** The ticket names ustar, GNU and pax, so a tar without
+  their magic is `not_an_archive`. Older versions of automake write V7 by default.
 
 ## Rules that must always hold
 1. I can only download a file that the required number of organizations, and at least two, each
@@ -89,6 +91,6 @@
 - An owner's user and group are compared byte for byte. Bytes that aren't UTF-8 show as U+FFFD.
 - A zip's central directory says which entries it has, and in what order. It's unreadable if an
   entry's own header contradicts that, if entries overlap, or if it uses ZIP64's sizes or end record.
-  A script or a program in front of a zip is packaging.
+  A script or a program in front of a zip is packaging, or else zeros after it. Nothing else may follow.
 - A zip's entry has a mode, or is a symlink, only if it records Unix attributes. Its DOS time is
   shown as it's stored, even if there's no such date.

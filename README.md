@@ -64,6 +64,60 @@ uploads of that file are. Here the reply has `"late_organizations":["cygnus"]`:
 - **Sending a file again** after it has reached agreement gets 200, but changes nothing. The build
   keeps its environment and time, and doesn't become late.
 
+## Looking inside archives
+One changed byte can change nearly all of a compressed archive. To trace a disagreement to an entry,
+list the entries that differ, narrow that to those whose content does, and look into one:
+
+    maintainer $URL/releases --json '{"version":"1.1","source":"commit 9c1e","platforms":["linux"]}'
+    upload_archive() {
+      mkdir -p tmp/app && printf "$2" >tmp/app/run && printf hello >tmp/app/README
+      tar czf - -C tmp app | curl -s --oauth2-bearer "$1" -X PUT $URL/releases/1.1/linux/build \
+        -F file=@- --form-string "environment=$3"
+    }
+    upload_archive $ANN 'built at 12:00' '{"TZ":"UTC"}'
+    sleep 1
+    upload_archive $BO 'built at 13:00' '{"TZ":"CET"}'
+
+    maintainer $URL/releases/1.1/linux/entries                    # Both files' times differ,
+    maintainer "$URL/releases/1.1/linux/entries?differs=content"  # but only app/run's content,
+    maintainer -G $URL/releases/1.1/linux/differences --data-urlencode entry=app/run  # at byte 10.
+
+Each side may be a `tar` (ustar, GNU or pax), a `tar.gz` or a `zip` (stored or deflated, so a jar too).
+Its bytes decide its `format`. Besides `left`, `right` and `settings`, a listing has:
+
+- **`entries`:** those that differ, paired by their names exactly as stored, in the names' byte order.
+  `differs` is `["presence"]` if one side is null, or else those of `kind`, `content`, `mode`, `owner`
+  and `modified` that differ. `differs=WORD` lists only the entries with one of those six words.
+- **`counts`:** how many entries have each word, and how many are the `same`, in the whole archives.
+- **`order_differs`:** whether the names that both have come in different orders.
+- **`packaging_only`:** whether the files differ though no entry does, nor the order. They still don't
+  agree, and the difference needn't be harmless. It may be in the compression, but also in extended
+  attributes, device numbers or a program in front of a zip.
+
+| An entry's | Is |
+|-|-|
+| `kind` | `file`, `directory`, `symlink`, `hardlink` or `other` |
+| `size`, `sha256` | Those of its unpacked content. A link's content is its target |
+| `mode` | Its permissions, like "0644", or null if none are recorded |
+| `owner` | "uid:gid:user:group", or null in a zip |
+| `modified` | Like "2023-11-14T22:13:20". That's UTC in a tar, and the DOS time in a zip |
+
+Both ways of looking inside refuse a file with 422, and a message that gives its side and the reason.
+The left is checked first. Such a file can still be uploaded, confirmed and compared by its bytes.
+
+- **`not_an_archive`:** it's none of those formats.
+- **`unreadable_archive`:** it's malformed, is cut short, fails a checksum, has a name twice or one that
+  isn't UTF-8, or needs decryption, ZIP64, sparse files or another compression.
+- **`archive_too_large`:** it has, or says that it has, more than any of these:
+  - 100,000 entries
+  - 1 GiB of unpacked contents in all
+  - 8 KiB in one name, or in one owner's user and group, or 32 MiB in all of those together
+  - in a tar, 1 MiB in one pax header or GNU long name or target, or 512 MiB of headers and padding
+
+Each request reads both archives afresh, and is stopped after five minutes. Looking into an entry of
+1 GiB takes about 10 s. The costliest archives that we could make take a minute, or 180 MB. That
+memory is for each comparison that's under way.
+
 ## Routes
 Below, `…` is `/releases/:version/:platform`. An error is `{"error": code, "message": text}`. A list
 takes `limit` (up to 200), and `from`, which is the `next` of the page before.
@@ -79,7 +133,8 @@ takes `limit` (up to 200), and `from`, which is the `next` of the page before.
 | `DELETE /releases/:version` | Maintainer | Deletes a release and its files |
 | `GET …/groups` | Maintainer | Lists the groups of identical builds, with their environments |
 | `GET …/groups/:sha256/file` | Maintainer | Sends a group's file |
-| `GET …/differences` | Maintainer | Compares the two leading groups, or those whose hashes are given as `left` and `right`. Its `ranges` are a list, whose `from` can be any offset, to look further into a range |
+| `GET …/differences` | Maintainer | Compares the two leading groups, or those whose hashes are given as `left` and `right`. Its `ranges` are a list, whose `from` can be any offset, to look further into a range. With `entry=NAME`, the ranges are in that entry's unpacked contents, and it's 404 `no_entry` if either archive lacks it |
+| `GET …/entries` | Maintainer | Picks two groups in the same way, and lists the `entries` in which their archives differ |
 | `PUT …/settlement` | Maintainer | Takes `{chosen, rejected, reason}`: one agreed file's hash, and a list of all the other agreed ones' |
 | `GET /healthz` | Anyone | Says that the server is up |
 
@@ -126,7 +181,7 @@ downloads, and that a dispute cuts off a download in progress.
 version's store gives the right ones. If that version let a builder overwrite an environment or a
 time, the first one is lost.
 
-### Files that aren't confirmed (3)
+### Files that aren't confirmed (3 and 14)
 Anyone may see a platform's status and its number of builds, and a confirmed file with its
 organizations, which of them are late, and its settlement's author, time and reason.
 
@@ -135,7 +190,8 @@ organizations, which of them are late, and its settlement's author, time and rea
   on no environment, and on nothing else about the uploads (src/privacy.stet).
 - Nor does the answer to recording an upload, except that a builder can learn that its own earlier
   upload has reached agreement.
-- Only the download route and maintainers' routes use the code that sends or excerpts a stored file.
+- Only the download route and maintainers' routes use the code that sends, excerpts or unpacks a
+  stored file.
 
 **Only tested:** that the handlers add nothing, which releases are on a page, and every other route.
 Those tests run the server twice, with different secrets, and compare what outsiders are sent.
@@ -165,8 +221,8 @@ one. Nothing checks this of rows that an earlier version saved.
 without the store loses no upload; and races, crashes and a full disk, in simulation.
 
 ### Comparisons (7, 8 and 9)
-**Proved,** given that reading a stored file returns its bytes. src/contents.stet says where two
-files differ.
+**Proved,** given that reading a stored file, or an entry, returns its bytes. src/contents.stet says
+where two files differ.
 - Every byte that differs, from `from` up to the next page, is in a range. So two different files
   always have one.
 - Each range that's found begins and ends with a byte that differs. There's a next page only after a
@@ -176,15 +232,31 @@ files differ.
 - Of two groups' environments, the settings that are reported are exactly those for which the
   groups have no value in common.
 
-**Only tested:** that the route passes on the right files, environments and `from`; where one range
-ends and the next begins, and their counts; that moving `from` also shows the equal bytes inside a
-range; the nearby text; and the settings' values and order.
+**Only tested:** that the route passes on the right files and `from`, and the environments of just
+the uploads that aren't late; where one range ends and the next begins, and their counts; that moving
+`from` also shows the equal bytes inside a range; the nearby text; and the settings' values and order.
+
+### Archives (13 and 15)
+**Proved,** given the entries that were read from each archive. Contents are compared by size and
+SHA-256.
+- A page has every entry, from `from` up to the next page, that differs or that only one archive has,
+  and none that's the same. With `differs=WORD`, it has just those with that word.
+- Each has both sides' details, and exactly the words that apply.
+- They're in byte order. There's a next page only after a full one, and it begins further on.
+
+**Also proved:** no index or sum in src/tar.stet or src/zip.stet can panic, whatever the file holds.
+
+**Checked at run time:** the limits and the checksums.
+
+**Only tested:** reading each format, and an entry's bytes; the counts, the two flags and the order of
+the words; and that replies show what was found. Rule 15 is only measured, by slow/hostile-archives.py,
+which is run by hand.
 
 ### The whole server
 src/model.tests compares it with a plain list of uploads, over drawn steps. test/largest.sh runs
 256 MiB files through the built server, and test/many-uploads.sh revokes a builder with 30,000
-uploads, and one with 500 late ones. slow/slow-machine.sh, which is run by hand, repeats the first
-under valgrind.
+uploads, and one with 500 late ones. test/archives.py compares archives that Python wrote, up to 1 GiB
+and 100,000 entries. slow/slow-machine.sh, which is run by hand, repeats the first under valgrind.
 
-**Trusted:** Stet's store; that the organizations that maintainers register are really independent;
-and that builders really build the source, and describe their environments truthfully.
+**Trusted:** Stet's store and its gzip library; that the organizations that maintainers register are
+really independent; and that builders really build the source, and describe their environments truthfully.
