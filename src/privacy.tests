@@ -14,25 +14,28 @@ fn Outsider.client(self, builder: TestClient) -> TestClient {
   if self is :builder { builder } else { anonymous() }
 }
 
+// The requests grow with the cube of the different words in a scene, so the first reuses its words.
+const environment = `{"os":"linux"}`
+
 // Sends a guess at another builder's file. A right one takes longer, since the two are then
 // compared (see NOTES.md), so this waits out the difference, which would otherwise shift every
 // later date.
 fn guess(builder: TestClient, contents: Str) {
-  (reply, _) = tasks.all(() => scenes.upload(builder, contents), () => wait(1s))
+  (reply, _) = tasks.all(() => scenes.upload(builder, contents, environment), () => wait(1s))
   expect reply.text_at("status") == "pending"
 }
 
 test "no reply depends on a file that isn't confirmed" {
-  set_time_limit(5m)
+  set_time_limit(10m)
   outsider = each(Outsider.all)
   two_worlds.run(with_server, worlds => {
     _ = scenes.declare("1.0", required: 3)
-    (author, rival) = (new_builder("x1", "x"), new_builder("y1", "y"))
+    (author, rival) = (new_builder("x1", "x1"), new_builder("y1", "y1"))
     _ = worlds.secretly_either(
       owner: maintainer(),
       outsiders: [outsider.client(rival)],
-      () => scenes.upload(author, "secret"),
-      () => scenes.upload(author, "another"),
+      () => scenes.upload(author, "secret", environment),
+      () => scenes.upload(author, "another", environment),
     )
 
     // In the first world, one guess is right. The wrong one has to come last, or both worlds would
