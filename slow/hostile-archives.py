@@ -123,7 +123,7 @@ def is_harmless(server, label, refusal, route, **query):
     peak = int(status.split("VmHWM:")[1].split()[0]) * 1024 / 1e6
     print(f"{label}, {route}: {time.monotonic() - started:.1f} s, {peak:.0f} MB, "
           f"others waited {longest_wait * 1000:.0f} ms. {reply.result().get('message', '')}", flush=True)
-    return (reply.result().get("error") == refusal and peak < 256 and longest_wait < 0.25
+    return (reply.result().get("error") == refusal and peak < 256 and longest_wait < 0.1
             and files == set(pathlib.Path(server.folder).rglob("*")))
 
 

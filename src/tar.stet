@@ -1,6 +1,7 @@
 // Reads the entries of a tar, in the ustar, GNU or pax format.
 must only panic explicitly
 
+import tasks
 import time
 import ./entries { Collector, Details, Entries, Entry, Kind, Owner }
 import ./stored_files { File }
@@ -76,6 +77,7 @@ pub fn read(file: File, packed: Packed) -> Entries {
       (name, entry) = read_entry(header, extensions, edit reader, edit found, packed)
       found.add(name, entry)
       extensions.end_entry()
+      _ = tasks.yield_now()  // A global header can give each entry a long target to hash.
     }
 
     reader.skip(reader.position().round_up(block_size) - reader.position())
