@@ -2,11 +2,13 @@
 import server/access_test { Customer }
 import server/request_search
 import server/scenarios
+import ./samples
 import ./scenes { maintainer, new_builder, with_server }
 
 with scenarios
 
-// Makes two organizations, and a release on which their builders' two files are in dispute.
+// Makes two organizations, and a release on which their builders' two files are in dispute. On its
+// other platform, two archives disagree.
 fn set_up(name: Str) -> Customer {
   _ = scenes.declare(name)
   target = "{name}/linux"
@@ -19,6 +21,20 @@ fn set_up(name: Str) -> Customer {
   (left, right) = (scenes.hash_of("file 0"), scenes.hash_of("file 1"))
   for path in ["download", "groups/{right}/file", "differences?left={left}&right={right}"] {
     expect maintainer().get("/releases/{target}/{path}").status() == 200
+  }
+
+  archives = [0, 1].map(at => samples.tar_gz_of([samples.item("run", "file {at}")]))
+  for at, archive in archives {
+    expect scenes.upload(people[at], archive, target: "{name}/mac").status() == 200
+  }
+
+  sides = "left={scenes.hash_of(archives[0])}&right={scenes.hash_of(archives[1])}"
+  for path in [
+    "entries",
+    "entries?{sides}&differs=content&from=run&limit=1",
+    "differences?entry=run",
+  ] {
+    expect maintainer().get("/releases/{name}/mac/{path}").status() == 200
   }
 
   Customer {
