@@ -1,12 +1,13 @@
 # Notes
 
 ## Open questions
-- **Should `packaging_only` be true when what differs could change what's installed?** It follows the
-  ticket, so it's true whenever the entries' details and order match. But a tar's extended attributes
-  and device numbers aren't among those details, and nor is a program in front of a zip. So it
-  doesn't show that the difference is harmless, and README.md says so.
-- **Should the old V7 tar format be read too?** The ticket names ustar, GNU and pax, so a tar without
-  their magic is `not_an_archive`. Older versions of automake write V7 by default.
+- **Should a `Range` without `If-Range` be served where another file was once on offer?** The ticket
+  makes no exception. But after a settlement for another file, or a release that's declared again,
+  `curl -C -` would join parts of two files, and report success. That breaks rule 1, so such a `Range`
+  is ignored, and curl says that it can't resume. It works with `If-Range`.
+- **Should a file be checked before any of it is sent?** It's checked as it's sent, so a download
+  that was cut off for damage may hold damaged bytes. Resuming that after the operator's repair keeps
+  them. Checking first would delay every download, so README.md tells users to check the SHA-256.
 
 ## Rules that must always hold
 1. I can only download a file that the required number of organizations, and at least two, each
@@ -35,6 +36,8 @@
     confirmed.
 15. However an archive was made, one comparison of it can't stop the server, hold up other requests,
     take more than 256 MB of memory, or leave files behind.
+16. A 206 has exactly the bytes that its `Content-Range` names.
+17. However I split a file into ranges, the parts join to give that file.
 
 ## Other rules
 - Names of builders, organizations and platforms are 1 to 100 lower-case letters, digits or `._+-`,
@@ -66,10 +69,15 @@
 - A settlement doesn't cover a file that reaches agreement later. That's a new dispute.
 - A maintainer can replace a settlement. Its author, time and reason are public, but environments and
   the hashes of unconfirmed files are only for maintainers.
-- A download can't be resumed, and one in progress is cut off within about a second of a dispute.
-- If a stored file is damaged, its downloads are cut off before their end, and an upload that doesn't
-  match it for that reason gets 500. The log names the file. An upload doesn't replace a damaged or
-  missing file. The operator does.
+- A download in progress, whole or of a range, is cut off within about a second of a dispute.
+- A download's 404 or 409 comes before its 416. `bytes` may be in any case, and a number may have any
+  length. A `Range` is ignored on a HEAD, or if it or `If-Range` is sent twice.
+- Once an address has offered another file, even in a release that was deleted, a `Range` without
+  `If-Range` is ignored, unless it covers the whole file. So the hashes of files that were on offer are
+  kept for good. Those whose offer ended under an earlier version aren't known.
+- If a stored file is damaged, its downloads are cut off before their end, even those of a range that
+  the damage is outside. An upload that doesn't match it for that reason gets 500. The log names the
+  file. An upload doesn't replace a damaged or missing file. The operator does.
 - Files are compared at equal offsets. If their sizes differ, the ending that they share is set aside
   first. Moved content isn't tracked in any other way.
 - A range ends at 8 equal bytes. Its first 64 bytes are shown in hex, along with the readable text
@@ -85,6 +93,8 @@
   `no_entry`. An empty `entry=` asks for the entry whose name is empty.
 - A tar has to end with two blocks of zeros, and zeros alone are a tar with no entries. What follows
   the end is packaging, unless it has another tar header, which makes the archive unreadable.
+- A tar header without ustar's magic is V7's, and has an empty user and group. A V7 tar is known by
+  its first header's mode and checksum, so it's `not_an_archive` if either isn't an octal number.
 - A gzipped tar may have several gzip members, and zeros after the last.
 - Long names and pax headers aren't entries. An entry's own pax header outranks a global one, which
   outranks a GNU long name. Fractions of a second are rounded down.
