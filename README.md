@@ -82,8 +82,8 @@ list the entries that differ, narrow that to those whose content does, and look 
     maintainer "$URL/releases/1.1/linux/entries?differs=content"  # but only app/run's content,
     maintainer -G $URL/releases/1.1/linux/differences --data-urlencode entry=app/run  # at byte 10.
 
-Each side may be a `tar` (ustar, GNU or pax), a `tar.gz` or a `zip` (stored or deflated, so a jar too).
-Its bytes decide its `format`. Besides `left`, `right` and `settings`, a listing has:
+Each side may be a `tar` (V7, ustar, GNU or pax), a `tar.gz` or a `zip` (stored or deflated, so a jar
+too). Its bytes decide its `format`. Besides `left`, `right` and `settings`, a listing has:
 
 - **`entries`:** those that differ, paired by their names exactly as stored, in the names' byte order.
   `differs` is `["presence"]` if one side is null, or else those of `kind`, `content`, `mode`, `owner`
@@ -99,7 +99,7 @@ Its bytes decide its `format`. Besides `left`, `right` and `settings`, a listing
 | `kind` | `file`, `directory`, `symlink`, `hardlink` or `other` |
 | `size`, `sha256` | Those of its unpacked content. A link's content is its target |
 | `mode` | Its permissions, like "0644", or null if none are recorded |
-| `owner` | "uid:gid:user:group", or null in a zip |
+| `owner` | "uid:gid:user:group", or null in a zip. A V7 tar's user and group are empty |
 | `modified` | Like "2023-11-14T22:13:20". That's UTC in a tar, and the DOS time in a zip |
 
 Both ways of looking inside refuse a file with 422, and a message that gives its side and the reason.

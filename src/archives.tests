@@ -1,7 +1,7 @@
 import gzip
 import settings
 import system { FakeDisk }
-import ./samples { app, item, long_name, patched, pax, tar_gz_of, tar_of, zip_of }
+import ./samples { app, as_v7, item, long_name, patched, pax, tar_gz_of, tar_of, zip_of }
 
 with Fs, Disk, FileInfo, FileControl = FakeDisk.new(),
   settings.Given = settings.give(stored_files.Folder { path: "." })
@@ -30,6 +30,26 @@ test verdict {
   patched(tar_of(app()), 0, "b") => "unreadable_archive"
 }
 
+test "a V7 tar is told from other files, even if it's damaged" {
+  tar = tar_of(as_v7(app()))
+  for (bytes, expected) in [
+    (copy tar, "tar"),
+    (samples.with_field(tar, 100, "   644 \0"), "tar"),
+    (samples.with_field(tar, 257, "leftovers"), "tar"),
+    (tar_of(as_v7([item("PK\u{3}\u{4}", zip_of(app()))])), "tar"),
+    (patched(tar, 0, "b"), "unreadable_archive"),
+    (copy tar[..300], "unreadable_archive"),
+    (copy tar[..1_024], "unreadable_archive"),
+    (tar_of(app()) + tar, "unreadable_archive"),
+    ("0".repeat(2_000).into_bytes(), "not_an_archive"),
+    // As signed bytes these add up to 0, which is what a blank checksum reads as.
+    (patched([0; 2_048], 0, [0x80, 0x80]), "not_an_archive"),
+  ] {
+    expect verdict(bytes) == expected
+    expect verdict(gzip.compress(bytes)) == if expected == "tar" { "tar.gz" } else { expected }
+  }
+}
+
 test "a gzipped tar that's cut short is refused, wherever that is" {
   whole = tar_gz_of(app())
   for size in 2..whole.size { expect verdict(whole[..size]) == "unreadable_archive" }
@@ -54,7 +74,12 @@ fn contents_of(archive: Archive) -> List<(Text, entries.Digest)> {
 }
 
 test "no tar header causes a panic, even if its checksum holds" (damage: Damage) {
-  first = each(item("a", ""), long_name("name"), pax(["size=14", "mtime=-1.5", "path=a"]))
+  first = each(
+    item("a", ""),
+    as_v7(app())[0],
+    long_name("name"),
+    pax(["size=14", "mtime=-1.5", "path=a"]),
+  )
   whole = tar_of([first] + app())
   forged = samples.with_field(whole, 0, damaged(whole[..560], damage))
   expect verdict(forged) != "zip"

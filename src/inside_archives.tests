@@ -80,6 +80,26 @@ test "a listing has just the entry that changed, in each format" {
   })
 }
 
+test "V7 tars are listed like others, with an empty user and group" {
+  format = each("tar.gz", "tar")
+  archives = ["12", "13"].map(hour => {
+    folder = Item { name: "app/", typeflag: 0 }
+    pack(format, samples.as_v7([folder, item("app/run", "built at {hour}:00")]))
+  })
+
+  with_pair(archives[0], archives[1], _ => {
+    listing = get("entries")
+    expect changes(listing) == `app/run["content"]` and listing.int_at("counts.same") == 1
+    for side in ["left", "right"] {
+      expect listing.text_at("{side}.format") == format
+      expect listing.text_at("entries.0.{side}.kind") == "file"
+      expect listing.text_at("entries.0.{side}.owner") == "0:0::"
+    }
+
+    expect only_range("entry=app/run") == "1 in 10..11 and 10..11"
+  })
+}
+
 test "a listing shows an extra entry, other details and another order" {
   readme = Item { ..app()[1], mode: 0o755, mtime: 1_700_000_060 }
   with_pair(tar_gz_of(app()), tar_gz_of([readme, app()[0], item("app/Extra", "")]), _ => {

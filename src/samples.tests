@@ -25,6 +25,7 @@ pub data Item {
   mode: Int = 0o644,
   user: Text = "root",
   mtime: Int = 1_700_000_000,
+  is_v7: Bool = false,
 }
 
 pub fn item(name: Str, content: [u8]) -> Item { Item { name, content } }
@@ -33,6 +34,8 @@ pub fn item(name: Str, content: [u8]) -> Item { Item { name, content } }
 pub fn app(run: [u8] = "built at 12:00") -> List<Item> {
   [item("app/run", run), item("app/README", "hello")]
 }
+
+pub fn as_v7(items: [Item]) -> List<Item> { items.map(entry => Item { ..entry, is_v7: true }) }
 
 pub fn patched(bytes: [u8], at: Int, patch: [u8]) -> List<u8> {
   concat([bytes[..at], patch, bytes[at + patch.size..]])
@@ -59,7 +62,10 @@ fn tar_entry(entry: Item) -> List<u8> {
     (297, "root"),
   ]
 
-  for (at, text) in fields { header = patched(header, at, text) }
+  for (at, text) in fields {
+    if at < 257 or not entry.is_v7 { header = patched(header, at, text) }
+  }
+
   var bytes = with_field(header, 156, [entry.typeflag]) + entry.content
   bytes.grow_to(bytes.size.round_up(512), 0)
   bytes

@@ -1,4 +1,4 @@
-// Reads the entries of a tar, in the ustar, GNU or pax format.
+// Reads the entries of a tar, in the V7, ustar, GNU or pax format.
 must only panic explicitly
 
 import tasks
@@ -52,13 +52,31 @@ fn malformed() -> Refusal { :unreadable("has a malformed tar header") }
 
 // The bytes begin with a header whose checksum holds. GNU's volume label has no magic.
 pub fn is_header(bytes: [u8]) -> Bool {
-  (has_magic(bytes) or bytes.get(Field.typeflag.start) == 'V')
+  (has_magic(bytes) or has_octal_fields(bytes) or bytes.get(Field.typeflag.start) == 'V')
     and bytes.size >= block_size
     and Header { block: bytes[..block_size], offset: 0 }.is_intact()
 }
 
 // A tar may be damaged, or have nothing but the zeros that end it.
-pub fn could_begin_with(bytes: [u8]) -> Bool { has_magic(bytes) or is_zero_block(bytes) }
+pub fn could_begin_with(bytes: [u8]) -> Bool {
+  is_header(bytes) or has_magic(bytes) or looks_like_v7(bytes) or is_zero_block(bytes)
+}
+
+// Text can have digits in the right places too, but not zeros in place of the magic.
+fn looks_like_v7(bytes: [u8]) -> Bool {
+  has_octal_fields(bytes)
+    and Field.magic.bytes_in(bytes) is some(magic)
+    and magic.all(it => it == 0)
+}
+
+// V7 has no magic, and a checksum alone could hold by chance, as where it's blank.
+fn has_octal_fields(bytes: [u8]) -> Bool {
+  [Field.mode, Field.checksum].all(field => {
+    field.bytes_in(bytes) is some(digits) and digits.cut(0).0.trim().parse_digits(8) is not none
+  })
+}
+
+fn Field.bytes_in(self, bytes: [u8]) -> [u8]? { bytes.slice(@start, @start + @width) }
 
 fn has_magic(bytes: [u8]) -> Bool {
   bytes.slice(Field.magic.start, bytes.size) is some(rest) and rest.starts_with("ustar")
@@ -233,9 +251,14 @@ fn read_ending(edit reader: Reader, found: Collector) {
 }
 
 fn Header.bytes(self, field: Field) -> [u8] { @block[field.start..field.start + field.width] }
-fn Header.text(self, field: Field) -> [u8] { @bytes(field).cut(0).0 }
 fn Header.typeflag(self) -> u8 { @block[Field.typeflag.start] }
 fn Header.number(self, field: Field) -> Int { number_in(@bytes(field)) else fail malformed() }
+
+fn Header.text(self, field: Field) -> [u8] {
+  // A V7 header ends where the magic would be, and the rest of its block means nothing.
+  if field.start >= Field.magic.start and not has_magic(@block) { return [] }
+  @bytes(field).cut(0).0
+}
 
 fn Header.name(self) -> List<u8> {
   // GNU's magic ends with a space, and its headers keep other things where the prefix would be.

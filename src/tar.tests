@@ -152,3 +152,11 @@ test "a tar may begin with GNU's volume label" {
   tar = with_field(tar_of([Item { name: "label", typeflag: 'V' }] + app()), 257, [0; 8])
   expect is_header(tar) and first_of(tar).kind == :other
 }
+
+test "a V7 entry has no user, group or prefix, whatever the rest of its block holds" {
+  plain = tar_of(samples.as_v7(app()))
+  tar = each(copy plain, with_field(plain, 257, "x".repeat(255)))
+  expect entries_of(tar).keys().join(" ") == "app/run app/README"
+  expect first_of(tar)
+    == Details { ..first_of(tar_of(app())), owner: Owner { uid: 0, gid: 0, user: [], group: [] } }
+}

@@ -1,8 +1,11 @@
 #!/usr/bin/env python3
-"""Compares archives that Python's own libraries wrote, up to the largest allowed, on the built server."""
+"""Compares archives that Python and GNU tar wrote, up to the largest allowed, on the built server."""
 import hashlib
 import io
+import pathlib
+import subprocess
 import tarfile
+import tempfile
 import zipfile
 
 from archive_server import GIB, TAR_ENDING, get, gzipped, header, running, tar_info, zeros
@@ -29,6 +32,22 @@ def tar_of(tar_format):
         archive.addfile(info, io.BytesIO(CONTENT))
     return packed.getvalue()
 
+
+def v7_tar_of(content):
+    with tempfile.TemporaryDirectory() as folder:
+        pathlib.Path(folder, "app").mkdir()
+        pathlib.Path(folder, "app/run").write_bytes(content)
+        command = "tar czf - --format=v7 --owner=0 --group=0 --mtime=@1700000000 app"
+        return subprocess.check_output(command.split(), cwd=folder)
+
+
+with running() as server:
+    server.upload(v7_tar_of(CONTENT), v7_tar_of(b"built at 13:00"))
+    listing = get("entries")
+    [only] = listing["entries"]
+    assert (only["name"], only["differs"], listing["counts"]["same"]) == ("app/run", ["content"], 1)
+    for side in ["left", "right"]:
+        assert (listing[side]["format"], only[side]["kind"], only[side]["owner"]) == ("tar.gz", "file", "0:0::")
 
 for tar_format in [tarfile.USTAR_FORMAT, tarfile.GNU_FORMAT, tarfile.PAX_FORMAT]:
     with running() as server:
