@@ -1,13 +1,19 @@
 // The route by which anyone downloads a confirmed file.
 import error
-import server/http { Anyone }
+import server/http { Anyone, Request }
 import server/verbs { Verbs }
+import ./byte_ranges { Span }
 import ./names { Name, Version }
+import ./range_header { Wanted }
 import ./state { database, State, Target }
 import ./stored_files { File }
 
 pub fn add_routes(edit router: http.Router<Text>) {
-  router.stream("GET /releases/:version/:platform/download", download)
+  // Even a short range has its whole file hashed, which can take a second. Other requests run
+  // between chunks.
+  router.with(http.Options { cpu: 20s }, group => {
+    group.stream("GET /releases/:version/:platform/download", download)
+  })
 }
 
 pub fn offered_file(state: State, target: Target) -> File {
@@ -34,20 +40,51 @@ pub fn offered_file(state: State, target: Target) -> File {
   }
 }
 
-pub fn download(_: Anyone, edit out: http.Stream, version: Version, platform: Name) {
-  claim before stored_files.send(_, sent, _) {
+pub fn download(
+  _: Anyone,
+  edit out: http.Stream,
+  request: Request,
+  version: Version,
+  platform: Name,
+) {
+  claim before stored_files.send(_, sent, _, _, _) {
     any offered_file(_, asked) returned offered { asked == (version, platform) and sent == offered }
   }
 
   target: Target = (version, platform)
-  send_while_offered(edit out, target, offered_file(database.state(), target))
+  file = offered_file(database.state(), target)
+  var part: Span? = none
+  if wanted_range(request, file) is some(wanted) {
+    part = wanted.span_in(file.size) else return out.send(unsatisfiable(request, file))
+  }
+
+  send_while_offered(edit out, target, file, part)
 }
 
+// Returns none if the whole file is to be sent, with 200.
+fn wanted_range(request: Request, file: File) -> Wanted? {
+  if request.method != "GET" { return none }
+
+  // Reading one of these fails if it was sent twice, which makes it malformed.
+  range = request.header_bytes("range") catch _ { return none }
+  if_range = request.header_bytes("if-range") catch _ { return none }
+  if if_range is some(tag) and tag != etag_of(file).bytes { return none }
+  range_header.parse(try range)
+}
+
+// `http.range_error` would add the header, but it has another code.
+fn unsatisfiable(request: Request, file: File) -> http.Response {
+  refusal = error.new(416, "The file has none of those bytes.", code: "range_not_satisfiable")
+  http.coded_errors(request, refusal).header("content-range", "bytes */{file.size}")
+}
+
+fn etag_of(file: File) -> Text { "\"{file.sha256}\"" }
+
 // A dispute also cuts off the downloads that have already begun, by making `offered_file` fail.
-fn send_while_offered(edit out: http.Stream, target: Target, file: File) {
+fn send_while_offered(edit out: http.Stream, target: Target, file: File, part: Span?) {
   out.abort_unless(
     1s,
     () => offered_file(database.state(), target) == file,
-    stream => stored_files.send(edit stream, file, "{target.0}-{target.1}"),
+    stream => stored_files.send(edit stream, file, "{target.0}-{target.1}", part, etag_of(file)),
   )
 }

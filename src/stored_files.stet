@@ -7,6 +7,7 @@ import settings
 import sha256 { Sha256 }
 import tasks
 import server/http
+import ./byte_ranges { Span }
 import ./contents { Contents }
 
 pub const block_size = 1 << 20
@@ -100,19 +101,33 @@ pub fn are_identical(left: File, right: File) -> Bool {
   true
 }
 
-// This always sends the whole file. A settlement can put another file at the same address, and a
-// resumed download would then join parts of the two.
-pub fn send(edit out: http.Stream, file: File, name: Str) {
+// Sends the whole file, or else just `part`, with 206. Either way it reads and checks all of the
+// file, so that resuming can't finish a download that was cut off for damage.
+pub fn send(edit out: http.Stream, file: File, name: Str, part: Span? = none, etag: Str = "") {
   opened = io.open(path_of(file.id))
-  if not out.start_download(name, file.size) { return }
+  (start, end) = (part?.start else 0, part?.end else file.size)
+  has_started = if part is none {
+    out.start_download(name, file.size, etag)
+  } else {
+    out.start_download_range(name, start, end, file.size, etag)
+  }
 
-  var at: Size = 0, hash = Sha256()
+  if not has_started { return }
+
+  var at: Size = 0, hash = Sha256(), last_piece = List<u8>()
   while at < file.size {
+    offset = at
     chunk = opened.next_at(edit at) else fail file.damaged()
     hash.add(chunk)
 
-    // Without its last chunk, a damaged file can't pass for a finished download.
-    if at >= file.size and codec.hex(hash.digest()) != file.sha256 { fail file.damaged() }
-    if not out.write(chunk) { return }
+    piece = chunk[start.clamp(offset, at) - offset..end.clamp(offset, at) - offset]
+    if at >= end { last_piece.extend(piece) } else if not out.write(piece) { return }
+
+    // Nothing is written outside the part, so nothing else would let other requests run.
+    if not tasks.yield_now() { return }
   }
+
+  // Without its last piece, a damaged file can't pass for a finished download.
+  if codec.hex(hash.digest()) != file.sha256 { fail file.damaged() }
+  _ = out.write(last_piece)
 }

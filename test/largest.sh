@@ -1,6 +1,6 @@
 #!/bin/sh
-# Runs the largest file through the built server: uploads, a dispute, a comparison, a kill and a
-# settlement.
+# Runs the largest file through the built server: uploads, a dispute, a comparison, kills, resumed
+# downloads and a settlement.
 set -e
 
 largest=$((256 * 1024 * 1024))
@@ -34,6 +34,15 @@ upload() {
 
 hash_of() { sha256sum "$1" | cut -d' ' -f1; }
 
+restart() {
+  kill -9 $server
+  wait $server || true
+  start
+}
+
+# Prints a download's status and size.
+fetch() { curl -fsS -w '%{http_code} %{size_download}.' "$URL$linux/download" "$@"; }
+
 trap 'kill $server 2>/dev/null || true; wait' EXIT
 start
 linux=/releases/1.0/linux
@@ -53,6 +62,20 @@ upload c late | has '"confirmed"'
 upload d noise | has '"confirmed"'
 curl -fsS "$URL$linux/download" | cmp - good
 
+head -c 100000001 good >resumed
+restart
+fetch -C - -o resumed | has '206 168435455.'
+cmp resumed good
+
+# These hash nearly the whole file between one write and the next.
+fetch -r 0-0 -o /dev/null | has '206 1.'
+fetch -r -7 | has 'stamp 1206 7.'
+
+# A scene's client can't send a header twice, or one that's empty or isn't UTF-8.
+for header in 'range: bytes=4-5' 'if-range;' "if-range: $(printf '\377')"; do
+  fetch -H 'range: bytes=0-1' -H "$header" -o /dev/null | has "200 $largest."
+done
+
 call $maintainer $linux/differences | has "{\"offset\":$((largest - 7)),\"text\":\"stamp 2\"}"
 call $maintainer "$linux/differences?right=$(hash_of noise)" | has '"differing_bytes":267'
 call $maintainer "$linux/groups/$(hash_of noise)/file" | cmp - noise
@@ -66,17 +89,19 @@ call $maintainer "$linux/differences?right=$(hash_of short)&from=$((largest - 7)
 printf x >>noise
 upload e noise | has too_large
 
-# A dispute cuts off a download that has begun, which curl reports as a reset connection.
+# A dispute cuts off the downloads that have begun, which curl reports as a reset connection.
 curl -fs --limit-rate 2M "$URL$linux/download" -o partial &
-download=$!
+whole=$!
+curl -fs --limit-rate 2M -r 1- "$URL$linux/download" -o /dev/null &
+range=$!
 upload f late | has '"disputed"'
-ended=0
-wait $download || ended=$?
-echo "curl ended with $ended." | has 'with 56.'
+for download in $whole $range; do
+  ended=0
+  wait $download || ended=$?
+  echo "curl ended with $ended." | has 'with 56.'
+done
 
-kill -9 $server
-wait $server || true
-start
+restart
 curl -sS "$URL$linux/download" | has '"disputed"'
 call $maintainer $linux/settlement -X PUT \
   --json "{\"chosen\":\"$(hash_of late)\",\"rejected\":[\"$(hash_of good)\"],\"reason\":\"checked\"}" |

@@ -1,0 +1,165 @@
+// Asks the download route for ranges of a file.
+import server/scenarios { Reply, TestClient, anonymous }
+import ./samples
+import ./scenes { maintainer, new_builder, refusal }
+
+with scenarios
+
+const download = "/releases/1.0/linux/download"
+const ten = "0123456789"
+const tag = `"84d89877f0d4041efb6bf91a16f0248f2fd573e6af05c19f96bedb9f882f7882"`
+
+// A file is sent in chunks of this size.
+const chunk = 1 << 16
+
+fn with_confirmed(contents: [u8], scene: fn()) {
+  scenes.with_server(() => {
+    _ = scenes.declare("1.0")
+    _ = scenes.status_after(new_builder("ann", "acme"), contents)
+    expect scenes.status_after(new_builder("bo", "borealis"), contents) == "confirmed"
+    scene()
+  })
+}
+
+fn asking(range: Str) -> TestClient { anonymous().with_header("range", range) }
+fn get(range: Str) -> Reply { asking(range).get(download) }
+
+fn get_if(range: Str, if_range: Str) -> Reply {
+  asking(range).with_header("if-range", if_range).get(download)
+}
+
+fn expect_all_ten(reply: Reply) {
+  expect reply.status() == 200 and reply.body == ten and not reply.contains("content-range")
+  expect reply.header("accept-ranges") == "bytes" and reply.header("etag") == tag
+}
+
+// The headers that don't depend on the range or the time.
+fn other_headers(reply: Reply) -> List<Str> {
+  varying = ["HTTP/", "content-range", "content-length", "date"]
+  reply.header_text.lines().filter(line => not varying.any(name => line.starts_with(name))).sorted()
+}
+
+test "a range gets just its bytes, and the headers of a whole download" {
+  with_confirmed(ten, () => {
+    whole = scenes.downloaded()
+    expect_all_ten(whole)
+    for (range, bytes, named) in [
+      ("bytes=4-", "456789", "bytes 4-9/10"),
+      ("bytes=2-4", "234", "bytes 2-4/10"),
+      ("bytes=0-0", "0", "bytes 0-0/10"),
+      ("bytes=-3", "789", "bytes 7-9/10"),
+      ("bytes=9-500", "9", "bytes 9-9/10"),
+      ("bytes=0-", ten, "bytes 0-9/10"),
+      ("bytes=-11", ten, "bytes 0-9/10"),
+    ] {
+      reply = get(range)
+      expect reply.status() == 206 and reply.body == bytes
+      expect reply.header("content-range") == named
+      expect reply.header("content-length") == "{bytes.size}"
+      expect other_headers(reply) == other_headers(whole)
+    }
+  })
+}
+
+test "a range that has none of the file's bytes is refused" {
+  with_confirmed(ten, () => {
+    for range in ["bytes=10-", "bytes=10-12", "bytes=-0"] {
+      reply = get(range)
+      expect refusal(reply) == "416 range_not_satisfiable"
+      expect reply.header("content-range") == "bytes */10"
+    }
+  })
+}
+
+test "a range that can't be used is ignored" {
+  with_confirmed(ten, () => {
+    for range in ["bytes=5-2", "bytes=12-11", "bytes=0-1,4-5", "bytes=x-", "bytes=-", "lines=1-2"] {
+      expect_all_ten(get(range))
+    }
+
+    head = asking("bytes=4-").call("HEAD", download, "")
+    expect head.status() == 200 and head.header("content-length") == "10"
+  })
+}
+
+test "a range is ignored with any If-Range but the file's tag" {
+  with_confirmed(ten, () => {
+    resumed = get_if("bytes=4-", tag)
+    expect resumed.status() == 206 and resumed.body == "456789"
+
+    others: List<Text> = [
+      "\"{scenes.hash_of("another")}\"",
+      "Mon, 01 Mar 2027 09:00:00 GMT",
+      "W/{tag}",
+      scenes.hash_of(ten),
+    ]
+
+    for other in others {
+      for range in ["bytes=4-", "bytes=10-"] { expect_all_ten(get_if(range, other)) }
+    }
+  })
+}
+
+// An offset at which to split a file of a little over two chunks.
+type Cut = Int where 0 < it < 2 * chunk + 9
+type Cuts = List<Cut> where it.size <= 4
+
+fn expect_parts_to_join(cuts: [Int]) {
+  contents = samples.noise(2 * chunk + 9)
+  with_confirmed(contents, () => {
+    var joined = List<u8>()
+    for end in Set.of(cuts + [contents.size]).keys().sorted() {
+      reply = get("bytes={joined.size}-{end - 1}")
+      expect reply.header("content-range") == "bytes {joined.size}-{end - 1}/{contents.size}"
+      joined += reply.bytes()
+    }
+
+    expect joined == contents
+  })
+}
+
+test "the parts join to give the file, wherever it's split" (cuts: Cuts) {
+  set_time_limit(120s)
+  expect_parts_to_join(cuts.map(cut => Int(cut)))
+}
+
+test "the parts join to give the file, if it's split at the edges of chunks" {
+  expect_parts_to_join([1, chunk - 1, chunk, chunk + 1, 2 * chunk, 2 * chunk + 8])
+}
+
+test "no range of a damaged file is finished, wherever the damage is" {
+  set_time_limit(120s)
+  contents = samples.noise(2 * chunk + 1)
+  with_confirmed(contents, () => {
+    at = each(0, chunk, 2 * chunk)
+    scenes.damage_stored_file(each(copy contents[..at], samples.patched(contents, at, "x")))
+    for range in ["bytes=0-0", "bytes=0-{chunk - 1}", "bytes=1-", "bytes={chunk}-", "bytes=-1"] {
+      expect get(range).end is not :status(_)
+    }
+  })
+}
+
+test "a range tells nothing of a file that isn't on offer" {
+  scenes.with_server(() => {
+    scenes.declare_and_upload("a1=good")
+    ranges = ["bytes=1-", "bytes=99-"]
+    for range in ranges { expect refusal(get(range)) == "409 pending" }
+
+    for (name, contents) in [("b", "good"), ("c", "evil"), ("d", "evil")] {
+      _ = scenes.status_after(new_builder(name, name), contents)
+    }
+
+    for range in ranges { expect refusal(get(range)) == "409 disputed" }
+  })
+}
+
+test "a group's file is still sent whole, with no tag" {
+  with_confirmed(ten, () => {
+    reply = maintainer()
+      .with_header("range", "bytes=4-")
+      .get("/releases/1.0/linux/groups/{scenes.hash_of(ten)}/file")
+
+    expect reply.status() == 200 and reply.body == ten
+    expect not reply.contains("etag") and not reply.contains("accept-ranges")
+  })
+}
