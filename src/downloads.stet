@@ -54,7 +54,7 @@ pub fn download(
   target: Target = (version, platform)
   file = offered_file(database.state(), target)
   var part: Span? = none
-  if wanted_range(request, file) is some(wanted) {
+  if wanted_range(request, target, file) is some(wanted) {
     part = wanted.span_in(file.size) else return out.send(unsatisfiable(request, file))
   }
 
@@ -62,14 +62,22 @@ pub fn download(
 }
 
 // Returns none if the whole file is to be sent, with 200.
-fn wanted_range(request: Request, file: File) -> Wanted? {
+fn wanted_range(request: Request, target: Target, file: File) -> Wanted? {
   if request.method != "GET" { return none }
 
   // Reading one of these fails if it was sent twice, which makes it malformed.
   range = request.header_bytes("range") catch _ { return none }
   if_range = request.header_bytes("if-range") catch _ { return none }
-  if if_range is some(tag) and tag != etag_of(file).bytes { return none }
-  range_header.parse(try range)
+  wanted = try range_header.parse(try range)
+  if may_resume(database.state(), target, file, wanted, if_range) { wanted } else { none }
+}
+
+// `curl -C -` sends no If-Range, so it would add a part to whichever file it began here, and end up
+// with one that nobody uploaded.
+fn may_resume(state: State, target: Target, file: File, wanted: Wanted, if_range: [u8]?) -> Bool {
+  if if_range is some(tag) { return tag == etag_of(file).bytes }
+  wanted.span_in(file.size) == Span { start: 0, end: file.size }
+    or not state.has_offered_another(target, file.sha256)
 }
 
 // `http.range_error` would add the header, but it has another code.

@@ -1,4 +1,5 @@
 // Asks the download route for ranges of a file.
+import tasks
 import server/scenarios { Reply, TestClient, anonymous }
 import ./samples
 import ./scenes { maintainer, new_builder, refusal }
@@ -21,6 +22,7 @@ fn with_confirmed(contents: [u8], scene: fn()) {
   })
 }
 
+fn tag_of(contents: Str) -> Text { "\"{scenes.hash_of(contents)}\"" }
 fn asking(range: Str) -> TestClient { anonymous().with_header("range", range) }
 fn get(range: Str) -> Reply { asking(range).get(download) }
 
@@ -88,7 +90,7 @@ test "a range is ignored with any If-Range but the file's tag" {
     expect resumed.status() == 206 and resumed.body == "456789"
 
     others: List<Text> = [
-      "\"{scenes.hash_of("another")}\"",
+      tag_of("another"),
       "Mon, 01 Mar 2027 09:00:00 GMT",
       "W/{tag}",
       scenes.hash_of(ten),
@@ -150,6 +152,71 @@ test "a range tells nothing of a file that isn't on offer" {
     }
 
     for range in ranges { expect refusal(get(range)) == "409 disputed" }
+  })
+}
+
+// Only a client that says which file it began gets a part of this one.
+fn expect_to_need_tag(contents: Str) {
+  for range in ["bytes=2-", "bytes=0-1", "bytes=99-"] {
+    reply = get(range)
+    expect reply.status() == 200 and reply.body == contents
+  }
+
+  expect get("bytes=0-").status() == 206
+  expect get_if("bytes=2-", tag_of(contents)).body == contents[2..]
+}
+
+test "a download can still be resumed if a dispute is settled for its file" {
+  scenes.with_server(() => {
+    scenes.declare_and_upload("a1=good b1=good c1=evil d1=evil")
+    expect scenes.settle(maintainer(), "good", ["evil"]).status() == 200
+    expect get("bytes=2-").body == "od"
+  })
+}
+
+test "parts of two files aren't joined after a settlement, or one that's taken back" {
+  scenes.with_server(() => {
+    scenes.declare_and_upload("a1=evil b1=evil c1=good d1=good")
+    for (chosen, rejected) in [("good", "evil"), ("evil", "good")] {
+      expect scenes.settle(maintainer(), chosen, [rejected]).status() == 200
+      scenarios.power_loss()
+      scenarios.start([])
+      expect_to_need_tag(chosen)
+      expect get_if("bytes=2-", tag_of(rejected)).body == chosen
+    }
+  })
+}
+
+test "a release that's declared again resumes only the file that it had" {
+  scenes.with_server(() => {
+    scenes.declare_and_upload("a1=evil b1=evil")
+    expect maintainer().delete("/releases/1.0").status() == 204
+    scenes.declare_and_upload("a2=evil b2=evil")
+    expect get("bytes=2-").body == "il"
+
+    expect maintainer().delete("/releases/1.0").status() == 204
+    scenes.declare_and_upload("a3=good b3=good")
+    expect_to_need_tag("good")
+
+    // Its other platform has only ever offered one file.
+    for name in ["c", "d"] {
+      _ = scenes.upload(new_builder(name, name), "tool", target: "1.0/mac")
+    }
+
+    expect asking("bytes=2-").get("/releases/1.0/mac/download").body == "ol"
+  })
+}
+
+test "a range isn't taken from a file that's chosen at the same time" {
+  scenes.with_server(() => {
+    scenes.declare_and_upload("a1=evil b1=evil c1=good d1=good")
+    _ = scenes.settle(maintainer(), "evil", ["good"])
+    (reply, _) = simulate(only: [], () => {
+      tasks.all(() => get("bytes=2-"), () => scenes.settle(maintainer(), "good", ["evil"]))
+    })
+
+    if reply.end is :status(206) { expect reply.body == "il" }
+    if reply.end is :status(200) { expect reply.body == "good" }
   })
 }
 

@@ -69,6 +69,9 @@ pub type State {
   pub builds: store.Table<(Text, Text, Text), Build> = store.Table(),
   // Former candidates' files, by id, until cleanup.stet has removed them from the disk.
   pub dropped: store.Table<Text, File> = store.Table(),
+  // Each file whose offer has ended, by version, platform and SHA-256. A user may still have a part
+  // of one, so these outlast their release.
+  pub ended_offers: store.Table<(Text, Text, Text), ()> = store.Table(),
 }
 
 pub State is store.Tables
@@ -114,10 +117,23 @@ pub fn State.add_release(
 }
 
 pub fn State.remove_release(edit self, version: Str) {
+  for target in @tallies.all().under(version).keys() { @note_ended_offer(target, none) }
   @releases.remove(version)
   _ = @tallies.remove_range(:under(version))
   @drop_candidates(@candidates.all().under(version).keys())
   _ = @builds.remove_range(:under(version))
+}
+
+// Call this before a tally is replaced by `next`, or removed.
+fn State.note_ended_offer(edit self, target: Target, next: Tally?) {
+  status = @tallies.get(target)?.status() else return
+  if status is :confirmed(sha256) and next?.status() != status {
+    @ended_offers.put((target.0, target.1, sha256), ())
+  }
+}
+
+pub fn State.has_offered_another(self, target: Target, sha256: Str) -> Bool {
+  @ended_offers.all().under(target).keys().any(key => key.2 != sha256)
 }
 
 // The file that a vote is for.
@@ -159,6 +175,7 @@ pub fn State.save_tally(edit self, target: Target, tally: Tally) {
     identical(@builds.row(key), if is_kept { (old @builds).row(key) } else { none })
   }
 
+  @note_ended_offer(target, tally)
   @tallies.put(target, tally)
   files = @candidates.all().under(target).keys()
   @drop_candidates(files.filter(key => not tally.votes.any(vote => vote.file == key.2)))
@@ -221,7 +238,7 @@ pub State is saved_state.Stored {
   }
 
   fn rules(before: State, after: State, edit tx: Tx) {
-    State { builders, releases, tallies, candidates, builds, dropped: _ } = after
+    State { builders, releases, tallies, candidates, builds, dropped: _, ended_offers: _ } = after
 
     by_maintainer = tx.role == maintainer_role
     only_maintainers = builders.all_changes(before.builders, (_, _, _) => by_maintainer)
