@@ -51,6 +51,25 @@ pub fn download(
     any offered_file(_, asked) returned offered { asked == (version, platform) and sent == offered }
   }
 
+  // A part has just the bytes that were asked for, and a range that has some is never refused.
+  claim before stored_files.send(_, sent, _, part, _) {
+    any wanted_range(_, _, _) returned range {
+      if range is some(wanted) {
+        part is some(span) and every at: Int {
+          wanted.includes(at, sent.size) == (span.start <= at < span.end)
+        }
+      } else {
+        part is none
+      }
+    }
+  }
+
+  claim before unsatisfiable(_, file) {
+    any wanted_range(_, _, _) returned range {
+      range is some(wanted) and every at: Int { not wanted.includes(at, file.size) }
+    }
+  }
+
   target: Target = (version, platform)
   file = offered_file(database.state(), target)
   var part: Span? = none

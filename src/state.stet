@@ -117,7 +117,19 @@ pub fn State.add_release(
 }
 
 pub fn State.remove_release(edit self, version: Str) {
-  for target in @tallies.all().under(version).keys() { @note_ended_offer(target, none) }
+  claim @has_noted_offers_of(old self)
+
+  targets = @tallies.all().under(version).keys()
+  for done, target in targets {
+    invariant every key: KeyInTarget {
+      @has_ended(key)
+        == ((old self).has_ended(key)
+          or ((old self).offers(key) and targets[..done].has((key.0, key.1))))
+    }
+
+    @note_ended_offer(target, none)
+  }
+
   @releases.remove(version)
   _ = @tallies.remove_range(:under(version))
   @drop_candidates(@candidates.all().under(version).keys())
@@ -126,13 +138,37 @@ pub fn State.remove_release(edit self, version: Str) {
 
 // Call this before a tally is replaced by `next`, or removed.
 fn State.note_ended_offer(edit self, target: Target, next: Tally?) {
+  claim every key: KeyInTarget {
+    is_ending = (key.0, key.1) == target
+      and (old self).offers(key)
+      and not (next is some(tally) and tally.may_offer(key.2))
+    @has_ended(key) == ((old self).has_ended(key) or is_ending)
+  }
+
   status = @tallies.get(target)?.status() else return
   if status is :confirmed(sha256) and next?.status() != status {
     @ended_offers.put((target.0, target.1, sha256), ())
   }
 }
 
+spec fn State.offers(self, key: KeyInTarget) -> Bool {
+  @tallies.row((key.0, key.1)) is some(tally) and tally.may_offer(key.2)
+}
+
+spec fn State.has_ended(self, key: KeyInTarget) -> Bool { @ended_offers.row(key) is not none }
+
+// Each offer that has ended since `before` is on record. No other is added, and none is forgotten.
+spec fn State.has_noted_offers_of(self, before: State) -> Bool {
+  every key: KeyInTarget {
+    @has_ended(key) == (before.has_ended(key) or (before.offers(key) and not @offers(key)))
+  }
+}
+
 pub fn State.has_offered_another(self, target: Target, sha256: Str) -> Bool {
+  claim result == any key: KeyInTarget {
+    @has_ended(key) and (key.0, key.1) == target and key.2 != sha256
+  }
+
   @ended_offers.all().under(target).keys().any(key => key.2 != sha256)
 }
 
@@ -175,6 +211,11 @@ pub fn State.save_tally(edit self, target: Target, tally: Tally) {
     identical(@builds.row(key), if is_kept { (old @builds).row(key) } else { none })
   }
 
+  claim @has_noted_offers_of(old self)
+  claim if (old @tallies).row(target) is some(earlier) and earlier.status() == tally.status() {
+    identical(@ended_offers, old @ended_offers)
+  }
+
   @note_ended_offer(target, tally)
   @tallies.put(target, tally)
   files = @candidates.all().under(target).keys()
@@ -201,8 +242,15 @@ pub fn State.withdraw_uploads(edit self, builder: Str) {
     @candidates.row(key) is none or @candidates.row(key) == (old @candidates).row(key)
   }
 
+  claim @has_noted_offers_of(old self)
+
   targets = @tallies.all().keys()
   for done, target in targets {
+    invariant identical(@ended_offers, old @ended_offers)
+    invariant every other: Target {
+      (@tallies.row(other) is none) == ((old @tallies).row(other) is none)
+    }
+
     invariant if (old self).is_whole() { @is_whole() }
     invariant every at in done..targets.size {
       @tallies.row(targets[at]) == (old @tallies).row(targets[at])
@@ -363,6 +411,7 @@ pub State is saved_state.Stored {
 
     if not tx.skips_proof {
       proved require if before.is_whole() { after.is_whole() }
+      proved require after.has_noted_offers_of(before)
 
       // A route that reordered the votes could make one late, and then withdraw it.
       proved require every target: Target {

@@ -104,6 +104,10 @@ pub fn are_identical(left: File, right: File) -> Bool {
 // Sends the whole file, or else just `part`, with 206. Either way it reads and checks all of the
 // file, so that resuming can't finish a download that was cut off for damage.
 pub fn send(edit out: http.Stream, file: File, name: Str, part: Span? = none, etag: Str = "") {
+  claim before http.Stream.start_download_range(_, _, first, upto, size, _) {
+    part == Span { start: first, end: upto } and size == file.size
+  }
+
   opened = io.open(path_of(file.id))
   (start, end) = (part?.start else 0, part?.end else file.size)
   has_started = if part is none {
