@@ -44,6 +44,32 @@ Bo builds again, and then anyone can download the file:
     upload $BO 'built at 12:00' '{"cc":"gcc 13","TZ":"UTC"}'
     curl -f $URL/releases/1.0/linux/download
 
+## Resuming a download
+If a download breaks off, `curl -C -` fetches just the rest. Here the first five bytes stand in for
+what had arrived:
+
+    curl -f -r 0-4 -o tmp/tool $URL/releases/1.0/linux/download
+    curl -f -C - -o tmp/tool $URL/releases/1.0/linux/download
+    sha256sum tmp/tool
+
+Compare that hash with the one at `$URL/releases/1.0`, since the server can't check the part that you
+already had. Browsers can resume too.
+
+| `Range` | Reply |
+|-|-|
+| `bytes=A-`, `bytes=A-B` or `bytes=-N` | 206, with the bytes from A on, from A through B, or the last N, as far as the file has them. `Content-Range` is `bytes FIRST-LAST/SIZE` |
+| One whose A is the size or more, or whose N is 0 | 416 `range_not_satisfiable`, with `Content-Range: bytes */SIZE` |
+| Anything else, such as several ranges or a B below A | 200, with the whole file |
+
+Each 200 and 206 has `Accept-Ranges: bytes`, and an `ETag` that's the whole file's SHA-256, in double
+quotes. With an `If-Range` that's anything but that, the `Range` is ignored.
+
+- **If the address has offered another file,** before a settlement or in a release that was deleted,
+  a part of this one needs `If-Range`. Otherwise you could end up with pieces of both. So if curl says
+  that it can't resume, start again, or add `-H 'If-Range: "HASH"'` with the hash of the file you began.
+- **Ask for a few large ranges, and not many small ones.** The server checks the whole file's hash for
+  each, which takes about 0.4 s for 256 MiB.
+
 ## Late uploads
 Once a file is confirmed, anyone can download it, so uploading it no longer shows that one built it.
 An upload is *late* if its file had already reached the required agreement when the upload was
@@ -125,14 +151,14 @@ takes `limit` (up to 200), and `from`, which is the `next` of the page before.
 | Route | Who | What it does |
 |-|-|-|
 | `GET /releases`, `GET /releases/:version` | Anyone | Shows each platform as `pending`, `confirmed` or `disputed`, with a confirmed file's SHA-256, organizations and late organizations |
-| `GET …/download` | Anyone | Sends the confirmed file, or else 409 `pending` or `disputed` |
+| `GET …/download` | Anyone | Sends the confirmed file or a `Range` of it, or else 409 `pending` or `disputed` |
 | `PUT …/build` | Builder | Takes a form with a `file`, and an `environment` that's a JSON object of strings |
 | `POST /builders` | Maintainer | Takes `{name, organization}`, and shows the builder's token, once |
 | `GET /builders`, `DELETE /builders/:name` | Maintainer | Lists the builders, or revokes one |
 | `POST /releases` | Maintainer | Takes `{version, source, platforms, required}`. `required` counts organizations, and is 2 unless it's set higher |
 | `DELETE /releases/:version` | Maintainer | Deletes a release and its files |
 | `GET …/groups` | Maintainer | Lists the groups of identical builds, with their environments |
-| `GET …/groups/:sha256/file` | Maintainer | Sends a group's file |
+| `GET …/groups/:sha256/file` | Maintainer | Sends a group's file, always whole |
 | `GET …/differences` | Maintainer | Compares the two leading groups, or those whose hashes are given as `left` and `right`. Its `ranges` are a list, whose `from` can be any offset, to look further into a range. With `entry=NAME`, the ranges are in that entry's unpacked contents, and it's 404 `no_entry` if either archive lacks it |
 | `GET …/entries` | Maintainer | Picks two groups in the same way, and lists the `entries` in which their archives differ |
 | `PUT …/settlement` | Maintainer | Takes `{chosen, rejected, reason}`: one agreed file's hash, and a list of all the other agreed ones' |
@@ -160,12 +186,23 @@ unless it says so here.
   another file, has reached agreement.
 
 **Checked at run time:** an upload joins a group only after it's compared with that group's file.
-The comparison is proved to be byte for byte, given the bytes that were read. A download is finished
-only if its bytes have the recorded SHA-256.
+The comparison is proved to be byte for byte, given the bytes that were read. A download, even of a
+range, is finished only if the whole file that was read has the recorded SHA-256.
 
 **Only tested:** that the routes pass on what they were sent, saving an upload and sending it back
 unchanged, that revoking a builder withdraws its uploads, that deleting a release stops its
 downloads, and that a dispute cuts off a download in progress.
+
+### Ranges of a download (1, 16 and 17)
+**Proved:**
+- Given what a `Range` was read as, the part that's picked is exactly the file's bytes that it asks for,
+  and it's refused only if there are none. No header can make its reader panic.
+- Whatever the route, a file is put on record when its offer ends, and stays there. No other file is.
+  The record is searched correctly.
+
+**Only tested:** reading `Range` and `If-Range`; that a 206's body and headers are those of the part
+that was picked, so that the parts join to give the file; and that a part needs `If-Range` where
+another file is on record. An earlier version kept no record of the offers that ended under it.
 
 ### Late uploads (10, 11 and 12)
 **Proved,** given the same record:
@@ -183,11 +220,12 @@ time, the first one is lost.
 
 ### Files that aren't confirmed (3 and 14)
 Anyone may see a platform's status and its number of builds, and a confirmed file with its
-organizations, which of them are late, and its settlement's author, time and reason.
+organizations, which of them are late, and its settlement's author, time and reason. They can also
+tell whether its address has offered another file.
 
 **Proved:**
-- A release's reply, the platforms in the list of releases, and a download's choice or refusal depend
-  on no environment, and on nothing else about the uploads (src/privacy.stet).
+- A release's reply, the platforms in the list of releases, and a download's choice of file, 404 or
+  409 depend on no environment, and on nothing else about the uploads (src/privacy.stet).
 - Nor does the answer to recording an upload, except that a builder can learn that its own earlier
   upload has reached agreement.
 - Only the download route and maintainers' routes use the code that sends, excerpts or unpacks a
@@ -254,9 +292,10 @@ which is run by hand.
 
 ### The whole server
 src/model.tests compares it with a plain list of uploads, over drawn steps. test/largest.sh runs
-256 MiB files through the built server, and test/many-uploads.sh revokes a builder with 30,000
-uploads, and one with 500 late ones. test/archives.py compares archives that Python wrote, up to 1 GiB
-and 100,000 entries. slow/slow-machine.sh, which is run by hand, repeats the first under valgrind.
+256 MiB files through the built server, and resumes one with curl. test/many-uploads.sh revokes a
+builder with 30,000 uploads, and one with 500 late ones. test/archives.py compares archives that Python
+and GNU tar wrote, up to 1 GiB and 100,000 entries. slow/slow-machine.sh, which is run by hand, repeats
+the first under valgrind.
 
 **Trusted:** Stet's store and its gzip library; that the organizations that maintainers register are
 really independent; and that builders really build the source, and describe their environments truthfully.
