@@ -43,7 +43,7 @@ restart() {
 # Prints a download's status and size.
 fetch() { curl -fsS -w '%{http_code} %{size_download}.' "$URL$linux/download" "$@"; }
 
-trap 'kill $server 2>/dev/null || true; wait' EXIT
+trap 'kill -9 $server $downloads 2>/dev/null || true; wait' EXIT
 start
 linux=/releases/1.0/linux
 call $maintainer /releases --json '{"version":"1.0","source":"commit 4f2a","platforms":["linux"]}' |
@@ -89,17 +89,23 @@ call $maintainer "$linux/differences?right=$(hash_of short)&from=$((largest - 7)
 printf x >>noise
 upload e noise | has too_large
 
-# A dispute cuts off the downloads that have begun, which curl reports as a reset connection.
+# A dispute cuts off the downloads that have begun. A client that's behind has its connection reset,
+# and one that's keeping up has it closed. A limited curl is each by turns, so these are paused.
 curl -fs --limit-rate 2M "$URL$linux/download" -o partial &
-whole=$!
-curl -fs --limit-rate 2M -r 1- "$URL$linux/download" -o /dev/null &
-range=$!
+downloads=$!
+curl -fs --limit-rate 2M -r 1- "$URL$linux/download" -o partial-range &
+downloads="$downloads $!"
+timeout 60 sh -c 'until [ -s partial ] && [ -s partial-range ]; do sleep 0.1; done'
+kill -STOP $downloads
 upload f late | has '"disputed"'
-for download in $whole $range; do
+sleep 3
+kill -CONT $downloads
+for download in $downloads; do
   ended=0
   wait $download || ended=$?
   echo "curl ended with $ended." | has 'with 56.'
 done
+downloads=
 
 restart
 curl -sS "$URL$linux/download" | has '"disputed"'
