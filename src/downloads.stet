@@ -11,7 +11,7 @@ import ./stored_files { File }
 pub fn add_routes(edit router: http.Router<Text>) {
   // Even a short range has its whole file hashed, which can take a second. Other requests run
   // between chunks.
-  router.with(http.Options { cpu: 20s }, group => {
+  router.with(http.Options { cpu: 60s }, group => {
     group.stream("GET /releases/:version/:platform/download", download)
   })
 }
