@@ -208,11 +208,18 @@ test "a release that's declared again resumes only the file that it had" {
 }
 
 test "a range isn't taken from a file that's chosen at the same time" {
+  delay = each(0s, 5ms, 1s)
   scenes.with_server(() => {
     scenes.declare_and_upload("a1=evil b1=evil c1=good d1=good")
     _ = scenes.settle(maintainer(), "evil", ["good"])
     (reply, _) = simulate(only: [], () => {
-      tasks.all(() => get("bytes=2-"), () => scenes.settle(maintainer(), "good", ["evil"]))
+      tasks.all(
+        () => {
+          scenarios.wait(delay)
+          get("bytes=2-")
+        },
+        () => scenes.settle(maintainer(), "good", ["evil"]),
+      )
     })
 
     if reply.end is :status(206) { expect reply.body == "il" }
