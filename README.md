@@ -165,14 +165,15 @@ takes `limit` (up to 200), and `from`, which is the `next` of the page before.
 | `GET /healthz` | Anyone | Says that the server is up |
 
 ## What's checked
-The numbers are those of the rules in NOTES.md. A proof says nothing of a request that panics,
-unless it says so here.
+The numbers are those of the rules in NOTES.md. The proofs cover what the server decides and records.
+That each route passes on what it was sent, and that its reply shows what was decided, is only tested.
+A proof says nothing of a request that panics (stops on an internal error), unless it says so here.
+REVIEWS.md lists the known bugs.
 
 ### Agreement and disputes (1, 2 and 4)
 **Proved,** given the record of who uploaded which file:
-- The download route picks a file exactly when the required number of different organizations, and
-  at least two, uploaded it, and a maintainer's settlement chose it over any other that has reached
-  agreement.
+- A file is offered exactly when it has reached agreement and, if any other has too, a maintainer has
+  chosen it over them. Agreement takes the required number of different organizations, and at least two.
 - A platform is pending only while no file has reached agreement, and disputed only if two have.
 - Whatever the route, an upload of an agreed file stays until its release is deleted, unless it's
   late and its builder has been revoked.
@@ -182,30 +183,33 @@ unless it says so here.
   release, and no other.
 - A settlement is recorded exactly when it chooses one of several agreed files and rejects just the
   others, and that file is then confirmed. Every dispute can be settled for any of its files.
-- An upload that has passed the other checks is recorded, unless its builder's earlier one, of
-  another file, has reached agreement.
+- An upload that passes the other checks, such as those on its form and its builder's quota, is
+  recorded, unless that builder's earlier one, of another file, has reached agreement.
 
 **Checked at run time:** an upload joins a group only after it's compared with that group's file.
 The comparison is proved to be byte for byte, given the bytes that were read. A download, even of a
 range, is finished only if the whole file that was read has the recorded SHA-256.
 
-**Only tested:** that the routes pass on what they were sent, saving an upload and sending it back
-unchanged, that revoking a builder withdraws its uploads, that deleting a release stops its
-downloads, and that a dispute cuts off a download in progress.
+**Only tested:** saving an upload and sending it back unchanged, that revoking a builder withdraws
+its uploads, that deleting a release stops its downloads, and that a dispute cuts off a download in
+progress.
 
 ### Ranges of a download (1, 16 and 17)
 **Proved:**
-- Given what a `Range` was read as, the part that's picked is exactly the file's bytes that it asks for,
-  and it's refused only if there are none. No header can make its reader panic.
-- Whatever the route, a file is put on record when its offer ends, and stays there. No other file is.
-  The record is searched correctly.
+- When the server acts on a `Range`, it picks exactly the file's bytes that are in that range, and
+  refuses only if there are none. No `Range` can cause a panic as it's parsed.
+- The server remembers exactly which files it has stopped offering at each address, even after their
+  release is deleted. It doesn't know of offers that ended under an earlier version.
 
-**Only tested:** reading `Range` and `If-Range`; that a 206's body and headers are those of the part
-that was picked, so that the parts join to give the file; and that a part needs `If-Range` where
-another file is on record. An earlier version kept no record of the offers that ended under it.
+**Only tested:** reading `Range` and `If-Range`, and when a `Range` is ignored; and that a 206's body
+and headers are those of the part that was picked, so that the parts join to give the file.
+
+**Not guaranteed:** that a resumed download is the confirmed file, so check its SHA-256. If another
+file has come on offer meanwhile, wget joins the two and reports success, even on a retry of its own.
+A download that was cut off for damage keeps its damaged bytes when it's resumed.
 
 ### Late uploads (10, 11 and 12)
-**Proved,** given the same record:
+**Proved,** given the record of who uploaded which file, and in what order:
 - A new upload is late exactly if its file had already reached agreement. No route makes an upload
   late afterwards, or stops it being late.
 - An organization is late exactly if all its uploads of the file are. An agreed file has exactly the
@@ -214,9 +218,8 @@ another file is on record. An earlier version kept no record of the offers that 
 - Whatever the route, an upload's environment and time don't change once its file has reached
   agreement. Before that, recording it again saves the new ones.
 
-**Only tested:** that replies show those uploads and organizations as late, and that an earlier
-version's store gives the right ones. If that version let a builder overwrite an environment or a
-time, the first one is lost.
+**Only tested:** that the right uploads are late in an earlier version's store. If that version let a
+builder overwrite an environment or a time, the first one is lost.
 
 ### Files that aren't confirmed (3 and 14)
 Anyone may see a platform's status and its number of builds, and a confirmed file with its
@@ -225,14 +228,15 @@ tell whether its address has offered another file.
 
 **Proved:**
 - A release's reply, the platforms in the list of releases, and a download's choice of file, 404 or
-  409 depend on no environment, and on nothing else about the uploads (src/privacy.stet).
+  409 reveal no more than that about the uploads, and nothing of any environment (src/privacy.stet).
 - Nor does the answer to recording an upload, except that a builder can learn that its own earlier
   upload has reached agreement.
 - Only the download route and maintainers' routes use the code that sends, excerpts or unpacks a
   stored file.
 
-**Only tested:** that the handlers add nothing, which releases are on a page, and every other route.
-Those tests run the server twice, with different secrets, and compare what outsiders are sent.
+**Only tested:** that nothing leaks in any other way, such as by a header, by which releases are on a
+page, or by another route. Those tests run the server twice, with different secrets, and compare what
+outsiders are sent.
 
 **Not hidden:** a builder that uploads the very same file as another can tell so from the time that
 it takes, or from its quota. It has the whole file already.
@@ -243,7 +247,7 @@ it takes, or from its quota. It has the whole file already.
   organization and never gets another token, and a release isn't edited.
 - A builder uploads only in its own name and for its own organization. It can't withdraw another's
   upload, or change another's environment.
-- A group's record of its file is never edited.
+- The record of a stored file, with its size and SHA-256, is never edited.
 
 **Checked at run time:** a builder's quota, how many requests it has under way, and that it hasn't
 been revoked during an upload.
@@ -251,16 +255,21 @@ been revoked during an upload.
 **Only tested:** signing in, which tells those proofs who is calling.
 
 ### What's kept (6)
-**Proved:** a new store has a record of the file and the build for every upload, and none without an
-upload, and every change keeps that true. So a download or a list of groups never panics for want of
-one. Nothing checks this of rows that an earlier version saved.
+**Proved:** every upload that's counted has a record of its file and of its environment, and no such
+record outlasts its uploads. So a download or a list of groups never panics for want of one. Nothing
+checks this of what an earlier version saved.
 
-**Only tested:** that each recorded file is on the disk, and that others are removed; that a start
-without the store loses no upload; and races, crashes and a full disk, in simulation.
+**Only tested:** that an acknowledged upload or settlement survives a crash; races and a full disk, in
+simulation; that each recorded file is on the disk, and that others are removed; and that a start
+without the store loses no upload.
 
 ### Comparisons (7, 8 and 9)
-**Proved,** given that reading a stored file, or an entry, returns its bytes. src/contents.stet says
-where two files differ.
+Files are compared at equal offsets. If their sizes differ, the ending that they share is set aside first.
+
+**Not checked,** here or in archives: that the stored files are still the ones that were uploaded.
+Damage on the disk can add a difference or hide one, with no warning.
+
+**Proved** of each comparison that's answered, given the bytes that were read from the files or entries:
 - Every byte that differs, from `from` up to the next page, is in a range. So two different files
   always have one.
 - Each range that's found begins and ends with a byte that differs. There's a next page only after a
@@ -270,9 +279,9 @@ where two files differ.
 - Of two groups' environments, the settings that are reported are exactly those for which the
   groups have no value in common.
 
-**Only tested:** that the route passes on the right files and `from`, and the environments of just
-the uploads that aren't late; where one range ends and the next begins, and their counts; that moving
-`from` also shows the equal bytes inside a range; the nearby text; and the settings' values and order.
+**Only tested:** that a comparison is answered at all; picking the two groups, and leaving out late
+uploads' environments; where one range ends and the next begins, and their counts; that moving `from`
+also shows the equal bytes inside a range; the nearby text; and the settings' values and order.
 
 ### Archives (13 and 15)
 **Proved,** given the entries that were read from each archive. Contents are compared by size and
@@ -282,13 +291,15 @@ SHA-256.
 - Each has both sides' details, and exactly the words that apply.
 - They're in byte order. There's a next page only after a full one, and it begins further on.
 
-**Also proved:** no index or sum in src/tar.stet or src/zip.stet can panic, whatever the file holds.
+**Also proved:** no archive can cause a bad index or an overflow in the code that parses tar and zip
+headers. That leaves out the code that reads and decompresses the file for it.
 
 **Checked at run time:** the limits and the checksums.
 
-**Only tested:** reading each format, and an entry's bytes; the counts, the two flags and the order of
-the words; and that replies show what was found. Rule 15 is only measured, by slow/hostile-archives.py,
-which is run by hand.
+**Only tested:** reading each format, and an entry's bytes; `counts`, `order_differs` and
+`packaging_only`; and the order of the words. That no archive can stop the server, hold up other
+requests, take over 256 MB or leave files behind is only measured, by slow/hostile-archives.py, which
+is run by hand.
 
 ### The whole server
 src/model.tests compares it with a plain list of uploads, over drawn steps. test/largest.sh runs
