@@ -68,3 +68,95 @@ These look deliberate, or no rule forbids them, but each could hurt someone. All
 - Strangers and builders on the routes that show candidates, a repeated registration, a second server
   on the same data, hanging up or being revoked during an upload, a dispute during a range's download,
   and paging through 256 releases of 100 platforms.
+
+## 2027-01-08, at 72b244e
+A second review of the same code, which looked where the first didn't. It found four more bugs.
+Everything below was seen in the built server.
+
+### Bug 3: two pax headers in a row hide a changed file
+**Input.** Ann uploads a plain tar whose app/run is "echo hello\n". Bo's tar has a pax header (type
+`x`) with "11 size=11\n", then another with "13 comment=x\n", and then app/run. That has Ann's header,
+except that its size is 21, and holds "echo hello\necho evil\n".
+
+**Right answer.** app/run is listed with `["content"]` (rule 13), since GNU tar 1.34 unpacks both lines
+from Bo's, with no warning. Or else it's `unreadable_archive`, since tools disagree: Python 3.11 reads
+only the first line.
+
+**What happened.** `entries` gave 200, with no entries, `same` 1 and `packaging_only` true.
+`differences?entry=app/run` gave no ranges. So a builder can make a changed program look unchanged to
+the maintainer who settles the dispute.
+
+Two global headers (type `g`) did the same. With `path` in place of `size`, two files swapped names
+unseen, though both GNU tar and Go read them as swapped.
+
+### Bug 4: a builder with very many late uploads can't be revoked
+**Input.** Declare 300 releases of 100 platforms, as test/many-uploads.sh does. Register builder-00 to
+builder-24, for organization-00 to organization-24. Each in turn uploads "x" for every platform, which
+takes five minutes in all. Then send `DELETE /builders/builder-24`.
+
+**Right answer.** 204, with its token refused and its late and pending uploads withdrawn. All of this
+is within the stated limits, and revoking is the only remedy for a stolen token.
+
+**What happened.** 413 `too_large`, "a change can write at most 67108864 bytes", and the same on a
+retry. `is_revoked` stayed false. The builder then uploaded for a new release, and was one of the two
+organizations that confirmed its file.
+
+That's far more data than a small utility has. This gives the same 413 in seconds: on each platform of
+11 releases of 100, five organizations upload A, A, B, B and A, and a maintainer settles for A with a
+`reason` of 64,000 letters. Then revoke the fifth builder.
+
+### Bug 5: nothing tells the operator which file is missing
+**Input.** Ann and Bo confirm "hello", and Di uploads "jello". Remove hello's file from data/files/.
+Then download it, upload it again, and ask for `differences`, `entries` and the group's file.
+
+**Right answer.** The log gives the file's name and SHA-256, as it does for a damaged one. NOTES.md
+leaves it to the operator to replace a missing file, and that takes its name, which is random.
+
+**What happened.** Uploads got 500, and the rest 503. The log said "no such file or folder", with just
+the route's pattern. It never gave the name, the hash, the version or the platform, even after a restart
+with `STET_VERBOSE=1`. No reply has the name either. The platform stayed `confirmed`, and worked again
+only when the file was put back under a name that had been noted beforehand.
+
+### Bug 6: a download that races a settlement is told to sign in
+**Input.** "A" and "B" have both reached agreement. Four users keep downloading, with no token, while
+a maintainer settles for each file in turn.
+
+**Right answer.** A or B, or a download that's cut off. Anyone may download, and a file was always on offer.
+
+**What happened.** Of 80,000 downloads, over 5,766 settlements, 241 got 401 `bad_key`, "sign in to do
+this". It's rare, and trying again works.
+
+### For the owner to decide
+These look deliberate, or no rule forbids them, but each could hurt someone. All were tried.
+
+7. **A zip can hide a changed file too.** Bo's zip had Ann's two entries, but each had a Unicode Path
+   field (0x7075) with the other's name. UnZip 6.00 unpacked them swapped, and `entries` gave
+   `packaging_only` true. README.md's warning doesn't say that the unpacked contents may differ.
+8. **A copy from another platform isn't late.** Ann and Bo confirmed a file for one platform, and Ann
+   uploaded it for a second. Cy downloaded the first's, and confirmed the second with it, with no late
+   organization. That matters where platforms share a file, such as a jar.
+9. **A stalled upload replaces a newer one.** Ann's upload of "old" stalled, and her upload of "new" got
+   200. The first then finished. Bo's "new" left the platform pending.
+10. **Two small changes can look like one huge one.** Two files had the same 1 MiB of random bytes,
+    between "/home/ann" and "built at 12:00" in one, and "/home/bo" and "built at 13:00" in the other.
+    That gave one range of 1,044,460 differing bytes, which didn't show the time.
+11. **Text in UTF-16,** as Windows programs have, isn't shown as nearby text.
+12. **A stranger can hold up uploads where descriptors are few.** With a hard limit of 1,024, and 1,800
+    downloads that were never read, an upload from another address waited 241 s. Without that limit
+    it didn't wait. README.md mentions neither the limit nor `STET_BEHIND_PROXY`, which the log asks
+    for behind a proxy.
+
+### Tried, with nothing wrong
+- Forms that were cut short, reordered, encoded or had parts twice, and files that held the boundary.
+  Odd environments, values of `required`, names with "+", cursors and query numbers.
+- Chunked and HTTP/1.0 uploads, an upload and a download that each took over a minute, an upload that
+  the disk refused, 128 stalled uploads and one more, and a release replaced during an upload.
+- The whole 64 GiB quota and one byte more, then joining, replacing, restarting and deleting at it.
+- Starting on a store whose files were cut short, changed or missing, after a stop and after a kill,
+  and restoring the store after a refused start. No upload was lost.
+- Sixteen callers that uploaded, downloaded, compared, settled, revoked and deleted at once, 32,000
+  times. Apart from bug 6, no reply was unexpected, and files/ ended with just the groups' files.
+- A dispute during slow downloads of 1 to 64 MiB, paging while releases are deleted, and eight large
+  comparisons at once in 512 MB, of which some were refused and the server went on.
+- 1,000 builders on one platform, with 1,000 settings each. `differences` took 25 s, and the rest
+  under a second.
