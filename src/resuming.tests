@@ -207,6 +207,74 @@ test "a release that's declared again resumes only the file that it had" {
   })
 }
 
+// What a client saves if it has `begun`, sends no If-Range, and makes do with any reply that it
+// can, as wget does. Returns none if it has to report a failure.
+fn resumed(begun: Str) -> Text? {
+  reply = get("bytes={begun.size}-")
+  match reply.status() {
+    206 => begun + reply.body
+    200 => begun + reply.body[min(begun.size, reply.body.size)..]
+    416 => copy begun
+    else => none
+  }
+}
+
+table Offer | contents: Str {
+  first     | "AAAA"
+  as_long   | "BBBB"
+  shorter   | "C"
+}
+
+// How a file comes on offer.
+type Turn = settled_for(Offer) | declared_again_with(Offer)
+type Turns = List<Turn> where 1 <= it.size <= 4
+
+// Each file has two of the builders.
+fn agree_on(offer: Offer, builders: [TestClient]) {
+  for at in 0..2 {
+    _ = scenes.status_after(builders[2 * Int(offer) + at], offer.contents)
+  }
+}
+
+fn take_turn(turn: Turn, builders: [TestClient]) -> Offer {
+  match turn {
+    :settled_for(chosen) => {
+      for offer in Offer.all { agree_on(offer, builders) }
+      rejected = Offer.all.filter(offer => offer != chosen).map(offer => offer.contents)
+      expect scenes.settle(maintainer(), chosen.contents, rejected).status() == 200
+      chosen
+    }
+    :declared_again_with(offer) => {
+      expect maintainer().delete("/releases/1.0").status() == 204
+      _ = scenes.declare("1.0")
+      agree_on(offer, builders)
+      offer
+    }
+  }
+}
+
+test "whatever was on offer before, a resumed download is today's file, or fails" (turns: Turns) {
+  set_time_limit(120s)
+  scenes.with_server(() => {
+    _ = scenes.declare("1.0")
+    builders = List.filled_by(2 * Offer.all.size, at => new_builder("b{at}", "o{at}"))
+    agree_on(:first, builders)
+    var offered: List<Offer> = [:first]
+    for turn in turns {
+      current = take_turn(turn, builders)
+      offered.push_unique(current)
+      for begun in offered {
+        for size in 0..=begun.contents.size {
+          match resumed(begun.contents[..size]) {
+            some(saved) => expect saved == current.contents
+            none => expect size > 0 and offered.size > 1
+          }
+        }
+      }
+    }
+  })
+}
+
 test "a range isn't taken from a file that's chosen at the same time" {
   delay = each(0s, 5ms, 1s)
   scenes.with_server(() => {
