@@ -1,10 +1,6 @@
 # Notes
 
 ## Open questions
-- **Should a `Range` without `If-Range` be served where another file was once on offer?** The ticket
-  makes no exception. But after a settlement for another file, or a release that's declared again,
-  `curl -C -` would join parts of two files, and report success. That breaks rule 1, so such a `Range`
-  is ignored, and curl says that it can't resume. It works with `If-Range`.
 - **Should a file be checked before any of it is sent?** It's checked as it's sent, so a download
   that was cut off for damage may hold damaged bytes. Resuming that after the operator's repair keeps
   them. Checking first would delay every download, so README.md tells users to check the SHA-256.
@@ -73,8 +69,9 @@
 - A download's 404 or 409 comes before its 416. `bytes` may be in any case, and a number may have any
   length. A `Range` is ignored on a HEAD, or if it or `If-Range` is sent twice.
 - Once an address has offered another file, even in a release that was deleted, a `Range` without
-  `If-Range` is ignored, unless it covers the whole file. So the hashes of files that were on offer are
-  kept for good. Those whose offer ended under an earlier version aren't known.
+  `If-Range` gets 409 `file_changed`, unless it covers the whole file. That comes before a 416. So the
+  hashes of files that were on offer are kept for good. Those whose offer ended under an earlier version
+  aren't known.
 - If a stored file is damaged, its downloads are cut off before their end, even those of a range that
   the damage is outside. An upload that doesn't match it for that reason gets 500. The log names the
   file. An upload doesn't replace a damaged or missing file. The operator does.

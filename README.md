@@ -45,8 +45,8 @@ Bo builds again, and then anyone can download the file:
     curl -f $URL/releases/1.0/linux/download
 
 ## Resuming a download
-If a download breaks off, `curl -C -` fetches just the rest. Here the first five bytes stand in for
-what had arrived:
+If a download breaks off, `curl -f -C -` or `wget -c` fetches just the rest. Here the first five bytes
+stand in for what had arrived:
 
     curl -f -r 0-4 -o tmp/tool $URL/releases/1.0/linux/download
     curl -f -C - -o tmp/tool $URL/releases/1.0/linux/download
@@ -65,8 +65,11 @@ Each 200 and 206 has `Accept-Ranges: bytes`, and an `ETag` that's the whole file
 quotes. With an `If-Range` that's anything but that, the `Range` is ignored.
 
 - **If the address has offered another file,** before a settlement or in a release that was deleted,
-  a part of this one needs `If-Range`. Otherwise you could end up with pieces of both. So if curl says
-  that it can't resume, start again, or add `-H 'If-Range: "HASH"'` with the hash of the file you began.
+  a `Range` without `If-Range` gets 409 `file_changed` in place of a 206 or a 416, unless it covers the
+  whole file. Otherwise you could end up with pieces of both. Delete what you have and start again, or
+  give curl `-H 'If-Range: "HASH"'` with the hash of the file you began.
+- **Don't give wget an `If-Range`.** If the file has changed, wget is sent the whole new one, adds its
+  end to what it had, and reports success.
 - **Ask for a few large ranges, and not many small ones.** The server checks the whole file's hash for
   each, which takes about 0.4 s for 256 MiB.
 
@@ -197,15 +200,15 @@ progress.
 ### Ranges of a download (1, 16 and 17)
 **Proved:**
 - When the server acts on a `Range`, it picks exactly the file's bytes that are in that range, and
-  refuses only if there are none. No `Range` can cause a panic as it's parsed.
+  answers 416 only if there are none. No `Range` can cause a panic as it's parsed.
 - The server remembers exactly which files it has stopped offering at each address, even after their
   release is deleted. It doesn't know of offers that ended under an earlier version.
 
-**Only tested:** reading `Range` and `If-Range`, and when a `Range` is ignored; and that a 206's body
-and headers are those of the part that was picked, so that the parts join to give the file.
+**Only tested:** reading `Range` and `If-Range`, and when a `Range` is ignored or gets `file_changed`;
+and that a 206's body and headers are those of the part that was picked, so that the parts join to give
+the file.
 
-**Not guaranteed:** that a resumed download is the confirmed file, so check its SHA-256. If another
-file has come on offer meanwhile, wget joins the two and reports success, even on a retry of its own.
+**Not guaranteed:** that a resumed download is the confirmed file, so check its SHA-256.
 A download that was cut off for damage keeps its damaged bytes when it's resumed.
 
 ### Late uploads (10, 11 and 12)

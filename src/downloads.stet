@@ -88,15 +88,26 @@ fn wanted_range(request: Request, target: Target, file: File) -> Wanted? {
   range = request.header_bytes("range") catch _ { return none }
   if_range = request.header_bytes("if-range") catch _ { return none }
   wanted = try range_header.parse(try range)
-  if may_resume(database.state(), target, file, wanted, if_range) { wanted } else { none }
+  match if_range {
+    some(tag) => if tag != etag_of(file).bytes { return none }
+    none => if could_join_two_files(database.state(), target, file, wanted) { fail file_changed() }
+  }
+
+  wanted
 }
 
-// `curl -C -` sends no If-Range, so it would add a part to whichever file it began here, and end up
-// with one that nobody uploaded.
-fn may_resume(state: State, target: Target, file: File, wanted: Wanted, if_range: [u8]?) -> Bool {
-  if if_range is some(tag) { return tag == etag_of(file).bytes }
-  wanted.span_in(file.size) == Span { start: 0, end: file.size }
-    or not state.has_offered_another(target, file.sha256)
+// curl and wget send no If-Range, so they would add a part to whichever file they began here, and
+// end up with one that nobody uploaded. wget does that even if it's sent the whole file.
+fn could_join_two_files(state: State, target: Target, file: File, wanted: Wanted) -> Bool {
+  wanted.span_in(file.size) != Span { start: 0, end: file.size }
+    and state.has_offered_another(target, file.sha256)
+}
+
+fn file_changed() -> error.Error {
+  error.conflict(
+    "This address has offered another file. Delete what you have, and start again.",
+    code: "file_changed",
+  )
 }
 
 // `http.range_error` would add the header, but it has another code.

@@ -7,6 +7,8 @@ import ./scenes { maintainer, new_builder, refusal }
 with scenarios
 
 const download = "/releases/1.0/linux/download"
+const all_a = "AAAAAAAAAA"
+const all_b = "BBBBBBBBBB"
 const ten = "0123456789"
 const tag = `"84d89877f0d4041efb6bf91a16f0248f2fd573e6af05c19f96bedb9f882f7882"`
 
@@ -157,13 +159,20 @@ test "a range tells nothing of a file that isn't on offer" {
 
 // Only a client that says which file it began gets a part of this one.
 fn expect_to_need_tag(contents: Str) {
-  for range in ["bytes=2-", "bytes=0-1", "bytes=99-"] {
+  for range in ["bytes=5-", "bytes=0-4", "bytes=12-", "bytes=-1", "bytes=-0"] {
     reply = get(range)
-    expect reply.status() == 200 and reply.body == contents
+    expect refusal(reply) == "409 file_changed" and reply.text_at("message").contains("start again")
   }
 
-  expect get("bytes=0-").status() == 206
-  expect get_if("bytes=2-", tag_of(contents)).body == contents[2..]
+  for (range, status) in [("bytes=0-", 206), ("bytes=-10", 206), ("bytes=x-", 200)] {
+    reply = get(range)
+    expect reply.status() == status and reply.body == contents
+  }
+
+  part = get_if("bytes=5-", tag_of(contents))
+  expect part.status() == 206 and part.body == contents[5..]
+  expect get_if("bytes=12-", tag_of(contents)).status() == 416
+  expect asking("bytes=5-").call("HEAD", download, "").status() == 200
 }
 
 test "a download can still be resumed if a dispute is settled for its file" {
@@ -176,27 +185,28 @@ test "a download can still be resumed if a dispute is settled for its file" {
 
 test "parts of two files aren't joined after a settlement, or one that's taken back" {
   scenes.with_server(() => {
-    scenes.declare_and_upload("a1=evil b1=evil c1=good d1=good")
-    for (chosen, rejected) in [("good", "evil"), ("evil", "good")] {
+    scenes.declare_and_upload("a1={all_a} b1={all_a} c1={all_b} d1={all_b}")
+    for (chosen, rejected) in [(all_b, all_a), (all_a, all_b)] {
       expect scenes.settle(maintainer(), chosen, [rejected]).status() == 200
       scenarios.power_loss()
       scenarios.start([])
       expect_to_need_tag(chosen)
-      expect get_if("bytes=2-", tag_of(rejected)).body == chosen
+      whole = get_if("bytes=5-", tag_of(rejected))
+      expect whole.status() == 200 and whole.body == chosen
     }
   })
 }
 
 test "a release that's declared again resumes only the file that it had" {
   scenes.with_server(() => {
-    scenes.declare_and_upload("a1=evil b1=evil")
+    scenes.declare_and_upload("a1={all_a} b1={all_a}")
     expect maintainer().delete("/releases/1.0").status() == 204
-    scenes.declare_and_upload("a2=evil b2=evil")
-    expect get("bytes=2-").body == "il"
+    scenes.declare_and_upload("a2={all_a} b2={all_a}")
+    expect get("bytes=5-").body == "AAAAA"
 
     expect maintainer().delete("/releases/1.0").status() == 204
-    scenes.declare_and_upload("a3=good b3=good")
-    expect_to_need_tag("good")
+    scenes.declare_and_upload("a3={all_b} b3={all_b}")
+    expect_to_need_tag(all_b)
 
     // Its other platform has only ever offered one file.
     for name in ["c", "d"] {
@@ -291,7 +301,7 @@ test "a range isn't taken from a file that's chosen at the same time" {
     })
 
     if reply.end is :status(206) { expect reply.body == "il" }
-    if reply.end is :status(200) { expect reply.body == "good" }
+    expect reply.end is not :status(200)
   })
 }
 
