@@ -212,6 +212,36 @@ test "a file that can't be looked into is still compared by its bytes" {
   })
 }
 
+test "two pax headers can't hide a line of a script" {
+  script = item("app/run", "echo hello\necho evil\n")
+  comments = tar_of([pax(["comment=x"], 'g'), pax(["comment=y"], 'g'), script])
+  with_pair(tar_of([item("app/run", "echo hello\n")]), comments, bo => {
+    expect changes(get("entries")) == `app/run["content"]`
+
+    typeflag: u8 = each('x', 'g')
+    hiding = tar_of([pax(["size=11"], typeflag), pax(["comment=x"], typeflag), script])
+    expect scenes.upload(bo, hiding).status() == 200
+    expect_refusal("unreadable_archive", "right")
+  })
+}
+
+fn also_named(entry: Item, name: Str) -> Item {
+  field = samples.unicode_path(entry.name, name)
+  Item { ..entry, local_extra: field, central_extra: field }
+}
+
+test "Unicode Path fields can't swap two files unseen" {
+  (run, notes) = (item("run", "echo hello\n"), item("notes", "echo evil\n"))
+  honest = zip_of([also_named(run, "run"), also_named(notes, "notes")])
+  with_pair(zip_of([run, notes]), honest, bo => {
+    expect changes(get("entries")) == "" and flags(get("entries")) == "packaging_only"
+
+    swapped = zip_of([also_named(run, "notes"), also_named(notes, "run")])
+    expect scenes.upload(bo, swapped).status() == 200
+    expect_refusal("unreadable_archive", "right")
+  })
+}
+
 test "the left file's refusal comes first" {
   with_pair(tar_of(app())[..600], "hello", _ => expect_refusal("unreadable_archive", "left"))
 }

@@ -26,6 +26,9 @@ pub data Item {
   user: Text = "root",
   mtime: Int = 1_700_000_000,
   is_v7: Bool = false,
+  // A zip's extra fields, in the entry's own header and in the directory.
+  local_extra: List<u8> = [],
+  central_extra: List<u8> = [],
 }
 
 pub fn item(name: Str, content: [u8]) -> Item { Item { name, content } }
@@ -95,21 +98,28 @@ pub fn pax(records: [Str], typeflag: u8 = 'x') -> Item {
 pub fn zip_of(items: [Item], is_deflated: Bool = true, has_descriptors: Bool = false) -> List<u8> {
   var zip = List<u8>(), directory = List<u8>()
   for entry in items {
-    Item { name, content, mode, .. } = entry
+    Item { name, content, mode, local_extra, central_extra, .. } = entry
     packed = if is_deflated { gzip.compress(content, :raw) } else { copy content }
     (flags, method) = (if has_descriptors { 8 } else { 0 }, if is_deflated { 8 } else { 0 })
     fields = le16s([20, flags, method, 0xb1aa, 0x576e])
     totals = le32s([crc.crc32(0, content), packed.size, content.size])
     directory += concat([le32s([0x0201_4b50]), [20, 3], fields, totals])
-    directory += concat([le16s([name.size, 0, 0, 0, 0, 0, mode]), le32s([zip.size]), name])
+    directory += le16s([name.size, central_extra.size, 0, 0, 0, 0, mode])
+    directory += concat([le32s([zip.size]), name, central_extra])
 
     early_totals = if has_descriptors { le32s([0, 0, 0]) } else { copy totals }
-    zip += concat([le32s([0x0403_4b50]), fields, early_totals, le16s([name.size, 0]), name, packed])
+    zip += concat([le32s([0x0403_4b50]), fields, early_totals, le16s([name.size, local_extra.size])])
+    zip += concat([name, local_extra, packed])
     if has_descriptors { zip += le32s([0x0807_4b50]) + totals }
   }
 
   ending = le32s([0x0605_4b50, 0]) + le16s([items.size, items.size])
   concat([zip, directory, ending, le32s([directory.size, zip.size]), le16s([0])])
+}
+
+// The extra field that gives another name to the zip's entry that's stored under `stored_name`.
+pub fn unicode_path(stored_name: Str, name: Str) -> List<u8> {
+  concat([le16s([0x7075, 5 + name.size]), [1], le32s([crc.crc32(0, stored_name)]), name])
 }
 
 fn le16s(numbers: [Int]) -> List<u8> { numbers.flat_map(number => u16(number).le_bytes().list()) }
