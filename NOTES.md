@@ -95,9 +95,12 @@
 - A gzipped tar may have several gzip members, and zeros after the last.
 - Long names and pax headers aren't entries. An entry's own pax header outranks a global one, which
   outranks a GNU long name. Fractions of a second are rounded down.
+- A pax header with no records still counts as one of several, and as holding only comments.
 - An owner's user and group are compared byte for byte. Bytes that aren't UTF-8 show as U+FFFD.
 - A zip's central directory says which entries it has, and in what order. It's unreadable if an
   entry's own header contradicts that, if entries overlap, or if it uses ZIP64's sizes or end record.
   A script or a program in front of a zip is packaging, or else zeros after it. Nothing else may follow.
+- A Unicode Path field needs the stored name byte for byte, whatever its version and checksum. So one
+  with an empty name, or none, makes the zip unreadable.
 - A zip's entry has a mode, or is a symlink, only if it records Unix attributes. Its DOS time is
   shown as it's stored, even if there's no such date.

@@ -121,7 +121,8 @@ too). Its bytes decide its `format`. Besides `left`, `right` and `settings`, a l
 - **`order_differs`:** whether the names that both have come in different orders.
 - **`packaging_only`:** whether the files differ though no entry does, nor the order. They still don't
   agree, and the difference needn't be harmless. It may be in the compression, but also in extended
-  attributes, device numbers or a program in front of a zip.
+  attributes, device numbers or a program in front of a zip. **Some tool may still unpack different
+  contents from archives that are `packaging_only`,** since tools don't all read an archive alike.
 
 | An entry's | Is |
 |-|-|
@@ -136,7 +137,12 @@ The left is checked first. Such a file can still be uploaded, confirmed and comp
 
 - **`not_an_archive`:** it's none of those formats.
 - **`unreadable_archive`:** it's malformed, is cut short, fails a checksum, has a name twice or one that
-  isn't UTF-8, or needs decryption, ZIP64, sparse files or another compression.
+  isn't UTF-8, or needs decryption, ZIP64, sparse files or another compression. Or it's one of these,
+  about which tools disagree:
+  - a tar in which an entry has several pax headers of its own
+  - a tar with several global pax headers, unless they all hold only comments
+  - a zip in which either of an entry's headers has a Unicode Path field that names anything but its
+    stored name
 - **`archive_too_large`:** it has, or says that it has, more than any of these:
   - 100,000 entries
   - 1 GiB of unpacked contents in all

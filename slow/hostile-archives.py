@@ -50,7 +50,7 @@ def shared_link_target(side):
 
 def tiny_pax_records(side):
     records = gzipped([header("x", type=b"x", size=MIB), b"8 uid=1\n" * (MIB // 8)])
-    return records * 500 + small(side)
+    return b"".join(records + gzipped([header(str(number))]) for number in range(500)) + small(side)
 
 
 def empty_members(side):

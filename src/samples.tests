@@ -108,7 +108,12 @@ pub fn zip_of(items: [Item], is_deflated: Bool = true, has_descriptors: Bool = f
     directory += concat([le32s([zip.size]), name, central_extra])
 
     early_totals = if has_descriptors { le32s([0, 0, 0]) } else { copy totals }
-    zip += concat([le32s([0x0403_4b50]), fields, early_totals, le16s([name.size, local_extra.size])])
+    zip += concat([
+      le32s([0x0403_4b50]),
+      fields,
+      early_totals,
+      le16s([name.size, local_extra.size]),
+    ])
     zip += concat([name, local_extra, packed])
     if has_descriptors { zip += le32s([0x0807_4b50]) + totals }
   }

@@ -45,7 +45,12 @@ type Extensions {
   global_pax: Map<Field, Value> = Map(),
   long_names: Map<Field, Value> = Map(),
   awaits_entry: Bool = false,
+  has_pax: Bool = false,
+  globals: Globals = :absent,
 }
+
+// What the global pax headers so far have held.
+type Globals = absent | only_comments | more_than_comments
 
 fn sparse() -> Refusal { :unreadable("has a sparse file") }
 fn malformed() -> Refusal { :unreadable("has a malformed tar header") }
@@ -160,8 +165,8 @@ fn Extensions.read(edit self, header: Header, edit reader: Reader) {
   offset = reader.position()
   bytes = reader.bytes(size)
   match header.typeflag() {
-    'g' => return add_pax_records(edit @global_pax, bytes, offset)
-    'x' => add_pax_records(edit @pax, bytes, offset)
+    'g' => return @add_global_pax(bytes, offset)
+    'x' => @add_pax(bytes, offset)
     else => {
       field: Field = if header.typeflag() == 'L' { :path } else { :linkpath }
       @long_names[field] = Value { bytes: bytes.cut(0).0, offset }
@@ -171,15 +176,37 @@ fn Extensions.read(edit self, header: Header, edit reader: Reader) {
   @awaits_entry = true
 }
 
+// Given a second pax header of the same kind, some tools forget the first, and others merge the
+// two.
+fn Extensions.add_pax(edit self, records: [u8], offset: Size) {
+  if @has_pax {
+    fail Refusal.unreadable("has several pax headers for one entry")
+  }
+
+  _ = add_pax_records(edit @pax, records, offset)
+  @has_pax = true
+}
+
+fn Extensions.add_global_pax(edit self, records: [u8], offset: Size) {
+  are_comments = add_pax_records(edit @global_pax, records, offset)
+  @globals = match (@globals, are_comments) {
+    (:absent | :only_comments, true) => :only_comments
+    (:absent, false) => :more_than_comments
+    else => fail Refusal.unreadable("has several global pax headers")
+  }
+}
+
 fn Extensions.end_entry(edit self) {
   @pax.clear()
   @long_names.clear()
   @awaits_entry = false
+  @has_pax = false
 }
 
-// Each record is like "12 path=app\n", and begins with its own size.
-fn add_pax_records(edit values: Map<Field, Value>, records: [u8], offset: Size) {
-  var at = 0
+// Each record is like "12 path=app\n", and begins with its own size. Returns whether they're all
+// comments.
+fn add_pax_records(edit values: Map<Field, Value>, records: [u8], offset: Size) -> Bool {
+  var at = 0, are_comments = true
   while at < records.size {
     rest = records[at..]
     digits = rest.cut(' ').0
@@ -187,12 +214,15 @@ fn add_pax_records(edit values: Map<Field, Value>, records: [u8], offset: Size) 
     record = rest.slice(digits.size + 1, size)?.strip_suffix("\n") else fail malformed()
     (keyword, some(bytes)) = record.cut('=') else fail malformed()
     if keyword.starts_with("GNU.sparse.") { fail sparse() }
+    if keyword != "comment".bytes { are_comments = false }
 
     at += size
     if keyword.utf8() is some(name) and Field.from_name(name) is some(field) {
       values[field] = Value { bytes, offset: offset + at - 1 - bytes.size }
     }
   }
+
+  are_comments
 }
 
 fn Extensions.get(self, field: Field) -> read Value? {

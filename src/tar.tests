@@ -120,6 +120,25 @@ test "a global header applies to every later entry that doesn't have its own" {
     == "a:20 b:02 c:01"
 }
 
+test "an entry has only one pax header, whatever they hold and whatever comes between" {
+  header = each(pax([]), pax(["comment=x"]), pax(["mtime=1"]))
+  between: List<Item> = each([], [long_name("a")], [pax(["comment=x"], 'g')])
+  expect entries_of(tar_of([header] + between + [header] + app())) fails Refusal.unreadable(_)
+  expect entries_of(tar_of([header] + between + [item("a", ""), header] + app())).size == 3
+}
+
+test "there may be several global headers only if they all hold just comments" {
+  comments = each(pax([], 'g'), pax(["comment=x", "comment=y"], 'g'))
+  other = each(pax(["mtime=1", "comment=x"], 'g'), pax(["comment=x", "comments=y"], 'g'))
+  for at in 0..=2 {
+    (before, after) = (copy app()[..at], copy app()[at..])
+    expect entries_of(tar_of([comments] + before + [comments] + after)).size == 2
+    for (first, second) in [(comments, other), (other, comments), (other, other)] {
+      expect entries_of(tar_of([first] + before + [second] + after)) fails Refusal.unreadable(_)
+    }
+  }
+}
+
 test whole_seconds {
   "12.999" => 12
   "-1.5"   => -2

@@ -116,13 +116,35 @@ fn read_header(fields: [u8], edit rest: Reader) -> Header {
   if max(packed_size, size) == 0xffff_ffff { fail needs_zip64() }
 
   name = rest.bytes(fields.load_le16(22))
-  rest.skip(fields.load_le16(24))  // its extra fields
+  if gives_another_name(rest.bytes(fields.load_le16(24)), name) {
+    fail Refusal.unreadable("has a Unicode Path field that isn't its entry's name")
+  }
+
   Header {
     name,
     is_deflated: method == 8,
     has_descriptor: (flags & 8) != 0,
     totals: Totals { checksum: fields.load_le32(10), packed_size, size },
   }
+}
+
+// Some tools unpack an entry under the name in this extra field, and others ignore it.
+const unicode_path_tag = 0x7075
+
+// Each extra field is a tag, a size and a body. A Unicode Path's name follows a version and a
+// checksum, which a tool needn't look at.
+fn gives_another_name(extra_fields: [u8], name: [u8]) -> Bool {
+  var at = 0
+  while at <= extra_fields.size - 4 {
+    body = extra_fields[at + 4..].first_items(extra_fields.load_le16(at + 2))
+    if extra_fields.load_le16(at) == unicode_path_tag and body.slice(5, body.size) != name {
+      return true
+    }
+
+    at += 4 + body.size
+  }
+
+  false
 }
 
 // Tools that read a zip from its front go by each entry's own header, so that has to agree.

@@ -1,7 +1,7 @@
 import settings
 import sha256
 import system { FakeDisk }
-import ./samples { app, item, patched, zip_of, Item }
+import ./samples { app, item, patched, unicode_path, zip_of, Item }
 
 with Fs, Disk, FileInfo, FileControl = FakeDisk.new(),
   settings.Given = settings.give(stored_files.Folder { path: "." })
@@ -109,4 +109,41 @@ test "entries may be in any order, but can't overlap" {
   inner = item("b", "hello")
   zip = zip_of([item("a", zip_of([inner], is_deflated: false)), inner], is_deflated: false)
   expect why_unreadable(with_field(zip, :central, 42, [31])) == "has entries that overlap"
+}
+
+// Puts the fields in either one of the headers of an entry named "run".
+fn with_extra(fields: [u8]) -> List<u8> {
+  zip_of([
+    each(Item { name: "run", local_extra: fields }, Item { name: "run", central_extra: fields }),
+  ])
+}
+
+test "a Unicode Path field in either header has to have the entry's own name" {
+  (own, other) = (unicode_path("run", "run"), unicode_path("run", "notes"))
+  fields = each(
+    copy other,
+    own + other,
+    patched(own, 0, "UT") + other,
+    patched(other, 2, [99]),  // It runs past the end.
+    patched(other, 4, [2]),   // It has another version.
+    unicode_path("stale", "notes"),
+    unicode_path("run", "run2"),
+    unicode_path("run", ""),
+    patched(own[..4], 2, [0]),
+  )
+
+  expect why_unreadable(with_extra(fields))
+    == "has a Unicode Path field that isn't its entry's name"
+}
+
+test "other extra fields are packaging, even if they're malformed" {
+  (own, other) = (unicode_path("run", "run"), unicode_path("run", "notes"))
+  fields = each(
+    own + own,
+    concat([own, [0, 0, 0]]),
+    concat(["UT", u16(other.size).le_bytes(), other]),
+    concat(["UT", [99, 0, 1]]),
+  )
+
+  expect entries_of(with_extra(fields)).keys() == ["run"]
 }
