@@ -1,12 +1,7 @@
-import server/scenarios { checkpoint, count_files_containing, kill, main_host, start, wait }
-import ./scenes { with_server }
+import server/scenarios { checkpoint, count_files_containing, kill, start, wait }
+import ./scenes { copy_store, start_on, store_paths, with_server }
 
 with scenarios
-
-// The paths of the store's own files, as against the uploads.
-fn store_paths() -> List<Text> {
-  main_host().edit_disk(disk => disk.files.keys()).filter(path => not path.contains("/files/"))
-}
 
 test "a server that finds uploads but no store doesn't start, and leaves them alone" {
   with_server(() => {
@@ -40,10 +35,7 @@ test "whichever of the store's files are missing at a start, putting them back l
   with_server(() => {
     scenes.declare_and_upload("a1=the-tool b1=the-tool")
     kill()
-    backup = store_paths().map(path => {
-      (copy path, scenarios.read_file_bytes(path) else panic("it was just listed"))
-    })
-
+    backup = copy_store()
     for (path, _) in backup {
       if each(false, true) { scenarios.remove_file(path) }
     }
@@ -55,6 +47,38 @@ test "whichever of the store's files are missing at a start, putting them back l
     for (path, contents) in backup { scenarios.write_file(path, contents) }
     start([])
     expect scenes.downloaded().body == "the-tool"
+  })
+}
+
+test "a start on an older store leaves the files that it doesn't know, and names them" {
+  with_server(() => {
+    scenes.declare_and_upload("a1=first b1=first")
+    scenarios.send_sigterm()
+    older = copy_store()
+
+    start([])
+    _ = scenes.declare("2.0")
+    for name in ["c", "d"] {
+      _ = scenes.upload(scenes.new_builder(name, name), "second", target: "2.0/linux")
+    }
+
+    (first, second) = (scenes.stored_name("first"), scenes.stored_name("second"))
+    scenarios.send_sigterm()
+    newer = copy_store()
+    scenarios.write_file("data/files/notes.txt", "my notes")
+
+    since = checkpoint()
+    start_on(older)
+    wait(30s)
+    expect scenarios.anonymous().get("/releases/2.0").status() == 404
+    expect scenarios.read_file("data/files/{first}") == "first" and not since.was_logged(first)
+    expect scenarios.read_file("data/files/{second}") == "second" and since.was_logged(second)
+    expect scenarios.read_file("data/files/notes.txt") == "my notes"
+    expect since.was_logged("notes.txt")
+
+    scenarios.send_sigterm()
+    start_on(newer)
+    expect scenarios.anonymous().get("/releases/2.0/linux/download").body == "second"
   })
 }
 

@@ -99,6 +99,32 @@ pub fn damage_stored_file(contents: [u8]) {
   scenarios.write_file("data/files/{id}", contents)
 }
 
+// The name in files/ under which an upload is stored.
+pub fn stored_name(contents: [u8]) -> Text {
+  rows = scenarios.stored_rows("candidates").filter(row => row.value.contains(hash_of(contents)))
+  [row] = rows else panic("the scene should have that file once")
+  json.parse(row.value).at("file").at("id").text() catch _ { panic("a candidate has a file") }
+}
+
+// The paths of the store's own files, as against the uploads.
+pub fn store_paths() -> List<Text> {
+  paths = scenarios.main_host().edit_disk(disk => disk.files.keys())
+  paths.filter(path => not path.contains("/files/"))
+}
+
+pub fn copy_store() -> List<(Text, List<u8>)> {
+  store_paths().map(path => {
+    (copy path, scenarios.read_file_bytes(path) else panic("it was just listed"))
+  })
+}
+
+// Puts a copy in place of the stopped server's store, and starts it.
+pub fn start_on(store: [(Text, List<u8>)]) {
+  for path in store_paths() { scenarios.remove_file(path) }
+  for (path, contents) in store { scenarios.write_file(path, contents) }
+  scenarios.start([])
+}
+
 pub fn hash_of(contents: [u8]) -> Text { codec.hex(sha256.sha256(contents)) }
 
 // A refusal's status and code, such as "409 name_taken".
