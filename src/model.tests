@@ -199,20 +199,43 @@ fn expect_groups(model: Model) {
   }
 }
 
-fn play(steps: [Step]) {
+// Ends by comparing the files and the groups with the model's.
+fn with_model(scene: fn(edit Model, [TestClient])) {
   scenes.with_server(() => {
     _ = scenes.declare("1.0")
     clients = Builder.all.map(builder => scenes.new_builder(builder.name, builder.organization))
     var model = Model {}
-    for step in steps { take_step(edit model, clients, step) }
+    scene(edit model, clients)
     expect_stored_files(model)
     expect_groups(model)
+  })
+}
+
+fn play(steps: [Step]) {
+  with_model((model, clients) => {
+    for step in steps { take_step(edit model, clients, step) }
   })
 }
 
 test "the server agrees with a plain list of uploads" (steps: Steps) {
   set_time_limit(120s)
   play(steps)
+}
+
+test "a start on the store of any earlier time loses nothing" (earlier: Steps, later: Steps) {
+  set_time_limit(120s)
+  with_model((model, clients) => {
+    for step in earlier { take_step(edit model, clients, step) }
+    older = scenes.copy_store()
+    for step in later { take_step(edit model, clients, step) }
+    scenarios.kill()
+    newer = scenes.copy_store()
+
+    scenes.start_on(older)
+    wait(15s)
+    scenarios.kill()
+    scenes.start_on(newer)
+  })
 }
 
 // Drawn steps seldom get this far by themselves. One more upload can make z a third agreed file.
