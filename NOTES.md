@@ -34,6 +34,7 @@
     take more than 256 MB of memory, or leave files behind.
 16. A 206 has exactly the bytes that its `Content-Range` names.
 17. However I split a file into ranges, the parts join to give that file.
+18. Starting on an older store loses none of the uploads that came later.
 
 ## Other rules
 - Names of builders, organizations and platforms are 1 to 100 lower-case letters, digits or `._+-`,
@@ -75,6 +76,8 @@
 - If a stored file is damaged, its downloads are cut off before their end, even those of a range that
   the damage is outside. An upload that doesn't match it for that reason gets 500. The log names the
   file. An upload doesn't replace a damaged or missing file. The operator does.
+- A store that has no builders counts as no store, so the server won't start on it if files/ has any
+  file at all. Folders in files/ are ignored.
 - Files are compared at equal offsets. If their sizes differ, the ending that they share is set aside
   first. Moved content isn't tracked in any other way.
 - A range ends at 8 equal bytes. Its first 64 bytes are shown in hex, along with the readable text

@@ -13,9 +13,13 @@ Build it with `stet build`, and give each maintainer a long random token:
 127.0.0.1 and 8080. To serve others, put a proxy with TLS in front, and list the site's names in
 `HOSTS`. Everything is kept in the folder `DATA` (data/ by default), with the uploads in its files/.
 To back it up, stop the server and copy that whole folder, since a backup of the store alone lacks
-the uploads. The server won't start if it finds uploads but no store. With an older store, it removes
-the uploads that came later. Set `DATA_THERE=1` after the first start, so that it won't start empty
-if the whole folder is missing.
+the uploads. The server won't start if it finds uploads but no store. Set `DATA_THERE=1` after the
+first start, so that it won't start empty if the whole folder is missing.
+
+A start removes half-written uploads, and files that its store has given up. It leaves any other file
+in files/ that its store doesn't know, and names each in the log. If that's because the store is an
+older copy, stop the server and put the right one back. A crash just as an upload is counted can leave
+such a file too, which you can delete once you're sure of the store.
 
 A maintainer declares a release and registers builders, who each get a token:
 

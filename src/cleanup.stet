@@ -7,10 +7,20 @@ import server/rules
 import ./state { database }
 import ./stored_files
 
-// Frees the uploads that a crash cut off. Call it before serving, while none is under way.
+// Frees the uploads that a crash cut off, and those that the store has dropped. Call it before
+// serving, while no upload is under way.
 pub fn remove_unfinished() {
   saved = database.state()
   ids = stored_files.ids_on_disk()
+  kept = Set.of(saved.candidates.all().values().map(candidate => copy candidate.file.id))
+  var unneeded = List<Text>()
+  for id in ids {
+    if stored_files.is_unfinished(id) or saved.dropped.has(id) {
+      unneeded.push(id)
+    } else if not kept.has(id) {
+      Log.line("the store doesn't know {id} in files/, so it's left there. Is this an older store?")
+    }
+  }
 
   // Only a builder uploads, and none is ever removed, so these can't be this store's files.
   if saved.builders.size() == 0 and not ids.is_empty() {
@@ -19,8 +29,7 @@ pub fn remove_unfinished() {
     )
   }
 
-  kept = Set.of(saved.candidates.all().values().map(candidate => copy candidate.file.id))
-  stored_files.remove(ids.filter(id => not kept.has(id)))
+  stored_files.remove(unneeded)
 }
 
 pub fn run_in_background(edit router: http.Router<Text>) {

@@ -82,6 +82,62 @@ test "a start on an older store leaves the files that it doesn't know, and names
   })
 }
 
+test "a start removes half-written uploads, even an earlier version's, and nothing like them" {
+  id = "0123456789abcdef".repeat(2)
+  saving = "152163dac47623c2.saving~"
+  unfinished: List<Text> = ["{id}.unfinished", ".{id}.unfinished.{saving}", ".{id}.{saving}"]
+  others: List<Text> = [id, "{id}.bak", ".{id}.swp", "notes.unfinished", ".notes.{saving}", ".keep"]
+  with_server(() => {
+    scenes.declare_and_upload("a1=the-tool")
+    kill()
+    for name in unfinished { scenarios.write_file("data/files/{name}", "half of a file") }
+    for name in others { scenarios.write_file("data/files/{name}", "not ours") }
+
+    since = checkpoint()
+    start([])
+    wait(scenarios.day * 2)
+    expect count_files_containing("half of a file") == 0
+    expect count_files_containing("not ours") == others.size
+    expect others.all(name => since.was_logged(name))
+    expect since.log_lines().count(line => line.contains("store doesn't know")) == others.size
+  })
+}
+
+test "a file that was given up just before a crash is still freed" {
+  with_server(() => {
+    scenes.declare_and_upload("a1=the-tool")
+    name = scenes.stored_name("the-tool")
+    expect scenes.maintainer().delete("/releases/1.0").status() == 204
+    kill()
+    expect count_files_containing("the-tool") == 1
+
+    since = checkpoint()
+    start([])
+    wait(1s)
+    expect count_files_containing("the-tool") == 0 and not since.was_logged(name)
+  })
+}
+
+test "an upload that a crash cuts off leaves nothing behind" {
+  with_server(() => {
+    _ = scenes.declare("1.0")
+    slow = scenes.new_builder("a1", "a").with_slow_body(10s)
+    environment = `{"cc":"` + "x".repeat(1_000) + `"}`  // The file has arrived long before this.
+    delay = 1s * each(1..10)
+    _ = tasks.all(
+      () => scenes.upload(slow, "the-tool", environment),
+      () => {
+        wait(delay)
+        kill()
+      },
+    )
+
+    start([])
+    wait(1s)
+    expect scenarios.main_host().edit_disk(disk => disk.files.keys()) == store_paths()
+  })
+}
+
 test "the cleanup keeps up with a builder that replaces its uploads as fast as it can" {
   set_time_limit(120s)
   with_server(() => {

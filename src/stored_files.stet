@@ -2,6 +2,7 @@
 // needs little memory. server/attachments won't do, since it can't read a file back to compare it.
 import codec
 import error
+import file_trees
 import io
 import settings
 import sha256 { Sha256 }
@@ -21,11 +22,15 @@ pub data File { id: Text, size: Size, sha256: Text }
 fn folder() -> Path { settings.Given<Folder>.get().path }
 fn path_of(id: Str) -> Path { "{folder()}/{id}" }
 
-// Saves the chunks that `source` returns. The file survives a power loss once this has returned.
+// A start can't tell a file that was never counted from one that a newer store has. So an upload's
+// id ends with this until it's about to become a candidate, and only such files are thrown away.
+const draft_suffix = ".unfinished"
+
+// Saves the chunks that `source` returns as a draft, which lasts only until the next start.
 pub fn save(max_bytes: Int, source: fn() -> List<u8>? fails error.Error) -> File {
-  id = codec.hex(Random.bytes(16))
+  id = codec.hex(Random.bytes(16)) + draft_suffix
   var hash = Sha256(), size = 0
-  io.save_with(path_of(id), add => {
+  io.save_with(path_of(id), durable: false, add => {
     while source() is some(chunk) {
       size += chunk.size
       if size > max_bytes {
@@ -40,6 +45,28 @@ pub fn save(max_bytes: Int, source: fn() -> List<u8>? fails error.Error) -> File
   File { id, size, sha256: codec.hex(hash.digest()) }
 }
 
+// What a draft becomes once it's kept.
+pub fn File.as_kept(self) -> File { File { ..self, id: @id.trim_suffix(draft_suffix) } }
+
+// The file survives a power loss, and any start, once this has returned.
+pub fn keep(file: File) -> File {
+  kept = file.as_kept()
+  if kept != file { io.rename(path_of(file.id), path_of(kept.id)) }
+  kept
+}
+
+// This name in the folder is a draft's, or that of the hidden file that `io.save_with` writes
+// first.
+pub fn is_unfinished(name: Str) -> Bool {
+  match name.split('.').list() {
+    ["", id, ..] => is_id(id) and file_trees.is_unfinished(name)
+    [id, ..] => is_id(id) and name == id + draft_suffix
+    [] => false
+  }
+}
+
+fn is_id(text: Str) -> Bool { codec.from_hex(text)?.size == 16 }
+
 // This waits for the disk just once, however many files there are.
 pub fn remove(ids: [Text]) {
   for id in ids {
@@ -53,7 +80,7 @@ pub fn remove(ids: [Text]) {
 // This includes what an unfinished `save` left, but not a folder, such as a disk's lost+found.
 pub fn ids_on_disk() -> List<Text> {
   entries = io.list(folder())
-  entries.filter(entry => entry.stat.kind is :file).map(entry => copy entry.name)
+  entries.filter(entry => entry.stat.kind is not :folder).map(entry => copy entry.name)
 }
 
 // Returns the bytes from `start` up to `end`, or up to the file's end if that comes first.

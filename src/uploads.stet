@@ -42,10 +42,10 @@ fn upload(
     fail error.bad_request("The form needs a file, in the field `file`.", code: "no_file")
   }
 
-  file = stored_files.save(max_file_bytes, () => form.next_chunk(() => out.next_chunk(request)))
-  view = count(caller, target, release.source, file, environment_in(form.finish())) catch failure {
-    // If the change may have been saved, the file has to stay. The next start finds out.
-    if failure.had_no_effect() { discard(file) }
+  draft = stored_files.save(max_file_bytes, () => form.next_chunk(() => out.next_chunk(request)))
+  view = count(caller, target, release.source, draft, environment_in(form.finish())) catch failure {
+    // If the change may have been saved, the file has to stay.
+    if failure.had_no_effect() { discard(draft) }
     fail failure
   }
 
@@ -71,15 +71,16 @@ fn count(
   caller: Uploader,
   target: Target,
   source: Str,
-  file: File,
+  draft: File,
   environment: Environment,
 ) -> PlatformView {
   // Two builds that failed would otherwise agree.
-  if file.size == 0 {
+  if draft.size == 0 {
     fail error.bad_request("The file is empty.", code: "empty_file")
   }
 
-  key = (target.0, target.1, file.sha256)
+  key = (target.0, target.1, draft.sha256)
+  var file = copy draft
 
   // A change can't read files, so the comparison comes first. This goes round again if another
   // request has added or dropped the candidate by the time that's done.
@@ -93,6 +94,8 @@ fn count(
 
       // Nobody knows two files with the same SHA-256, so the fault is ours and not the builder's.
       if not is_same { fail earlier.file.damaged() }
+    } else {
+      file = stored_files.keep(file) catch io.Error(failure) { fail failure.no_effect_error() }
     }
 
     counted: PlatformView? = database.change(caller.by, (state, tx) => {
@@ -106,7 +109,7 @@ fn count(
     })
 
     view = counted else continue
-    if candidate is not none { discard(file) }  // One copy is enough.
+    if candidate is not none { discard(draft) }  // One copy is enough.
     return view
   }
 }
@@ -173,8 +176,9 @@ fn already_agreed() -> error.Error {
   )
 }
 
-fn discard(file: File) {
-  as_cleanup(() => stored_files.remove([file.id])) catch failure {
-    Log.line("an unneeded upload stays on disk until the next start: {failure}")
+// Removes an upload, whether or not it has been kept.
+fn discard(draft: File) {
+  as_cleanup(() => stored_files.remove([draft.id, draft.as_kept().id])) catch failure {
+    Log.line("an unneeded upload couldn't be removed: {failure}")
   }
 }
