@@ -1,23 +1,12 @@
 // Looks inside archives through the routes.
 import tasks
-import server/scenarios { Reply, TestClient, anonymous }
+import server/scenarios { Reply, anonymous }
 import ./samples { app, item, long_name, pax, tar_gz_of, tar_of, zip_of, Item }
-import ./scenes { hash_of, maintainer, new_builder, refusal }
+import ./scenes { hash_of, maintainer, new_builder, refusal, with_pair }
 
 with scenarios
 
 const linux = "/releases/1.0/linux"
-
-// Ann uploads the left file, and then Bo the right. The scene is given Bo.
-fn with_pair(left: [u8], right: [u8], scene: fn(TestClient)) {
-  scenes.with_server(() => {
-    _ = scenes.declare("1.0")
-    (ann, bo) = (new_builder("ann", "acme"), new_builder("bo", "borealis"))
-    expect scenes.status_after(ann, left) == "pending"
-    expect scenes.status_after(bo, right) == "pending"
-    scene(bo)
-  })
-}
 
 fn get(path: Str) -> Reply { maintainer().get("{linux}/{path}") }
 

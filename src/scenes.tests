@@ -75,6 +75,17 @@ pub fn declare_and_upload(uploads: Str) {
   }
 }
 
+// Ann uploads the left file, and then Bo the right. The scene is given Bo.
+pub fn with_pair(left: [u8], right: [u8], scene: fn(TestClient)) {
+  with_server(() => {
+    _ = declare("1.0")
+    (ann, bo) = (new_builder("ann", "acme"), new_builder("bo", "borealis"))
+    expect status_after(ann, left) == "pending"
+    expect status_after(bo, right) == "pending"
+    scene(bo)
+  })
+}
+
 // The files are given by their contents.
 pub fn settle(
   client: TestClient,

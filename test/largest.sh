@@ -1,6 +1,6 @@
 #!/bin/sh
-# Runs the largest file through the built server: uploads, a dispute, a comparison, kills, resumed
-# downloads and a settlement.
+# Runs the largest file through the built server: uploads, a dispute, a comparison, kills, damage,
+# resumed downloads and a settlement.
 set -e
 
 largest=$((256 * 1024 * 1024))
@@ -58,9 +58,21 @@ head -c $largest /dev/urandom >noise
 
 upload a good | has '"pending"'
 upload b good | has '"confirmed"'
+stored=$(echo data/files/*)
 upload c late | has '"confirmed"'
 upload d noise | has '"confirmed"'
 curl -fsS "$URL$linux/download" | cmp - good
+
+# None of a damaged file is sent, so resuming after the repair can't keep a damaged byte.
+printf 'bad disk' | dd of="$stored" bs=1 seek=9 conv=notrunc status=none
+fetch -o repaired | has '500 0.'
+fetch -r -1 -o repaired | has '500 0.'
+[ ! -e repaired ]
+has "$(basename "$stored") is damaged" <server.log
+cp good "$stored"
+fetch -C - -o repaired | has "200 $largest."
+cmp repaired good
+rm repaired
 
 head -c 100000001 good >resumed
 restart
