@@ -47,3 +47,65 @@ test "damage doesn't pass for a builder's work" {
     expect listing.int_at("entries.size") == 1 and listing.text_at("entries.0.name") == "app/run"
   })
 }
+
+// An offset wraps around at the file's size.
+type Damage = flipped_at(u16) | cut_at(u16) | grown_by(u8) | replaced
+
+fn Damage.applied_to(self, bytes: [u8]) -> List<u8> {
+  match self {
+    :flipped_at(at) => flipped(bytes, at % bytes.size)
+    :cut_at(at) => bytes[..at % bytes.size]
+    :grown_by(byte) => concat([bytes, [byte]])
+    :replaced => tar_of(app("built at 14:00"))
+  }
+}
+
+type Shape = tar | tar_gz | zip | unreadable | not_an_archive
+
+fn Shape.holding(self, run: Str) -> List<u8> {
+  match self {
+    :tar => tar_of(app(run))
+    :tar_gz => tar_gz_of(app(run))
+    :zip => samples.zip_of(app(run))
+    :unreadable => tar_of(app(run))[..600]
+    :not_an_archive => run.bytes
+  }
+}
+
+type Sides = left | right | both
+
+test "no route sends or compares a damaged file, until it's put right" (
+  left: Shape,
+  right: Shape,
+  sides: Sides,
+  damage: Damage,
+) {
+  set_time_limit(120s)
+  (anns, bos) = (left.holding("built at 12:00"), right.holding("built at 13:00"))
+  damaged: List<List<u8>> = match sides {
+    :left => [anns]
+    :right => [bos]
+    :both => [anns, bos]
+  }
+
+  with_pair(anns, bos, _ => {
+    expect scenes.status_after(scenes.new_builder("cy", "cygnus"), anns) == "confirmed"
+    answers = comparisons.map(path => get(path).body)
+
+    for file in damaged { store_as(file, damage.applied_to(file)) }
+    for path in comparisons { expect_noticed(damaged, () => get(path)) }
+    for file in [anns, bos] {
+      expect_sent_unless(damaged.has(file), file, () => group_file(file))
+    }
+
+    expect_sent_unless(damaged.has(anns), anns, () => scenes.downloaded())
+
+    for file in damaged { store_as(file, file) }
+    expect comparisons.map(path => get(path).body) == answers
+    expect scenes.downloaded().bytes() == anns and group_file(bos).bytes() == bos
+  })
+}
+
+fn expect_sent_unless(is_damaged: Bool, file: List<u8>, ask: fn() -> Reply) {
+  if is_damaged { expect_noticed([file], ask) } else { expect ask().bytes() == file }
+}
