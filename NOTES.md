@@ -1,9 +1,8 @@
 # Notes
 
 ## Open questions
-- **Should a file be checked before any of it is sent?** It's checked as it's sent, so a download
-  that was cut off for damage may hold damaged bytes. Resuming that after the operator's repair keeps
-  them. Checking first would delay every download, so README.md tells users to check the SHA-256.
+- **Does a stored file that's missing count as damaged?** Asking for one gets 503, and not the 500 of a
+  damaged one. The log gives its name and SHA-256 in either case.
 
 ## Rules that must always hold
 1. I can only download a file that the required number of organizations, and at least two, each
@@ -35,6 +34,7 @@
 16. A 206 has exactly the bytes that its `Content-Range` names.
 17. However I split a file into ranges, the parts join to give that file.
 18. Starting on an older store loses none of the uploads that came later.
+19. I'm never sent, or shown a comparison of, a file that was already damaged when I asked.
 
 ## Other rules
 - Names of builders, organizations and platforms are 1 to 100 lower-case letters, digits or `._+-`,
@@ -73,9 +73,12 @@
   `If-Range` gets 409 `file_changed`, unless it covers the whole file. That comes before a 416. So the
   hashes of files that were on offer are kept for good. Those whose offer ended under an earlier version
   aren't known.
-- If a stored file is damaged, its downloads are cut off before their end, even those of a range that
-  the damage is outside. An upload that doesn't match it for that reason gets 500. The log names the
-  file. An upload doesn't replace a damaged or missing file. The operator does.
+- A stored file is damaged if its size or its SHA-256 has changed. A HEAD then gets 500 too, but a
+  download's 404, 409 or 416 comes first. If both sides of a comparison are damaged, both are logged.
+- Damage that arises during a download, in bytes that are still to be read, cuts it off before its end,
+  even if it's outside the range.
+- An upload that doesn't match a file because that's damaged gets 500, and the log names the file. An
+  upload doesn't replace a damaged or missing file. The operator does.
 - A store that has no builders counts as no store, so the server won't start on it if files/ has any
   file at all. Folders in files/ are ignored.
 - Files are compared at equal offsets. If their sizes differ, the ending that they share is set aside

@@ -74,8 +74,14 @@ quotes. With an `If-Range` that's anything but that, the `Range` is ignored.
   give curl `-H 'If-Range: "HASH"'` with the hash of the file you began.
 - **Don't give wget an `If-Range`.** If the file has changed, wget is sent the whole new one, adds its
   end to what it had, and reports success.
-- **Ask for a few large ranges, and not many small ones.** The server checks the whole file's hash for
-  each, which takes about 0.4 s for 256 MiB.
+- **Ask for a few large ranges, and not many small ones.** The server hashes the whole file twice for
+  each, which takes about 0.8 s for 256 MiB.
+
+## Damaged files
+Each request checks a stored file's size and SHA-256 before it sends or compares any of it. If the file
+is damaged, a download, a group's file, `differences` and `entries` all get 500 `internal`, ahead of any
+422 or `no_entry`. The log gives the file's name in files/, and the SHA-256 that it should have. Put a
+good copy there, and they work again, with no restart.
 
 ## Late uploads
 Once a file is confirmed, anyone can download it, so uploading it no longer shows that one built it.
@@ -219,7 +225,7 @@ and that a 206's body and headers are those of the part that was picked, so that
 the file.
 
 **Not guaranteed:** that a resumed download is the confirmed file, so check its SHA-256.
-A download that was cut off for damage keeps its damaged bytes when it's resumed.
+Damage that arises during a download cuts it off, but may have been sent by then, and resuming keeps it.
 
 ### Late uploads (10, 11 and 12)
 **Proved,** given the record of who uploaded which file, and in what order:
@@ -276,11 +282,18 @@ checks this of what an earlier version saved.
 simulation; that each recorded file is on the disk, and that others are removed; and that a start
 without the store loses no upload.
 
+### Damage (19)
+**Proved:** whatever the route, a stored file is sent, opened as an archive or compared as a whole only
+after it has passed the check for damage.
+
+**Checked at run time:** the file's size and SHA-256, by that check.
+
+**Only tested:** that the check notices damage, that each request makes it afresh, and what's logged.
+
+**Not checked:** damage that arises during a comparison, which can add a difference or hide one.
+
 ### Comparisons (7, 8 and 9)
 Files are compared at equal offsets. If their sizes differ, the ending that they share is set aside first.
-
-**Not checked,** here or in archives: that the stored files are still the ones that were uploaded.
-Damage on the disk can add a difference or hide one, with no warning.
 
 **Proved** of each comparison that's answered, given the bytes that were read from the files or entries:
 - Every byte that differs, from `from` up to the next page, is in a range. So two different files

@@ -48,6 +48,16 @@ test "damage doesn't pass for a builder's work" {
   })
 }
 
+test "the log names a file that's missing, too" {
+  with_pair("hello", "jello", _ => {
+    scenarios.remove_file("data/files/{stored_name("hello")}")
+    since = checkpoint()
+    path: Text = each("differences", "groups/{hash_of("hello")}/file")
+    expect get(path).status() == 503
+    expect since.was_logged(stored_name("hello")) and since.was_logged(hash_of("hello"))
+  })
+}
+
 // An offset wraps around at the file's size.
 type Damage = flipped_at(u16) | cut_at(u16) | grown_by(u8) | replaced
 

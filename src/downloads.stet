@@ -71,13 +71,20 @@ pub fn download(
   }
 
   target: Target = (version, platform)
-  file = offered_file(database.state(), target)
-  var part: Span? = none
-  if wanted_range(request, target, file) is some(wanted) {
-    part = wanted.span_in(file.size) else return out.send(unsatisfiable(request, file))
-  }
 
-  send_while_offered(edit out, target, file, part)
+  // Verifying takes a while, so this starts again if the offer has ended by then.
+  loop {
+    file = offered_file(database.state(), target)
+    var part: Span? = none
+    if wanted_range(request, target, file) is some(wanted) {
+      part = wanted.span_in(file.size) else return out.send(unsatisfiable(request, file))
+    }
+
+    stored_files.verify(file)
+    if offered_file(database.state(), target) == file {
+      return send_while_offered(edit out, target, file, part)
+    }
+  }
 }
 
 // Returns none if the whole file is to be sent, with 200.

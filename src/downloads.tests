@@ -57,12 +57,12 @@ test "a confirmed file that has changed on the disk isn't downloaded" {
     scenes.declare_and_upload("a1=good b1=good")
     scenes.damage_stored_file("evil")
     since = scenarios.checkpoint()
-    expect downloaded().end is not :status(200)
+    expect refusal(downloaded()) == "500 internal"
     expect since.was_logged("is damaged")
   })
 }
 
-test "however a file is damaged, a download that completes has the confirmed bytes" {
+test "however a file is damaged, none of it is sent" {
   set_time_limit(120s)
   with_server(() => {
     _ = declare("1.0")
@@ -78,8 +78,7 @@ test "however a file is damaged, a download that completes has the confirmed byt
 
     for damaged in versions {
       scenes.damage_stored_file(damaged)
-      reply = downloaded()
-      if reply.end is :status(200) { expect reply.bytes() == contents }
+      expect refusal(downloaded()) == "500 internal"
     }
 
     scenes.damage_stored_file(contents)  // An operator puts it right.

@@ -9,6 +9,7 @@ import server/config
 import server/http
 import server/saved_state
 import ./access
+import ./archives
 import ./builders
 import ./cleanup
 import ./disputes
@@ -18,6 +19,7 @@ import ./releases
 import ./reports
 import ./state { database, maintainer_role }
 import ./stored_files
+import ./unpacking
 import ./uploads
 
 // A stored file leaves only as a confirmed download, or for a maintainer.
@@ -29,6 +31,11 @@ claim never uses stored_files.read except [
   reports.compare,
   reports.list_entries,
 ]
+
+// It's sent, compared or unpacked only after it has been checked for damage.
+claim before stored_files.send(_, file, _, _, _) { stored_files.verify(file) returned _ }
+claim before unpacking.whole(file) { stored_files.verify(file) returned _ }
+claim before archives.open(_, file) { stored_files.verify(file) returned _ }
 
 // It's removed only if it wasn't counted, or is no longer a candidate.
 claim never uses stored_files.remove except [

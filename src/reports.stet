@@ -23,7 +23,11 @@ pub fn add_routes(edit router: http.Router<Text>) {
   claim before http.Router.adds(_, route, _) { route.entry is :staff }
 
   router.read("GET /releases/:version/:platform/groups", list_groups)
-  router.stream("GET /releases/:version/:platform/groups/:sha256/file", send_candidate)
+
+  // The largest file can take a second to verify.
+  router.with(http.Options { cpu: 60s }, group => {
+    group.stream("GET /releases/:version/:platform/groups/:sha256/file", send_candidate)
+  })
 
   // Two of the largest files can take a second to compare, and far longer to unpack. Other requests
   // run between blocks.
@@ -106,6 +110,7 @@ fn send_candidate(
   sha256: Str,
 ) {
   file = error.found(database.state().candidates.get((version, platform, sha256))).file
+  stored_files.verify(file)
   stored_files.send(edit out, file, "candidate-{sha256}")
 }
 
@@ -252,7 +257,30 @@ fn find_pair(request: Request, target: Target, left_hash: Str?, right_hash: Str?
 
   settings =
     request.compute(() => environments.separators(left.environments(), right.environments()))
-  Pair { target, left: left.summary(), right: right.summary(), left_file, right_file, settings }
+  pair = Pair {
+    target,
+    left: left.summary(),
+    right: right.summary(),
+    left_file,
+    right_file,
+    settings,
+  }
+
+  pair.verify() catch e {
+    pair.require_stored()
+    fail e
+  }
+
+  pair
+}
+
+fn Pair.verify(self) {
+  stored_files.verify(@left_file) catch e {
+    stored_files.verify(@right_file)  // If this is damaged too, the log should name both.
+    fail e
+  }
+
+  stored_files.verify(@right_file)
 }
 
 // A file can't be read once it has been replaced or deleted, which isn't the disk's fault.

@@ -131,14 +131,14 @@ test "the parts join to give the file, if it's split at the edges of chunks" {
   expect_parts_to_join([1, chunk - 1, chunk, chunk + 1, 2 * chunk, 2 * chunk + 8])
 }
 
-test "no range of a damaged file is finished, wherever the damage is" {
+test "no range of a damaged file is sent, wherever the damage is" {
   set_time_limit(120s)
   contents = samples.noise(2 * chunk + 1)
   with_confirmed(contents, () => {
     at = each(0, chunk, 2 * chunk)
     scenes.damage_stored_file(each(copy contents[..at], samples.patched(contents, at, "x")))
     for range in ["bytes=0-0", "bytes=0-{chunk - 1}", "bytes=1-", "bytes={chunk}-", "bytes=-1"] {
-      expect get(range).end is not :status(_)
+      expect refusal(get(range)) == "500 internal"
     }
   })
 }

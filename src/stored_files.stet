@@ -87,15 +87,38 @@ pub fn ids_on_disk() -> List<Text> {
 pub fn read(file: File, start: Int, end: Int) -> List<u8> {
   require 0 <= start <= min(end, file.size)
 
-  // A read doesn't wait, so without this a loop of them would hold up other requests.
-  if not tasks.yield_now() { fail error.new(503, "the request was canceled") }
-
-  io.open(path_of(file.id)).read_exact(start, min(end, file.size) - start) else fail file.damaged()
+  let_others_run()
+  io.open(path_of(file.id)).read_exact(start, min(end, file.size) - start) else fail file.report_damage()
 }
 
-// The error for a file that no longer has the bytes that were saved. Only the log shows its text.
-pub fn File.damaged(self) -> error.Error {
-  error.other("the stored file {@id} is damaged. Replace it with one whose SHA-256 is {@sha256}")
+// A read doesn't wait, so without this a loop of them would hold up other requests.
+fn let_others_run() {
+  if not tasks.yield_now() { fail error.new(503, "the request was canceled") }
+}
+
+// Reads the whole file, and fails unless it still has the size and the hash that it was saved with.
+pub fn verify(file: File) {
+  opened = io.open(path_of(file.id)) catch failure {
+    Log.line("can't open the stored file {file.id}, whose SHA-256 is {file.sha256}: {failure}")
+    fail failure
+  }
+
+  if opened.size() != file.size { fail file.report_damage() }
+
+  var at: Size = 0, hash = Sha256()
+  while opened.next_at(edit at) is some(chunk) {
+    hash.add(chunk)
+    let_others_run()
+  }
+
+  if codec.hex(hash.digest()) != file.sha256 { fail file.report_damage() }
+}
+
+// Tells the operator which file to replace, and returns the request's error. The error itself won't
+// do for that, since the server logs only some of a failure that keeps happening.
+pub fn File.report_damage(self) -> error.Error {
+  Log.line("the stored file {@id} is damaged. Replace it with one whose SHA-256 is {@sha256}")
+  error.other("a stored file is damaged")
 }
 
 // The file has this size, and each read of it so far gave what these bytes have there.
@@ -128,8 +151,8 @@ pub fn are_identical(left: File, right: File) -> Bool {
   true
 }
 
-// Sends the whole file, or else just `part`, with 206. Either way it reads and checks all of the
-// file, so that resuming can't finish a download that was cut off for damage.
+// Sends the whole file, or else just `part`, with 206. Either way it hashes all of the file
+// again, to cut the download off if damage has arisen since `verify`.
 pub fn send(edit out: http.Stream, file: File, name: Str, part: Span? = none, etag: Str = "") {
   claim before http.Stream.start_download_range(_, _, first, upto, size, _) {
     part == Span { start: first, end: upto } and size == file.size
@@ -148,7 +171,7 @@ pub fn send(edit out: http.Stream, file: File, name: Str, part: Span? = none, et
   var at: Size = 0, hash = Sha256(), last_piece = List<u8>()
   while at < file.size {
     offset = at
-    chunk = opened.next_at(edit at) else fail file.damaged()
+    chunk = opened.next_at(edit at) else fail file.report_damage()
     hash.add(chunk)
 
     piece = chunk[start.clamp(offset, at) - offset..end.clamp(offset, at) - offset]
@@ -159,6 +182,6 @@ pub fn send(edit out: http.Stream, file: File, name: Str, part: Span? = none, et
   }
 
   // Without its last piece, a damaged file can't pass for a finished download.
-  if codec.hex(hash.digest()) != file.sha256 { fail file.damaged() }
+  if codec.hex(hash.digest()) != file.sha256 { fail file.report_damage() }
   _ = out.write(last_piece)
 }

@@ -189,5 +189,5 @@ pub spec fn Content.holds(self, bytes: [u8]) -> Bool {
 // These bytes were there when the archive was checked, so if they aren't now, it's the disk's
 // fault.
 fn Source.next_again(edit self) -> List<u8> {
-  (@next() catch Refusal(_) { none }) else fail @file.damaged()
+  (@next() catch Refusal(_) { none }) else fail @file.report_damage()
 }

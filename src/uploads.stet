@@ -93,7 +93,7 @@ fn count(
       }
 
       // Nobody knows two files with the same SHA-256, so the fault is ours and not the builder's.
-      if not is_same { fail earlier.file.damaged() }
+      if not is_same { fail earlier.file.report_damage() }
     } else {
       file = stored_files.keep(file) catch io.Error(failure) { fail failure.no_effect_error() }
     }

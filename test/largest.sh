@@ -74,6 +74,15 @@ fetch -C - -o repaired | has "200 $largest."
 cmp repaired good
 rm repaired
 
+# Damage that arises during a download cuts it off. The pipe holds this one up after its first byte.
+{ curl -fs "$URL$linux/download" || echo "curl ended with $?." >ended; } | {
+  head -c 1
+  printf 'bad disk' | dd of="$stored" bs=1 seek=$((largest / 2)) conv=notrunc status=none
+  cat
+} >/dev/null
+has 'with 18.' <ended
+cp good "$stored"
+
 head -c 100000001 good >resumed
 restart
 fetch -C - -o resumed | has '206 168435455.'
