@@ -101,6 +101,30 @@ test "revoking a builder neither takes back a confirmed file nor ends a dispute"
   })
 }
 
+test "whatever fails, once a builder shows as revoked, its uploads confirm nothing, and all go" {
+  set_time_limit(120s)
+  with_server(() => {
+    scenes.declare_and_upload("a1=good b1=good")
+    (thief, c1) = (new_builder("thief", "t"), new_builder("c1", "c"))
+    _ = scenes.status_after(thief, "good")
+    _ = scenes.upload(thief, "evil", target: "1.0/mac")
+
+    reply = simulate(() => maintainer().delete("/builders/thief"))
+    if not maintainer().get("/builders").contains(`"is_revoked":true`) {
+      expect reply.end is not :status(204)
+      expect maintainer().delete("/builders/thief").status() == 204
+    }
+
+    joined = scenes.upload(c1, "evil", target: "1.0/mac")
+    expect joined.text_at("status") == "pending" and joined.int_at("builds") == 1
+    expect scenes.upload(thief, "evil", target: "1.0/mac").status() == 401
+    expect becomes_true(
+      1m,
+      () => anonymous().get("/releases/1.0").int_at("platforms.0.builds") == 2,
+    )
+  })
+}
+
 test "an upload is refused if its builder is revoked while it's being sent" {
   with_server(() => {
     scenes.declare_and_upload("a1=good")

@@ -224,6 +224,10 @@ pub fn State.save_tally(edit self, target: Target, tally: Tally) {
   @drop_builds(builds.filter(key => not tally.votes.any(vote => vote.builder == key.2)))
 }
 
+fn State.is_revoked(self, name: Str) -> Bool {
+  @builders.get(name) is some(builder) and builder.token_hash is none
+}
+
 // Withdraws each of a builder's uploads that's late, or whose file hasn't reached agreement.
 pub fn State.withdraw_uploads(edit self, builder: Str) {
   claim every target: Target { @has_withdrawn(builder, target, old self) }
@@ -360,14 +364,23 @@ pub State is saved_state.Stored {
       tally = now else return not releases.has(version)
       tally.required == earlier.required and earlier.votes.all(vote => {
         if tally.votes.has(vote) or not earlier.is_agreed(vote.file) { return true }
-        earlier.is_late(vote)
-          and builders.get(vote.builder) is some(builder)
-          and builder.token_hash is none
+        earlier.is_late(vote) and after.is_revoked(vote.builder)
       })
     })
 
     kept_lasts = tx.keeps_rule("agreement lasts as long as its release", lasts)
     proved require kept_lasts
+
+    no_help = tallies.all_changes(before.tallies, (_, was, now) => {
+      (some(earlier), some(tally)) = (was, now) else return true
+      earlier.votes.all(vote => {
+        if not after.is_revoked(vote.builder) or earlier.is_agreed(vote.file) { return true }
+        not (tally.votes.has(vote) and tally.is_agreed(vote.file))
+      })
+    })
+
+    kept_no_help = tx.keeps_rule("a revoked builder's vote makes no new agreement", no_help)
+    proved require kept_no_help
 
     same_build = builds.all_changes(before.builds, ((version, platform, builder), was, now) => {
       if was is none { return true }

@@ -15,6 +15,7 @@ fn sample() -> State {
   register(edit state, "a3", "a")
   cast(edit state, "a3", "a", "x")  // This one is late.
   cast(edit state, "e1", "e", "z")
+  cast(edit state, "revoked", "a", "w")
   add_candidate(edit state, "x", "x")
   for name in ["b2", "a3", "e1"] { describe(edit state, name) }
   state
@@ -183,6 +184,12 @@ test "a late vote stays until its builder is revoked" {
   expect as_builder("a3", state => state.withdraw_uploads("a3")) == rule
   expect as_maintainer(state => state.withdraw_uploads("a3")) == rule
   expect as_maintainer(state => revoke(edit state, "a3")) is none
+}
+
+test "a revoked builder's vote makes no new agreement" {
+  expect as_builder("c1", state => cast(edit state, "c1", "c", "z")) is none
+  expect as_builder("c1", state => cast(edit state, "c1", "c", "w"))
+    == "a revoked builder's vote makes no new agreement"
 }
 
 fn revoke(edit state: State, builder: Str) {

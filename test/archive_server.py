@@ -1,4 +1,4 @@
-"""Runs the built server for the scripts that compare archives."""
+"""Runs the built server for the scripts in Python, most of which compare archives."""
 import contextlib
 import gzip
 import io
@@ -37,6 +37,13 @@ def get(route, **query):
     return json.loads(call(f"{LINUX}/{route}?{urllib.parse.urlencode(query)}"))
 
 
+def upload(token, target, file):
+    part = b'--a-boundary-of-ours\r\ncontent-disposition: form-data; name='
+    form = b"".join([part, b'"file"; filename="f"\r\n\r\n', file, b"\r\n",
+                     part, b'"environment"\r\n\r\n{"cc":"gcc"}\r\n--a-boundary-of-ours--\r\n'])
+    return call(f"{target}/build", form, token, "PUT", "multipart/form-data; boundary=a-boundary-of-ours")
+
+
 class Server:
     def __init__(self, process, folder):
         self.process, self.folder = process, folder
@@ -49,12 +56,8 @@ class Server:
         self.tokens = [post("/builders", name=name, organization=name)["token"] for name in "ab"]
 
     def upload(self, left, right):
-        part = b'--a-boundary-of-ours\r\ncontent-disposition: form-data; name='
         for token, file in zip(self.tokens, [left, right]):
-            form = b"".join([part, b'"file"; filename="f"\r\n\r\n', file, b"\r\n",
-                             part, b'"environment"\r\n\r\n{"cc":"gcc"}\r\n--a-boundary-of-ours--\r\n'])
-            reply = call(f"{LINUX}/build", form, token, "PUT",
-                         "multipart/form-data; boundary=a-boundary-of-ours")
+            reply = upload(token, LINUX, file)
             assert b'"pending"' in reply, reply
 
 
