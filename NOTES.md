@@ -35,6 +35,8 @@
 17. However I split a file into ranges, the parts join to give that file.
 18. Starting on an older store loses none of the uploads that came later.
 19. I'm never sent, or shown a comparison of, a file that was already damaged when I asked.
+20. I can always revoke a builder. Once it shows as revoked, none of its pending uploads helps to
+    confirm a file, even after a crash.
 
 ## Other rules
 - Names of builders, organizations and platforms are 1 to 100 lower-case letters, digits or `._+-`,
@@ -61,6 +63,8 @@
 - Revoking a builder withdraws its uploads, with their environments, except those whose files have
   reached agreement and that aren't late. Revoking it again withdraws any late ones that an earlier
   version left. To stop offering a confirmed file, a maintainer deletes the release.
+- A builder shows as revoked, and its token is refused, before its uploads have all been withdrawn.
+  Until then they may still show in `builds` and in groups. The 204 comes once they're gone.
 - Uploading the same file again updates the build's environment and time, until that file has reached
   agreement. After that it gets 200 and changes nothing. An upload ignores `idempotency-key`.
 - A settlement doesn't cover a file that reaches agreement later. That's a new dispute.

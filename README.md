@@ -99,7 +99,8 @@ uploads of that file are. Here the reply has `"late_organizations":["cygnus"]`:
   builder can't replace it with another file. A comparison's `settings` leave it out, since it doesn't
   show how the file was built.
 - **Revoking a builder** withdraws all its uploads, with their environments, except those that made
-  an agreement. If it was revoked before late uploads were told apart, revoke it again.
+  an agreement. If it was revoked before late uploads were told apart, revoke it again. If a crash
+  cuts a revocation off once the builder shows as revoked, the server finishes it by itself.
 - **Sending a file again** after it has reached agreement gets 200, but changes nothing. The build
   keeps its environment and time, and doesn't become late.
 
@@ -198,8 +199,6 @@ REVIEWS.md lists the known bugs.
   late and its builder has been revoked.
 - Adding, replacing or withdrawing an upload never ends a dispute, or puts another file in a
   confirmed one's place.
-- Withdrawing a builder's uploads removes each that's late or hasn't reached agreement, from every
-  release, and no other.
 - A settlement is recorded exactly when it chooses one of several agreed files and rejects just the
   others, and that file is then confirmed. Every dispute can be settled for any of its files.
 - An upload that passes the other checks, such as those on its form and its builder's quota, is
@@ -209,9 +208,8 @@ REVIEWS.md lists the known bugs.
 The comparison is proved to be byte for byte, given the bytes that were read. A download, even of a
 range, is finished only if the whole file that was read has the recorded SHA-256.
 
-**Only tested:** saving an upload and sending it back unchanged, that revoking a builder withdraws
-its uploads, that deleting a release stops its downloads, and that a dispute cuts off a download in
-progress.
+**Only tested:** saving an upload and sending it back unchanged, that deleting a release stops its
+downloads, and that a dispute cuts off a download in progress.
 
 ### Ranges of a download (1, 16 and 17)
 **Proved:**
@@ -240,6 +238,16 @@ Damage that arises during a download cuts it off, but may have been sent by then
 **Only tested:** that the right uploads are late in an earlier version's store. If that version let a
 builder overwrite an environment or a time, the first one is lost.
 
+### Revoking a builder (20)
+**Proved:**
+- Whatever the route, no file reaches agreement with an upload that was pending when its builder was
+  revoked.
+- A revocation goes through the platforms in batches, and passes over none. Each batch removes those of
+  the builder's uploads that are late or haven't reached agreement, and no others.
+
+**Only tested:** that a batch is small, and that they all get done, even after a crash.
+slow/full-store.py, which is run by hand, revokes a builder when the memory is full.
+
 ### Files that aren't confirmed (3 and 14)
 Anyone may see a platform's status and its number of builds, and a confirmed file with its
 organizations, which of them are late, and its settlement's author, time and reason. They can also
@@ -264,8 +272,8 @@ it takes, or from its quota. It has the whole file already.
 **Proved** for every route and for the cleanup, and checked again at each change:
 - Only a maintainer changes builders, releases, platforms and settlements. A builder keeps its
   organization and never gets another token, and a release isn't edited.
-- A builder uploads only in its own name and for its own organization. It can't withdraw another's
-  upload, or change another's environment.
+- A builder uploads only in its own name and for its own organization. It can't change another's
+  environment, or withdraw another's upload unless that builder has been revoked.
 - The record of a stored file, with its size and SHA-256, is never edited.
 
 **Checked at run time:** a builder's quota, how many requests it has under way, and that it hasn't
@@ -273,14 +281,14 @@ been revoked during an upload.
 
 **Only tested:** signing in, which tells those proofs who is calling.
 
-### What's kept (6)
+### What's kept (6 and 18)
 **Proved:** every upload that's counted has a record of its file and of its environment, and no such
 record outlasts its uploads. So a download or a list of groups never panics for want of one. Nothing
 checks this of what an earlier version saved.
 
 **Only tested:** that an acknowledged upload or settlement survives a crash; races and a full disk, in
-simulation; that each recorded file is on the disk, and that others are removed; and that a start
-without the store loses no upload.
+simulation; that each recorded file is on the disk, and that those that are half-written or given up
+are removed; and that a start on an older store, or without one, loses no upload.
 
 ### Damage (19)
 **Proved:** whatever the route, a stored file is sent, opened as an archive or compared as a whole only
@@ -328,11 +336,14 @@ requests, take over 256 MB or leave files behind is only measured, by slow/hosti
 is run by hand.
 
 ### The whole server
-src/model.tests compares it with a plain list of uploads, over drawn steps. test/largest.sh runs
-256 MiB files through the built server, and resumes one with curl. test/many-uploads.sh revokes a
-builder with 30,000 uploads, and one with 500 late ones. test/archives.py compares archives that Python
-and GNU tar wrote, up to 1 GiB and 100,000 entries. slow/slow-machine.sh, which is run by hand, repeats
-the first under valgrind.
+src/model.tests compares it with a plain list of uploads, over drawn steps. These run the built server:
+- test/largest.sh uploads, compares, damages and resumes 256 MiB files. slow/slow-machine.sh, which is
+  run by hand, repeats that under valgrind.
+- test/many-uploads.sh revokes a builder with 30,000 uploads, and one with late ones among 70 MB of
+  settlements.
+- test/resuming.sh resumes with wget and curl, before and after another file comes on offer.
+- test/archives.py compares archives that Python and GNU tar wrote, up to 1 GiB and 100,000 entries.
+- test/unpacking-tools.py checks listings of misleading archives against GNU tar and UnZip.
 
 **Trusted:** Stet's store and its gzip library; that the organizations that maintainers register are
 really independent; and that builders really build the source, and describe their environments truthfully.

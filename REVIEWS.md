@@ -1,4 +1,6 @@
 # Reviews
+Bugs 1 to 4 have since been fixed, and the owner has settled points 1, 2 and 7. Point 6's archive is
+now refused. Bug 6 is still open. So is bug 5 for an upload, though the other routes now name the file.
 
 ## 2027-01-08, at cad1d0f
 Two bugs were found. Everything below was seen in the built server.

@@ -45,7 +45,7 @@ def fill(steps, tokens):
                 return range(version + 1)
 
 
-os.environ["STET_MEMORY"] = "256M"
+os.environ["STET_MEMORY"] = "128M"
 for steps in [long_settlements, many_builders, pending_uploads]:
     with running():
         names = [f"{number:b>100}" for number in range(25)]

@@ -125,6 +125,21 @@ test "whatever fails, once a builder shows as revoked, its uploads confirm nothi
   })
 }
 
+test "a pending upload confirms nothing while its revocation is under way, even a repeated one" {
+  with_server(() => {
+    scenes.declare_and_upload("a1=evil")
+    b1 = new_builder("b1", "b").with_slow_body(100ms * each(1..30))
+    scenarios.set_disk_fault(:slow(1s))
+    (statuses, joined) = tasks.all(
+      () => tasks.map_index(2, _ => maintainer().delete("/builders/a1").status()),
+      () => scenes.upload(b1, "evil"),
+    )
+
+    expect statuses == [204, 204] and scenarios.stored_rows("withdrawals").is_empty()
+    expect joined.text_at("status") == "pending" and joined.int_at("builds") == 1
+  })
+}
+
 test "an upload is refused if its builder is revoked while it's being sent" {
   with_server(() => {
     scenes.declare_and_upload("a1=good")

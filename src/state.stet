@@ -2,7 +2,7 @@
 import error
 import server/saved_state { Tx }
 import server/store
-import ./agreement { Required, Tally }
+import ./agreement { Required, Tally, Vote }
 import ./environments { Environment }
 import ./names { Name }
 import ./stored_files { File }
@@ -72,6 +72,9 @@ pub type State {
   // Each file whose offer has ended, by version, platform and SHA-256. A user may still have a part
   // of one, so these outlast their release.
   pub ended_offers: store.Table<(Text, Text, Text), ()> = store.Table(),
+  // The revoked builders whose uploads are still being withdrawn, each with the target to go on
+  // from.
+  pub withdrawals: store.Table<Text, Target> = store.Table(),
 }
 
 pub State is store.Tables
@@ -228,9 +231,79 @@ fn State.is_revoked(self, name: Str) -> Bool {
   @builders.get(name) is some(builder) and builder.token_hash is none
 }
 
-// Withdraws each of a builder's uploads that's late, or whose file hasn't reached agreement.
-pub fn State.withdraw_uploads(edit self, builder: Str) {
-  claim every target: Target { @has_withdrawn(builder, target, old self) }
+// Refuses the builder's token from now on. It may have more uploads than one change can withdraw,
+// so those are left to `withdraw_batch`.
+pub fn State.revoke(edit self, name: Str) {
+  claim succeeds == ((old @builders).row(name) is not none)
+  claim if succeeds {
+    @is_revoked(name) and every target: Target { @awaits_withdrawal(name, target) }
+  }
+
+  if not @builders.update(name, builder => { builder.token_hash = none }) { fail error.not_found() }
+  @withdrawals.put(name, ("", ""))
+}
+
+spec fn State.awaits_withdrawal(self, builder: Str, target: Target) -> Bool {
+  @withdrawals.row(builder) is some(start) and start <= target
+}
+
+// Withdraws a revoked builder's uploads from the next tallies, which take about `batch_bytes`.
+pub fn State.withdraw_batch(edit self, builder: Str, batch_bytes: Size) {
+  // No target is passed over.
+  claim every target: Target {
+    if (old self).awaits_withdrawal(builder, target) {
+      @awaits_withdrawal(builder, target) or @has_withdrawn(builder, target, old self)
+    }
+  }
+
+  start = @withdrawals.get(builder) else return
+  if not @is_revoked(builder) { panic("only a revocation begins a withdrawal") }
+  end = @end_of_batch(start, batch_bytes)
+  @withdraw_uploads(builder, start, end)
+  if end is some(next) { @withdrawals.put(builder, next) } else { @withdrawals.remove(builder) }
+}
+
+// Returns the next batch's first target, if there is one. A batch has at least one tally.
+fn State.end_of_batch(self, start: Target, batch_bytes: Size) -> Target? {
+  var bytes = 0
+  for row in @tallies.all().from(start) {
+    if bytes > batch_bytes { return row.key() }
+    bytes += rough_size(row.value())
+  }
+
+  none
+}
+
+// A change writes the whole of a tally. The kilobyte is for the other rows that go with a vote.
+fn rough_size(tally: Tally) -> Int {
+  ruling = tally.settlement.map(it => it.reason.size + it.rejected.sum(file => file.size)) else 0
+  1_024 + ruling + tally.votes.sum(it => it.builder.size + it.organization.size + it.file.size)
+}
+
+// Finds a revoked builder's vote that hasn't reached agreement, and hasn't been withdrawn yet.
+pub fn State.revoked_vote(self, target: Target) -> Vote? {
+  tally = try @tallies.get(target)
+  tally.votes.first_where(vote => @is_revoked(vote.builder) and not tally.is_agreed(vote.file))
+}
+
+pub fn State.withdraw_revoked_vote(edit self, target: Target) {
+  vote = @revoked_vote(target) else return
+  var tally = @tallies.get(target) else panic("it has that vote")
+  tally.withdraw(vote.builder)
+  @save_tally(target, tally)
+}
+
+// Withdraws each of a builder's uploads that's late, or whose file hasn't reached agreement, for
+// the targets from `start` up to `end`.
+fn State.withdraw_uploads(edit self, builder: Str, start: Target, end: Target?) {
+  claim every target: Target {
+    if start <= target and not (end is some(next) and next <= target) {
+      @has_withdrawn(builder, target, old self)
+    } else {
+      @tallies.row(target) == (old @tallies).row(target)
+    }
+  }
+
   claim every target: Target {
     if (old @tallies).row(target) is some(earlier) and @tallies.row(target) is some(tally) {
       tally.status() == earlier.status()
@@ -241,6 +314,14 @@ pub fn State.withdraw_uploads(edit self, builder: Str) {
     }
   }
 
+  claim every target: Target {
+    if (old @tallies).row(target) is some(earlier) and @tallies.row(target) is some(tally) {
+      every file: Text {
+        if tally.is_agreed(file) { earlier.is_agreed(file) }
+      }
+    }
+  }
+
   claim if (old self).is_whole() { @is_whole() }
   claim every key: KeyInTarget {
     @candidates.row(key) is none or @candidates.row(key) == (old @candidates).row(key)
@@ -248,11 +329,15 @@ pub fn State.withdraw_uploads(edit self, builder: Str) {
 
   claim @has_noted_offers_of(old self)
 
-  targets = @tallies.all().keys()
+  targets = @tallies.all().from(start).before(end).keys()
   for done, target in targets {
     invariant identical(@ended_offers, old @ended_offers)
     invariant every other: Target {
       (@tallies.row(other) is none) == ((old @tallies).row(other) is none)
+    }
+
+    invariant every other: Target {
+      targets.has(other) or @tallies.row(other) == (old @tallies).row(other)
     }
 
     invariant if (old self).is_whole() { @is_whole() }
@@ -290,7 +375,16 @@ pub State is saved_state.Stored {
   }
 
   fn rules(before: State, after: State, edit tx: Tx) {
-    State { builders, releases, tallies, candidates, builds, dropped: _, ended_offers: _ } = after
+    State {
+      builders,
+      releases,
+      tallies,
+      candidates,
+      builds,
+      dropped: _,
+      ended_offers: _,
+      withdrawals: _,
+    } = after
 
     by_maintainer = tx.role == maintainer_role
     only_maintainers = builders.all_changes(before.builders, (_, _, _) => by_maintainer)
@@ -344,11 +438,16 @@ pub State is saved_state.Stored {
     own_withdrawals = tallies.all_changes(before.tallies, (_, was, now) => {
       earlier = was else return true
       by_maintainer or earlier.votes.all(vote => {
-        (now is some(tally) and tally.votes.has(vote)) or tx.user_id == builder_id(vote.builder)
+        (now is some(tally) and tally.votes.has(vote))
+          or tx.user_id == builder_id(vote.builder)
+          or after.is_revoked(vote.builder)
       })
     })
 
-    kept_own_withdrawals = tx.keeps_rule("a builder withdraws only its own vote", own_withdrawals)
+    kept_own_withdrawals = tx.keeps_rule(
+      "a builder withdraws only its own vote, or a revoked builder's",
+      own_withdrawals,
+    )
     proved require kept_own_withdrawals
 
     own_builds = builds.all_changes(before.builds, ((_, _, builder), _, now) => {

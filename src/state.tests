@@ -99,12 +99,15 @@ test "a builder votes only in its own name" {
   expect as_maintainer(state => cast(edit state, "c1", "c", "x")) == rule
 }
 
-test "a builder withdraws only its own vote" {
-  expect as_builder("e1", state => state.withdraw_uploads("e1")) is none
-  expect as_maintainer(state => state.withdraw_uploads("e1")) is none
-  expect as_builder("a1", state => state.withdraw_uploads("e1"))
-    == "a builder withdraws only its own vote"
+test "a builder withdraws only its own vote, or a revoked builder's" {
+  expect as_builder("e1", state => withdraw(edit state, "e1")) is none
+  expect as_maintainer(state => withdraw(edit state, "e1")) is none
+  expect as_builder("a1", state => withdraw(edit state, "revoked")) is none
+  expect as_builder("a1", state => withdraw(edit state, "e1"))
+    == "a builder withdraws only its own vote, or a revoked builder's"
 }
+
+fn withdraw(edit state: State, builder: Str) { state.withdraw_uploads(builder, ("", ""), none) }
 
 fn describe(edit state: State, builder: Str, cc: Str = "gcc", after: Duration = 0s) {
   build = Build { environment: Map.of_pairs([("cc", cc)]), uploaded_at: Moment.epoch() + after }
@@ -181,8 +184,8 @@ test "not even revoking a builder takes a vote that made an agreement" {
 
 test "a late vote stays until its builder is revoked" {
   rule = "agreement lasts as long as its release"
-  expect as_builder("a3", state => state.withdraw_uploads("a3")) == rule
-  expect as_maintainer(state => state.withdraw_uploads("a3")) == rule
+  expect as_builder("a3", state => withdraw(edit state, "a3")) == rule
+  expect as_maintainer(state => withdraw(edit state, "a3")) == rule
   expect as_maintainer(state => revoke(edit state, "a3")) is none
 }
 
@@ -194,7 +197,32 @@ test "a revoked builder's vote makes no new agreement" {
 
 fn revoke(edit state: State, builder: Str) {
   set_token(edit state, builder, none)
-  state.withdraw_uploads(builder)
+  withdraw(edit state, builder)
+}
+
+test "batches of any size withdraw every upload, and write at most one tally too many" (
+  vote_sizes: List<u16>,
+  batch_bytes: u16,
+) {
+  var state = State {}
+  register(edit state, "a1", "a")
+  for at, size in vote_sizes {
+    var tally = Tally(2)
+    expect tally.cast(Vote { builder: "b1", organization: "b", file: "y".repeat(size) })
+    expect tally.cast(Vote { builder: "a1", organization: "a", file: "x" })
+    state.tallies.put(("{at / 3}", "{at % 3}"), tally)
+  }
+
+  state.revoke("a1")
+  for _ in 0..=vote_sizes.size {
+    before = copy state.tallies
+    state.withdraw_batch("a1", batch_bytes)
+    written = state.tallies.all().to_list().filter(((target, tally)) => before.get(target) != tally)
+    expect written[..max(written.size - 1, 0)].sum(row => row.1.votes[0].file.size) <= batch_bytes
+  }
+
+  expect not state.withdrawals.has("a1")
+  expect state.tallies.all().values().all(tally => tally.votes is [Vote { builder: "b1", .. }])
 }
 
 // Replaces the whole tally, since its own methods wouldn't do this.

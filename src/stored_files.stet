@@ -88,7 +88,8 @@ pub fn read(file: File, start: Int, end: Int) -> List<u8> {
   require 0 <= start <= min(end, file.size)
 
   let_others_run()
-  io.open(path_of(file.id)).read_exact(start, min(end, file.size) - start) else fail file.report_damage()
+  io.open(path_of(file.id)).read_exact(start, min(end, file.size) - start)
+    else fail file.report_damage()
 }
 
 // A read doesn't wait, so without this a loop of them would hold up other requests.

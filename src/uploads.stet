@@ -83,8 +83,13 @@ fn count(
   var file = copy draft
 
   // A change can't read files, so the comparison comes first. This goes round again if another
-  // request has added or dropped the candidate by the time that's done.
+  // request has added or dropped the candidate by the time that's done, or revoked a builder.
   loop {
+    // A revocation may not have reached this platform yet.
+    while database.state().revoked_vote(target) is not none {
+      database.change(caller.by, (state, _) => state.withdraw_revoked_vote(target))
+    }
+
     candidate = database.state().candidates.get(key)
     if candidate is some(earlier) {
       is_same = stored_files.are_identical(earlier.file, file) catch io.Error(failure) {
@@ -103,6 +108,7 @@ fn count(
         fail error.conflict("The release was replaced during the upload.", code: "source_changed")
       }
 
+      if state.revoked_vote(target) is not none { return none }
       if state.candidates.get(key) != candidate { return none }
       build = Build { environment, uploaded_at: tx.now }
       some(record(edit state, target, access.builder_name(tx), file, build))
