@@ -252,8 +252,6 @@ pub fn Tally.withdraw(edit self, builder: Str) {
   claim @status() == (old self).status()
   claim every file: Text {
     if @is_agreed(file) { (old self).is_agreed(file) }
-  } by {
-    support_lasts(@votes, old @votes, file)
   }
 
   if @votes.any(vote => vote.builder == builder and @made_agreement(vote)) { return }
