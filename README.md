@@ -291,8 +291,8 @@ simulation; that each recorded file is on the disk, and that those that are half
 are removed; and that a start on an older store, or without one, loses no upload.
 
 ### Damage (19)
-**Proved:** whatever the route, a stored file is sent, opened as an archive or compared as a whole only
-after it has passed the check for damage.
+**Proved:** whatever the route, a stored file is sent, opened as an archive or compared for a maintainer
+only after it has passed the check for damage.
 
 **Checked at run time:** the file's size and SHA-256, by that check.
 

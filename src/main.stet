@@ -32,7 +32,7 @@ claim never uses stored_files.read except [
   reports.list_entries,
 ]
 
-// It's sent, compared or unpacked only after it has been checked for damage.
+// It's sent, or looked into for a maintainer, only after it has been checked for damage.
 claim before stored_files.send(_, file, _, _, _) { stored_files.verify(file) returned _ }
 claim before unpacking.whole(file) { stored_files.verify(file) returned _ }
 claim before archives.open(_, file) { stored_files.verify(file) returned _ }

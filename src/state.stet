@@ -249,10 +249,12 @@ spec fn State.awaits_withdrawal(self, builder: Str, target: Target) -> Bool {
 
 // Withdraws a revoked builder's uploads from the next tallies, which take about `batch_bytes`.
 pub fn State.withdraw_batch(edit self, builder: Str, batch_bytes: Size) {
-  // No target is passed over.
+  // No target is passed over, and no other is touched.
   claim every target: Target {
-    if (old self).awaits_withdrawal(builder, target) {
-      @awaits_withdrawal(builder, target) or @has_withdrawn(builder, target, old self)
+    if (old self).awaits_withdrawal(builder, target) and not @awaits_withdrawal(builder, target) {
+      @has_withdrawn(builder, target, old self)
+    } else {
+      @tallies.row(target) == (old @tallies).row(target)
     }
   }
 
