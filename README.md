@@ -211,7 +211,7 @@ range, is finished only if the whole file that was read has the recorded SHA-256
 **Only tested:** saving an upload and sending it back unchanged, that deleting a release stops its
 downloads, and that a dispute cuts off a download in progress.
 
-### Ranges of a download (1, 16 and 17)
+### Ranges of a download (1 and 15)
 **Proved:**
 - When the server acts on a `Range`, it picks exactly the file's bytes that are in that range, and
   answers 416 only if there are none. No `Range` can cause a panic as it's parsed.
@@ -238,7 +238,7 @@ Damage that arises during a download cuts it off, but may have been sent by then
 **Only tested:** that the right uploads are late in an earlier version's store. If that version let a
 builder overwrite an environment or a time, the first one is lost.
 
-### Revoking a builder (20)
+### Revoking a builder (10)
 **Proved:**
 - Whatever the route, no file reaches agreement with an upload that was pending when its builder was
   revoked.
@@ -248,7 +248,7 @@ builder overwrite an environment or a time, the first one is lost.
 **Only tested:** that a batch is small, and that they all get done, even after a crash.
 slow/full-store.py, which is run by hand, revokes a builder when the memory is full.
 
-### Files that aren't confirmed (3 and 14)
+### Files that aren't confirmed (3)
 Anyone may see a platform's status and its number of builds, and a confirmed file with its
 organizations, which of them are late, and its settlement's author, time and reason. They can also
 tell whether its address has offered another file.
@@ -281,7 +281,7 @@ been revoked during an upload.
 
 **Only tested:** signing in, which tells those proofs who is calling.
 
-### What's kept (6 and 18)
+### What's kept (6)
 **Proved:** every upload that's counted has a record of its file and of its environment, and no such
 record outlasts its uploads. So a download or a list of groups never panics for want of one. Nothing
 checks this of what an earlier version saved.
@@ -290,7 +290,7 @@ checks this of what an earlier version saved.
 simulation; that each recorded file is on the disk, and that those that are half-written or given up
 are removed; and that a start on an older store, or without one, loses no upload.
 
-### Damage (19)
+### Damage (16)
 **Proved:** whatever the route, a stored file is sent, opened as an archive or compared for a maintainer
 only after it has passed the check for damage.
 
@@ -317,7 +317,7 @@ Files are compared at equal offsets. If their sizes differ, the ending that they
 uploads' environments; where one range ends and the next begins, and their counts; that moving `from`
 also shows the equal bytes inside a range; the nearby text; and the settings' values and order.
 
-### Archives (13 and 15)
+### Archives (13 and 14)
 **Proved,** given the entries that were read from each archive. Contents are compared by size and
 SHA-256.
 - A page has every entry, from `from` up to the next page, that differs or that only one archive has,

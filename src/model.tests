@@ -1,5 +1,6 @@
-// Runs drawn steps on both the server and a plain list of uploads, which is written from NOTES.md
-// and shares no code with it. Each public reply has to match exactly, so it can't say more either.
+// Runs drawn steps on both the server and a plain list of uploads, which is written from README.md
+// and NOTES.md, and shares no code with it. Each public reply has to match exactly, so it can't say
+// more either.
 import json
 import server/scenarios { TestClient, anonymous, count_files_containing, power_loss, start, wait }
 import ./scenes { hash_of, maintainer, refusal }

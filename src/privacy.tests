@@ -18,7 +18,7 @@ fn Outsider.client(self, builder: TestClient) -> TestClient {
 const environment = `{"os":"linux"}`
 
 // Sends a guess at another builder's file. A right one takes longer, since the two are then
-// compared (see NOTES.md), so this waits out the difference, which would otherwise shift every
+// compared (see README.md), so this waits out the difference, which would otherwise shift every
 // later date.
 fn guess(builder: TestClient, contents: Str) {
   (reply, _) = tasks.all(() => scenes.upload(builder, contents, environment), () => wait(1s))
