@@ -1,5 +1,5 @@
 // Changes stored files behind the server's back, as a bad disk would, and then asks for them.
-import server/scenarios { Reply, checkpoint }
+import server/scenarios { Reply, anonymous, checkpoint }
 import ./samples { app, patched, tar_gz_of, tar_of }
 import ./scenes { hash_of, maintainer, refusal, stored_name, with_pair }
 
@@ -55,6 +55,37 @@ test "the log names a file that's missing, too" {
     path: Text = each("differences", "groups/{hash_of("hello")}/file")
     expect get(path).status() == 503
     expect since.was_logged(stored_name("hello")) and since.was_logged(hash_of("hello"))
+  })
+}
+
+test "a download of a missing file gets 503, until the file is put back" {
+  scenes.with_server(() => {
+    scenes.declare_and_upload("a1=0123456789 b1=0123456789")
+    name = stored_name("0123456789")
+    scenarios.remove_file("data/files/{name}")
+    since = checkpoint()
+    expect refusal(scenes.downloaded()) == "503 unavailable"
+    expect since.was_logged(name) and since.was_logged(hash_of("0123456789"))
+    expect anonymous().get("/releases/1.0").text_at("platforms.0.status") == "confirmed"
+
+    store_as("0123456789", "0123456789")
+    restored = scenes.downloaded()
+    expect restored.status() == 200 and restored.body == "0123456789"
+  })
+}
+
+test "a HEAD notices damage too, but a download's 416 or 409 comes first" {
+  scenes.with_server(() => {
+    scenes.declare_and_upload("a1=0123456789 b1=0123456789")
+    store_as("0123456789", "X123456789")
+    download = "/releases/1.0/linux/download"
+    expect anonymous().call("HEAD", download, "").status() == 500
+    expect refusal(anonymous().with_header("range", "bytes=9-").get(download)) == "500 internal"
+    expect refusal(anonymous().with_header("range", "bytes=10-").get(download))
+      == "416 range_not_satisfiable"
+
+    for name in ["c", "d"] { _ = scenes.status_after(scenes.new_builder(name, name), "B") }
+    expect refusal(scenes.downloaded()) == "409 disputed"
   })
 }
 

@@ -52,6 +52,15 @@ test "only a maintainer settles a dispute" {
   })
 }
 
+test "a settlement needs a reason that isn't blank" {
+  with_server(() => {
+    declare_and_upload("a1=A b1=A c1=B d1=B")
+    reply = scenes.settle(maintainer(), "A", ["B"], reason: " ")
+    expect reply.status() == 400 and reply.text_at("field") == "reason"
+    expect refusal(downloaded()) == "409 disputed"
+  })
+}
+
 test "a settlement never covers a file that reaches agreement at the same time" {
   with_server(() => {
     declare_and_upload("a1=evil b1=evil c1=good d1=good e1=late")

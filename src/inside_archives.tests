@@ -176,6 +176,17 @@ test "an entry may be empty" {
   })
 }
 
+test "an entry's name may be empty" {
+  with_pair(tar_of([item("", "built at 12:00")]), tar_of([item("", "built at 13:00")]), _ => {
+    listing = get("entries")
+    expect listing.text_at("entries.0.name") == "" and changes(listing) == `["content"]`
+    expect only_range("entry=") == "1 in 10..11 and 10..11"
+    report = get("differences?entry=")
+    expect report.text_at("ranges.0.left.hex") == "32"
+    expect report.text_at("ranges.0.right.hex") == "33"
+  })
+}
+
 fn expect_refusal(code: Str, side: Str) {
   for path in ["entries", "differences?entry=app/run", "differences?entry=absent"] {
     reply = get(path)

@@ -1,5 +1,6 @@
+import json
 import tasks
-import server/scenarios { anonymous, becomes_true, count_files_containing, wait }
+import server/scenarios { Reply, anonymous, becomes_true, count_files_containing, wait }
 import ./scenes { maintainer, new_builder, refusal, with_server }
 
 with scenarios
@@ -35,6 +36,29 @@ test "a release needs two organizations, a source and a list of different platfo
       reply = maintainer().post("/releases", body)
       expect reply.status() == 400 and reply.text_at("field") == field
     }
+  })
+}
+
+fn declare_with(source_bytes: Size, platform_count: Size) -> Reply {
+  release = json.object()
+    .put("version", "1.0")
+    .put("source", "s".repeat(source_bytes))
+    .put("platforms", List.filled_by(platform_count, number => "p{number}"))
+
+  maintainer().post("/releases", release.finish())
+}
+
+test "a release may have a source of 2,000 bytes and 100 platforms, and no more" {
+  with_server(() => {
+    for (field, source_bytes, platform_count) in [
+      ("source", 2_001, 100),
+      ("platforms", 2_000, 101),
+    ] {
+      reply = declare_with(source_bytes, platform_count)
+      expect reply.status() == 400 and reply.text_at("field") == field
+    }
+
+    expect declare_with(2_000, 100).status() == 201
   })
 }
 

@@ -92,11 +92,12 @@ pub fn settle(
   chosen: Str,
   rejected: [Str],
   target: Str = "1.0/linux",
+  reason: Str = "rebuilt by hand",
 ) -> Reply {
   decision = json.object()
     .put("chosen", hash_of(chosen))
     .put("rejected", rejected.map(contents => hash_of(contents)))
-    .put("reason", "rebuilt by hand")
+    .put("reason", reason)
 
   client.put("/releases/{target}/settlement", decision.finish())
 }

@@ -89,6 +89,29 @@ test "an upload needs a file and an environment, and a refused one leaves nothin
   })
 }
 
+fn environment_of(letters: Size) -> Text { `{"a":"` + "x".repeat(letters) + `"}` }
+
+test "an environment may have 16 KiB, and no more" {
+  with_server(() => {
+    _ = declare("1.0")
+    expect environment_of(16_376).size == 16_384
+    expect scenes.upload(new_builder("a1", "a"), "A", environment_of(16_376)).status() == 200
+    expect scenes.upload(new_builder("b1", "b"), "A", environment_of(16_377)).status() == 413
+    expect anonymous().get("/releases/1.0").int_at("platforms.0.builds") == 1
+  })
+}
+
+test "an upload ignores its idempotency key" {
+  with_server(() => {
+    _ = declare("1.0")
+    a1 = new_builder("a1", "a").with_header("idempotency-key", "the-same-key")
+    for contents in ["A", "B"] { expect scenes.upload(a1, contents).status() == 200 }
+    report = maintainer().get("/releases/1.0/linux/groups")
+    expect report.int_at("groups.size") == 1
+    expect report.text_at("groups.0.sha256") == scenes.hash_of("B")
+  })
+}
+
 test "a file of several blocks is compared and stored whole" {
   with_server(() => {
     _ = declare("1.0")
