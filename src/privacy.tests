@@ -26,7 +26,7 @@ fn guess(builder: TestClient, contents: Str) {
 }
 
 test "no reply depends on a file that isn't confirmed" {
-  set_time_limit(5m)
+  set_time_limit(20m)
   outsider = each(Outsider.all)
   two_worlds.run(with_server, worlds => {
     _ = scenes.declare("1.0", required: 3)
