@@ -5,7 +5,7 @@ import server/verbs { Verbs }
 import ./byte_ranges { Span }
 import ./names { Name, Version }
 import ./range_header { Wanted }
-import ./state { database, State, Target }
+import ./state { database, file_key, State, Target }
 import ./stored_files { File }
 
 pub fn add_routes(edit router: http.Router<Text>) {
@@ -22,18 +22,18 @@ pub fn offered_file(state: State, target: Target) -> File {
   claim if succeeds {
     state.tallies.row(target) is some(tally) and any sha256: Text {
       tally.may_offer(sha256)
-        and state.candidates.row((target.0, target.1, sha256)) is some(candidate)
+        and state.candidates.row(file_key(target, sha256)) is some(candidate)
         and result == candidate.file
     }
   }
 
   // It never asks for a file that isn't there, which would panic.
-  claim before State.candidate(_, asked, sha256) {
-    if state.is_whole() { state.candidates.has((asked.0, asked.1, sha256)) }
+  claim before State.candidate(_, asked) {
+    if state.is_whole() { state.candidates.has(asked) }
   }
 
   match error.found(state.tallies.get(target)).status() {
-    :confirmed(sha256) => state.candidate(target, sha256)
+    :confirmed(sha256) => state.candidate(file_key(target, sha256))
     :pending => fail error.conflict("Too few organizations agree so far.", code: "pending")
     :disputed =>
       fail error.conflict("A maintainer has to settle a dispute first.", code: "disputed")

@@ -4,7 +4,7 @@ import error
 import ./agreement { Tally, Vote }
 import ./downloads
 import ./releases
-import ./state { Build, KeyInTarget, State, Target }
+import ./state { sha256_of, target_of, Build, FileKey, State, Target }
 import ./stored_files { File }
 import ./uploads
 
@@ -47,8 +47,8 @@ pub spec fn look_alike(a: State, b: State) -> Bool {
         (ours, theirs) => ours is none and theirs is none
       }
     })
-    and every key: KeyInTarget {
-      if a.tallies.row((key.0, key.1)) is some(tally) and tally.may_offer(key.2) {
+    and every key: FileKey {
+      if a.tallies.row(target_of(key)) is some(tally) and tally.may_offer(sha256_of(key)) {
         a.candidates.row(key)?.file == b.candidates.row(key)?.file
       }
     }

@@ -15,7 +15,7 @@ import ./entry_changes { Aspect, Change, Counts }
 import ./environments { Environment, Separator }
 import ./names { Name, Version }
 import ./paging { PageSize }
-import ./state { database, State, Target }
+import ./state { build_key, database, file_key, State, Target }
 import ./stored_files { File }
 import ./unpacking
 
@@ -58,12 +58,12 @@ data Group {
 // Those with the most organizations come first.
 fn groups_of(state: State, target: Target) -> List<Group> {
   // It never asks for a file or a build that isn't there, which would panic.
-  claim before State.candidate(_, asked, sha256) {
-    if state.is_whole() { state.candidates.has((asked.0, asked.1, sha256)) }
+  claim before State.candidate(_, asked) {
+    if state.is_whole() { state.candidates.has(asked) }
   }
 
   claim before build_view(_, asked, vote, _) {
-    if state.is_whole() { state.builds.has((asked.0, asked.1, vote.builder)) }
+    if state.is_whole() { state.builds.has(build_key(asked, vote.builder)) }
   }
 
   tally = error.found(state.tallies.get(target))
@@ -71,7 +71,7 @@ fn groups_of(state: State, target: Target) -> List<Group> {
     late_votes = tally.late_votes(sha256)
     Group {
       sha256,
-      size: state.candidate(target, sha256).size,
+      size: state.candidate(file_key(target, sha256)).size,
       organizations: tally.organizations(sha256),
       late_organizations: tally.late_organizations(sha256),
       is_agreed: tally.is_agreed(sha256),
@@ -86,7 +86,7 @@ fn groups_of(state: State, target: Target) -> List<Group> {
 
 fn build_view(state: State, target: Target, vote: Vote, is_late: Bool) -> BuildView {
   Vote { builder, organization, .. } = vote
-  build = state.builds.get((target.0, target.1, builder)) else panic("every vote has a build")
+  build = state.builds.get(build_key(target, builder)) else panic("every vote has a build")
   BuildView {
     builder,
     organization,
@@ -109,7 +109,8 @@ fn send_candidate(
   platform: Name,
   sha256: Str,
 ) {
-  file = error.found(database.state().candidates.get((version, platform, sha256))).file
+  key = file_key((version, platform), sha256)
+  file = error.found(database.state().candidates.get(key)).file
   stored_files.verify(file)
   stored_files.send(edit out, file, "candidate-{sha256}")
 }
@@ -252,7 +253,8 @@ fn find_pair(request: Request, target: Target, left_hash: Str?, right_hash: Str?
     groups = groups_of(state, target)
     first = pick(groups, left_hash, right_hash)
     second = pick(groups, right_hash, first.sha256)
-    (first, second, state.candidate(target, first.sha256), state.candidate(target, second.sha256))
+    first_file = state.candidate(file_key(target, first.sha256))
+    (first, second, first_file, state.candidate(file_key(target, second.sha256)))
   })
 
   settings =
@@ -286,7 +288,7 @@ fn Pair.verify(self) {
 // A file can't be read once it has been replaced or deleted, which isn't the disk's fault.
 fn Pair.require_stored(self) {
   for file in [@left_file, @right_file] {
-    _ = error.found(database.state().candidates.get((@target.0, @target.1, file.sha256)))
+    _ = error.found(database.state().candidates.get(file_key(@target, file.sha256)))
   }
 }
 

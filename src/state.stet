@@ -40,15 +40,33 @@ ReleaseIndexes is store.Indexes<Text, Release> {
 // A version and a platform, which together should have one file.
 pub type Target = (Text, Text)
 
-// The key of a candidate or a build: a target, and then a SHA-256 or a builder's name.
-pub type KeyInTarget = (Text, Text, Text)
+// These keys are flat, so that a walk can take the rows under a version or under a target.
+pub type FileKey = (Text, Text, Text)
+pub type BuildKey = (Text, Text, Text)
+
+pub fn file_key(target: Target, sha256: Str) -> FileKey {
+  claim target_of(result) == target and sha256_of(result) == sha256
+
+  (target.0, target.1, sha256)
+}
+
+pub fn build_key(target: Target, builder: Str) -> BuildKey {
+  claim target_of(result) == target and builder_of(result) == builder
+
+  (target.0, target.1, builder)
+}
+
+// This takes either kind of key.
+pub spec fn target_of(key: FileKey) -> Target { (key.0, key.1) }
+pub fn sha256_of(key: FileKey) -> Str { key.2 }
+fn builder_of(key: BuildKey) -> Str { key.2 }
 
 // A file that has a vote. It counts against the quota of the builder that uploaded it first.
 pub data Candidate { file: File, first_builder: Text }
 pub data CandidateIndexes { bytes_by_builder: store.Index<Text> }
 
-CandidateIndexes is store.Indexes<(Text, Text, Text), Candidate> {
-  fn add_keys(edit self, _key: (Text, Text, Text), candidate: Candidate) {
+CandidateIndexes is store.Indexes<FileKey, Candidate> {
+  fn add_keys(edit self, _key: FileKey, candidate: Candidate) {
     @bytes_by_builder.add_amount(candidate.first_builder, candidate.file.size)
   }
 }
@@ -62,16 +80,15 @@ pub type State {
   pub builders: store.Table<Text, Builder, store.InMemory, BuilderIndexes> = store.Table(),
   pub releases: store.Table<Text, Release, store.InMemory, ReleaseIndexes> = store.Table(),
   pub tallies: store.Table<Target, Tally> = store.Table(),
-  // One copy of each file that has a vote, by version, platform and SHA-256.
-  pub candidates: store.Table<(Text, Text, Text), Candidate, store.InMemory, CandidateIndexes> =
-    store.Table(),
-  // One for each vote, by version, platform and builder.
-  pub builds: store.Table<(Text, Text, Text), Build> = store.Table(),
+  // One copy of each file that has a vote.
+  pub candidates: store.Table<FileKey, Candidate, store.InMemory, CandidateIndexes> = store.Table(),
+  // One for each vote.
+  pub builds: store.Table<BuildKey, Build> = store.Table(),
   // Former candidates' files, by id, until cleanup.stet has removed them from the disk.
   pub dropped: store.Table<Text, File> = store.Table(),
-  // Each file whose offer has ended, by version, platform and SHA-256. A user may still have a part
-  // of one, so these outlast their release.
-  pub ended_offers: store.Table<(Text, Text, Text), ()> = store.Table(),
+  // Each file whose offer has ended. A user may still have a part of one, so these outlast their
+  // release.
+  pub ended_offers: store.Table<FileKey, ()> = store.Table(),
   // The revoked builders whose uploads are still being withdrawn, each with the target to go on
   // from.
   pub withdrawals: store.Table<Text, Target> = store.Table(),
@@ -83,18 +100,18 @@ pub const database = saved_state.Database<State>.new()
 
 // Each vote has a stored file and a build, and neither is kept without a vote.
 pub spec fn State.is_whole(self) -> Bool {
-  every key: KeyInTarget {
-    (@candidates.row(key) is not none) == @has_vote_for(key)
-      and (@builds.row(key) is not none) == @has_vote_by(key)
-  }
+  (every key: FileKey { (@candidates.row(key) is not none) == @has_vote_for(key) })
+    and every key: BuildKey { (@builds.row(key) is not none) == @has_vote_by(key) }
 }
 
-spec fn State.has_vote_for(self, key: KeyInTarget) -> Bool {
-  @tallies.row((key.0, key.1)) is some(tally) and any vote in tally.votes { vote.file == key.2 }
+spec fn State.has_vote_for(self, key: FileKey) -> Bool {
+  @tallies.row(target_of(key)) is some(tally)
+    and any vote in tally.votes { vote.file == sha256_of(key) }
 }
 
-spec fn State.has_vote_by(self, key: KeyInTarget) -> Bool {
-  @tallies.row((key.0, key.1)) is some(tally) and any vote in tally.votes { vote.builder == key.2 }
+spec fn State.has_vote_by(self, key: BuildKey) -> Bool {
+  @tallies.row(target_of(key)) is some(tally)
+    and any vote in tally.votes { vote.builder == builder_of(key) }
 }
 
 pub proof fn new_state_is_whole() { claim State {}.is_whole() }
@@ -124,10 +141,10 @@ pub fn State.remove_release(edit self, version: Str) {
 
   targets = @tallies.all().under(version).keys()
   for done, target in targets {
-    invariant every key: KeyInTarget {
+    invariant every key: FileKey {
       @has_ended(key)
         == ((old self).has_ended(key)
-          or ((old self).offers(key) and targets[..done].has((key.0, key.1))))
+          or ((old self).offers(key) and targets[..done].has(target_of(key))))
     }
 
     @note_ended_offer(target, none)
@@ -141,60 +158,59 @@ pub fn State.remove_release(edit self, version: Str) {
 
 // Call this before a tally is replaced by `next`, or removed.
 fn State.note_ended_offer(edit self, target: Target, next: Tally?) {
-  claim every key: KeyInTarget {
-    is_ending = (key.0, key.1) == target
+  claim every key: FileKey {
+    is_ending = target_of(key) == target
       and (old self).offers(key)
-      and not (next is some(tally) and tally.may_offer(key.2))
+      and not (next is some(tally) and tally.may_offer(sha256_of(key)))
     @has_ended(key) == ((old self).has_ended(key) or is_ending)
   }
 
   status = @tallies.get(target)?.status() else return
   if status is :confirmed(sha256) and next?.status() != status {
-    @ended_offers.put((target.0, target.1, sha256), ())
+    @ended_offers.put(file_key(target, sha256), ())
   }
 }
 
-spec fn State.offers(self, key: KeyInTarget) -> Bool {
-  @tallies.row((key.0, key.1)) is some(tally) and tally.may_offer(key.2)
+spec fn State.offers(self, key: FileKey) -> Bool {
+  @tallies.row(target_of(key)) is some(tally) and tally.may_offer(sha256_of(key))
 }
 
-spec fn State.has_ended(self, key: KeyInTarget) -> Bool { @ended_offers.row(key) is not none }
+spec fn State.has_ended(self, key: FileKey) -> Bool { @ended_offers.row(key) is not none }
 
 // Each offer that has ended since `before` is on record. No other is added, and none is forgotten.
 spec fn State.has_noted_offers_of(self, before: State) -> Bool {
-  every key: KeyInTarget {
+  every key: FileKey {
     @has_ended(key) == (before.has_ended(key) or (before.offers(key) and not @offers(key)))
   }
 }
 
 pub fn State.has_offered_another(self, target: Target, sha256: Str) -> Bool {
-  claim result == any key: KeyInTarget {
-    @has_ended(key) and (key.0, key.1) == target and key.2 != sha256
+  claim result == any key: FileKey {
+    @has_ended(key) and target_of(key) == target and sha256_of(key) != sha256
   }
 
-  @ended_offers.all().under(target).keys().any(key => key.2 != sha256)
+  @ended_offers.all().under(target).keys().any(key => sha256_of(key) != sha256)
 }
 
 // The file that a vote is for.
-pub fn State.candidate(self, target: Target, sha256: Str) -> File {
-  @candidates.get((target.0, target.1, sha256))?.file
-    else panic("a file is kept while it has a vote")
+pub fn State.candidate(self, key: FileKey) -> File {
+  @candidates.get(key)?.file else panic("a file is kept while it has a vote")
 }
 
-fn State.drop_candidates(edit self, keys: [KeyInTarget]) {
-  claim every key: KeyInTarget {
+fn State.drop_candidates(edit self, keys: [FileKey]) {
+  claim every key: FileKey {
     @candidates.row(key) == if keys.has(key) { none } else { (old @candidates).row(key) }
   }
 
   for dropping in keys {
-    file = @candidate((dropping.0, dropping.1), dropping.2)
+    file = @candidate(dropping)
     @dropped.insert(file.id, file)
     @candidates.remove(dropping)
   }
 }
 
-fn State.drop_builds(edit self, keys: [KeyInTarget]) {
-  claim every key: KeyInTarget {
+fn State.drop_builds(edit self, keys: [BuildKey]) {
+  claim every key: BuildKey {
     identical(@builds.row(key), if keys.has(key) { none } else { (old @builds).row(key) })
   }
 
@@ -204,13 +220,13 @@ fn State.drop_builds(edit self, keys: [KeyInTarget]) {
 // Saves a tally, and drops the candidates and builds that it no longer has a vote for.
 pub fn State.save_tally(edit self, target: Target, tally: Tally) {
   claim @tallies.row(target) == tally and @tallies.differs_only_at(old @tallies, target)
-  claim every key: KeyInTarget {
-    is_kept = (key.0, key.1) != target or @has_vote_for(key)
+  claim every key: FileKey {
+    is_kept = target_of(key) != target or @has_vote_for(key)
     @candidates.row(key) == if is_kept { (old @candidates).row(key) } else { none }
   }
 
-  claim every key: KeyInTarget {
-    is_kept = (key.0, key.1) != target or @has_vote_by(key)
+  claim every key: BuildKey {
+    is_kept = target_of(key) != target or @has_vote_by(key)
     identical(@builds.row(key), if is_kept { (old @builds).row(key) } else { none })
   }
 
@@ -222,9 +238,9 @@ pub fn State.save_tally(edit self, target: Target, tally: Tally) {
   @note_ended_offer(target, tally)
   @tallies.put(target, tally)
   files = @candidates.all().under(target).keys()
-  @drop_candidates(files.filter(key => not tally.votes.any(vote => vote.file == key.2)))
+  @drop_candidates(files.filter(key => not tally.votes.any(vote => vote.file == sha256_of(key))))
   builds = @builds.all().under(target).keys()
-  @drop_builds(builds.filter(key => not tally.votes.any(vote => vote.builder == key.2)))
+  @drop_builds(builds.filter(key => not tally.votes.any(vote => vote.builder == builder_of(key))))
 }
 
 fn State.is_revoked(self, name: Str) -> Bool {
@@ -325,7 +341,7 @@ fn State.withdraw_uploads(edit self, builder: Str, start: Target, end: Target?) 
   }
 
   claim if (old self).is_whole() { @is_whole() }
-  claim every key: KeyInTarget {
+  claim every key: FileKey {
     @candidates.row(key) is none or @candidates.row(key) == (old @candidates).row(key)
   }
 

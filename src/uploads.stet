@@ -10,7 +10,7 @@ import ./agreement { Tally, Vote }
 import ./environments { Environment }
 import ./names { Name, Version }
 import ./releases { PlatformView }
-import ./state { database, Build, Candidate, State, Target }
+import ./state { build_key, database, file_key, Build, Candidate, State, Target }
 import ./stored_files { File }
 
 const max_file_bytes = 256 << 20
@@ -79,7 +79,7 @@ fn count(
     fail error.bad_request("The file is empty.", code: "empty_file")
   }
 
-  key = (target.0, target.1, draft.sha256)
+  key = file_key(target, draft.sha256)
   var file = copy draft
 
   // A change can't read files, so the comparison comes first. This goes round again if another
@@ -150,12 +150,11 @@ pub fn record(
 
   // Sending an agreed file again can't rewrite the evidence. Any other upload's build is saved.
   claim if succeeds and (old state).tallies.row(target) is some(tally) {
-    key = (target.0, target.1, builder)
+    key = build_key(target, builder)
     state.builds.row(key)
       == if tally.is_bound(builder) { (old state).builds.row(key) } else { build }
   }
 
-  (version, platform) = target
   registered = state.builders.get(builder) else panic("a builder is never removed")
   var tally = error.found(state.tallies.get(target))
   was_bound = tally.is_bound(builder)
@@ -163,16 +162,14 @@ pub fn record(
     fail already_agreed()
   }
 
-  if not state.candidates.has((version, platform, file.sha256)) {
-    state.candidates.insert((version, platform, file.sha256), Candidate {
-      file,
-      first_builder: builder,
-    })
+  key = file_key(target, file.sha256)
+  if not state.candidates.has(key) {
+    state.candidates.insert(key, Candidate { file, first_builder: builder })
   }
 
-  if not was_bound { state.builds.put((version, platform, builder), build) }
+  if not was_bound { state.builds.put(build_key(target, builder), build) }
   state.save_tally(target, tally)
-  releases.platform_view(platform, tally)
+  releases.platform_view(target.1, tally)
 }
 
 fn already_agreed() -> error.Error {
