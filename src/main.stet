@@ -17,6 +17,7 @@ import ./downloads
 import ./privacy
 import ./releases
 import ./reports
+import ./revocations
 import ./state { database, maintainer_role }
 import ./stored_files
 import ./unpacking
@@ -46,6 +47,7 @@ claim never uses stored_files.remove except [
 
 fn add_routes(edit router: http.Router<Text>) {
   builders.add_routes(edit router)
+  revocations.add_routes(edit router)
   releases.add_routes(edit router)
   uploads.add_routes(edit router)
   downloads.add_routes(edit router)

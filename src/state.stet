@@ -89,8 +89,8 @@ pub type State {
   // Each file whose offer has ended. A user may still have a part of one, so these outlast their
   // release.
   pub ended_offers: store.Table<FileKey, ()> = store.Table(),
-  // The revoked builders whose uploads are still being withdrawn, each with the target to go on
-  // from.
+  // The revoked builders whose uploads are still being withdrawn, each with the target from which
+  // revocations.stet goes on.
   pub withdrawals: store.Table<Text, Target> = store.Table(),
 }
 
@@ -178,7 +178,7 @@ spec fn State.offers(self, key: FileKey) -> Bool {
 spec fn State.has_ended(self, key: FileKey) -> Bool { @ended_offers.row(key) is not none }
 
 // Each offer that has ended since `before` is on record. No other is added, and none is forgotten.
-spec fn State.has_noted_offers_of(self, before: State) -> Bool {
+pub spec fn State.has_noted_offers_of(self, before: State) -> Bool {
   every key: FileKey {
     @has_ended(key) == (before.has_ended(key) or (before.offers(key) and not @offers(key)))
   }
@@ -243,146 +243,8 @@ pub fn State.save_tally(edit self, target: Target, tally: Tally) {
   @drop_builds(builds.filter(key => not tally.votes.any(vote => vote.builder == builder_of(key))))
 }
 
-fn State.is_revoked(self, name: Str) -> Bool {
+pub fn State.is_revoked(self, name: Str) -> Bool {
   @builders.get(name) is some(builder) and builder.token_hash is none
-}
-
-// Refuses the builder's token from now on. It may have more uploads than one change can withdraw,
-// so those are left to `withdraw_batch`.
-pub fn State.revoke(edit self, name: Str) {
-  claim succeeds == ((old @builders).row(name) is not none)
-  claim if succeeds {
-    @is_revoked(name) and every target: Target { @awaits_withdrawal(name, target) }
-  }
-
-  if not @builders.update(name, builder => { builder.token_hash = none }) { fail error.not_found() }
-  @withdrawals.put(name, ("", ""))
-}
-
-spec fn State.awaits_withdrawal(self, builder: Str, target: Target) -> Bool {
-  @withdrawals.row(builder) is some(start) and start <= target
-}
-
-// Withdraws a revoked builder's uploads from the next tallies, which take about `batch_bytes`.
-pub fn State.withdraw_batch(edit self, builder: Str, batch_bytes: Size) {
-  // No target is passed over, and no other is touched.
-  claim every target: Target {
-    if (old self).awaits_withdrawal(builder, target) and not @awaits_withdrawal(builder, target) {
-      @has_withdrawn(builder, target, old self)
-    } else {
-      @tallies.row(target) == (old @tallies).row(target)
-    }
-  }
-
-  start = @withdrawals.get(builder) else return
-  if not @is_revoked(builder) { panic("only a revocation begins a withdrawal") }
-  end = @end_of_batch(start, batch_bytes)
-  @withdraw_uploads(builder, start, end)
-  if end is some(next) { @withdrawals.put(builder, next) } else { @withdrawals.remove(builder) }
-}
-
-// Returns the next batch's first target, if there is one. A batch has at least one tally.
-fn State.end_of_batch(self, start: Target, batch_bytes: Size) -> Target? {
-  var bytes = 0
-  for row in @tallies.all().from(start) {
-    if bytes > batch_bytes { return row.key() }
-    bytes += rough_size(row.value())
-  }
-
-  none
-}
-
-// A change writes the whole of a tally. The kilobyte is for the other rows that go with a vote.
-fn rough_size(tally: Tally) -> Int {
-  ruling = tally.settlement.map(it => it.reason.size + it.rejected.sum(file => file.size)) else 0
-  1_024 + ruling + tally.votes.sum(it => it.builder.size + it.organization.size + it.file.size)
-}
-
-// Finds a revoked builder's vote that hasn't reached agreement, and hasn't been withdrawn yet.
-pub fn State.revoked_vote(self, target: Target) -> Vote? {
-  tally = try @tallies.get(target)
-  tally.votes.first_where(vote => @is_revoked(vote.builder) and not tally.is_agreed(vote.file))
-}
-
-pub fn State.withdraw_revoked_vote(edit self, target: Target) {
-  vote = @revoked_vote(target) else return
-  var tally = @tallies.get(target) else panic("it has that vote")
-  tally.withdraw(vote.builder)
-  @save_tally(target, tally)
-}
-
-// Withdraws each of a builder's uploads that's late, or whose file hasn't reached agreement, for
-// the targets from `start` up to `end`.
-fn State.withdraw_uploads(edit self, builder: Str, start: Target, end: Target?) {
-  claim every target: Target {
-    if start <= target and not (end is some(next) and next <= target) {
-      @has_withdrawn(builder, target, old self)
-    } else {
-      @tallies.row(target) == (old @tallies).row(target)
-    }
-  }
-
-  claim every target: Target {
-    if (old @tallies).row(target) is some(earlier) and @tallies.row(target) is some(tally) {
-      tally.status() == earlier.status()
-    }
-  } by {
-    if (old @tallies).row(target) is some(earlier) and @tallies.row(target) is some(tally) {
-      agreement.status_stays(earlier, tally)
-    }
-  }
-
-  claim every target: Target {
-    if (old @tallies).row(target) is some(earlier) and @tallies.row(target) is some(tally) {
-      every file: Text {
-        if tally.is_agreed(file) { earlier.is_agreed(file) }
-      }
-    }
-  }
-
-  claim if (old self).is_whole() { @is_whole() }
-  claim every key: FileKey {
-    @candidates.row(key) is none or @candidates.row(key) == (old @candidates).row(key)
-  }
-
-  claim @has_noted_offers_of(old self)
-
-  targets = @tallies.all().from(start).before(end).keys()
-  for done, target in targets {
-    invariant identical(@ended_offers, old @ended_offers)
-    invariant every other: Target {
-      (@tallies.row(other) is none) == ((old @tallies).row(other) is none)
-    }
-
-    invariant every other: Target {
-      targets.has(other) or @tallies.row(other) == (old @tallies).row(other)
-    }
-
-    invariant if (old self).is_whole() { @is_whole() }
-    invariant every at in done..targets.size {
-      @tallies.row(targets[at]) == (old @tallies).row(targets[at])
-    }
-
-    invariant every at in 0..done { @has_withdrawn(builder, targets[at], old self) }
-
-    var tally = @tallies.get(target) else panic("its key was just listed")
-    votes_before = tally.votes.size
-    tally.withdraw(builder)
-    if tally.votes.size < votes_before { @save_tally(target, tally) }
-  }
-}
-
-// The tally is as it was, except that just this builder's vote is gone, if it made no agreement.
-spec fn State.has_withdrawn(self, builder: Str, target: Target, before: State) -> Bool {
-  match (before.tallies.row(target), @tallies.row(target)) {
-    (some(earlier), some(tally)) => tally.required == earlier.required
-      and tally.settlement == earlier.settlement
-      and (every vote in tally.votes { earlier.votes.has(vote) })
-      and every vote in earlier.votes {
-        tally.votes.has(vote) == (vote.builder != builder or earlier.made_agreement(vote))
-      }
-    (was, now) => was is none and now is none
-  }
 }
 
 pub State is saved_state.Stored {

@@ -107,7 +107,11 @@ test "a builder withdraws only its own vote, or a revoked builder's" {
     == "a builder withdraws only its own vote, or a revoked builder's"
 }
 
-fn withdraw(edit state: State, builder: Str) { state.withdraw_uploads(builder, ("", ""), none) }
+fn withdraw(edit state: State, builder: Str) {
+  var tally = state.tallies.get(("1.0", "linux")) else panic("the sample has this tally")
+  tally.withdraw(builder)
+  state.save_tally(("1.0", "linux"), tally)
+}
 
 fn describe(edit state: State, builder: Str, cc: Str = "gcc", after: Duration = 0s) {
   build = Build { environment: Map.of_pairs([("cc", cc)]), uploaded_at: Moment.epoch() + after }
@@ -198,31 +202,6 @@ test "a revoked builder's vote makes no new agreement" {
 fn revoke(edit state: State, builder: Str) {
   set_token(edit state, builder, none)
   withdraw(edit state, builder)
-}
-
-test "batches of any size withdraw every upload, and write at most one tally too many" (
-  vote_sizes: List<u16>,
-  batch_bytes: u16,
-) {
-  var state = State {}
-  register(edit state, "a1", "a")
-  for at, size in vote_sizes {
-    var tally = Tally(2)
-    expect tally.cast(Vote { builder: "b1", organization: "b", file: "y".repeat(size) })
-    expect tally.cast(Vote { builder: "a1", organization: "a", file: "x" })
-    state.tallies.put(("{at / 3}", "{at % 3}"), tally)
-  }
-
-  state.revoke("a1")
-  for _ in 0..=vote_sizes.size {
-    before = copy state.tallies
-    state.withdraw_batch("a1", batch_bytes)
-    written = state.tallies.all().to_list().filter(((target, tally)) => before.get(target) != tally)
-    expect written[..max(written.size - 1, 0)].sum(row => row.1.votes[0].file.size) <= batch_bytes
-  }
-
-  expect not state.withdrawals.has("a1")
-  expect state.tallies.all().values().all(tally => tally.votes is [Vote { builder: "b1", .. }])
 }
 
 // Replaces the whole tally, since its own methods wouldn't do this.

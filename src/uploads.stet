@@ -10,6 +10,7 @@ import ./agreement { Tally, Vote }
 import ./environments { Environment }
 import ./names { Name, Version }
 import ./releases { PlatformView }
+import ./revocations
 import ./state { build_key, database, file_key, Build, Candidate, State, Target }
 import ./stored_files { File }
 
@@ -85,11 +86,7 @@ fn count(
   // A change can't read files, so the comparison comes first. This goes round again if another
   // request has added or dropped the candidate by the time that's done, or revoked a builder.
   loop {
-    // A revocation may not have reached this platform yet.
-    while database.state().revoked_vote(target) is not none {
-      database.change(caller.by, (state, _) => state.withdraw_revoked_vote(target))
-    }
-
+    revocations.clear_target(caller, target)
     candidate = database.state().candidates.get(key)
     if candidate is some(earlier) {
       is_same = stored_files.are_identical(earlier.file, file) catch io.Error(failure) {
@@ -108,7 +105,7 @@ fn count(
         fail error.conflict("The release was replaced during the upload.", code: "source_changed")
       }
 
-      if state.revoked_vote(target) is not none { return none }
+      if not revocations.is_clear(state, target) { return none }
       if state.candidates.get(key) != candidate { return none }
       build = Build { environment, uploaded_at: tx.now }
       some(record(edit state, target, access.builder_name(tx), file, build))
