@@ -1,4 +1,6 @@
-// The stored data, and the rules that every change to it has to follow.
+// The stored tables, and the edits that keep them in step with each other.
+part state_offers, state_rules
+
 import error
 import server/saved_state { Tx }
 import server/store
@@ -156,42 +158,6 @@ pub fn State.remove_release(edit self, version: Str) {
   _ = @builds.remove_range(:under(version))
 }
 
-// Call this before a tally is replaced by `next`, or removed.
-fn State.note_ended_offer(edit self, target: Target, next: Tally?) {
-  claim every key: FileKey {
-    is_ending = target_of(key) == target
-      and (old self).offers(key)
-      and not (next is some(tally) and tally.may_offer(sha256_of(key)))
-    @has_ended(key) == ((old self).has_ended(key) or is_ending)
-  }
-
-  status = @tallies.get(target)?.status() else return
-  if status is :confirmed(sha256) and next?.status() != status {
-    @ended_offers.put(file_key(target, sha256), ())
-  }
-}
-
-spec fn State.offers(self, key: FileKey) -> Bool {
-  @tallies.row(target_of(key)) is some(tally) and tally.may_offer(sha256_of(key))
-}
-
-spec fn State.has_ended(self, key: FileKey) -> Bool { @ended_offers.row(key) is not none }
-
-// Each offer that has ended since `before` is on record. No other is added, and none is forgotten.
-pub spec fn State.has_noted_offers_of(self, before: State) -> Bool {
-  every key: FileKey {
-    @has_ended(key) == (before.has_ended(key) or (before.offers(key) and not @offers(key)))
-  }
-}
-
-pub fn State.has_offered_another(self, target: Target, sha256: Str) -> Bool {
-  claim result == any key: FileKey {
-    @has_ended(key) and target_of(key) == target and sha256_of(key) != sha256
-  }
-
-  @ended_offers.all().under(target).keys().any(key => sha256_of(key) != sha256)
-}
-
 // The file that a vote is for.
 pub fn State.candidate(self, key: FileKey) -> File {
   @candidates.get(key)?.file else panic("a file is kept while it has a vote")
@@ -245,172 +211,4 @@ pub fn State.save_tally(edit self, target: Target, tally: Tally) {
 
 pub fn State.is_revoked(self, name: Str) -> Bool {
   @builders.get(name) is some(builder) and builder.token_hash is none
-}
-
-pub State is saved_state.Stored {
-  // A builder may be revoked after its request has signed in, as during a long upload.
-  fn check_caller(self, user: saved_state.AppUser, _now: Moment) {
-    hash = user.key_hash else return
-    if @builders.find(it => it.token_hash, hash) is none { fail error.new(401, code: "revoked") }
-  }
-
-  fn rules(before: State, after: State, edit tx: Tx) {
-    State {
-      builders,
-      releases,
-      tallies,
-      candidates,
-      builds,
-      dropped: _,
-      ended_offers: _,
-      withdrawals: _,
-    } = after
-
-    by_maintainer = tx.role == maintainer_role
-    only_maintainers = builders.all_changes(before.builders, (_, _, _) => by_maintainer)
-    kept_only_maintainers =
-      tx.keeps_rule("only a maintainer changes the builders", only_maintainers)
-    proved require kept_only_maintainers
-
-    // A builder that moved could be counted for two organizations.
-    stays_put = builders.all_changes(before.builders, (_, was, now) => {
-      was is none or was?.organization == now?.organization
-    })
-
-    kept_stays_put = tx.keeps_rule("a builder keeps its organization", stays_put)
-    proved require kept_stays_put
-
-    // Otherwise the name on an old upload could come to mean someone else.
-    same_token = builders.all_changes(before.builders, (_, was, now) => {
-      was is none or now?.token_hash is none or was?.token_hash == now?.token_hash
-    })
-
-    kept_same_token = tx.keeps_rule("a builder never gets another token", same_token)
-    proved require kept_same_token
-
-    // Builders vouched for the source as it was declared, so a release is never edited.
-    declared = releases.all_changes(before.releases, (_, was, now) => {
-      by_maintainer and (was is none or now is none)
-    })
-
-    kept_declared = tx.keeps_rule("a release stays as a maintainer declared it", declared)
-    proved require kept_declared
-
-    with_release = tallies.all_changes(before.tallies, ((version, _), was, _) => {
-      was is not none or (releases.has(version) and not before.releases.has(version))
-    })
-
-    kept_with_release = tx.keeps_rule("a platform is declared along with its release", with_release)
-    proved require kept_with_release
-
-    own_votes = tallies.all_changes(before.tallies, (_, was, now) => {
-      tally = now else return true
-      tally.votes.all(vote => {
-        if was is some(earlier) and earlier.votes.has(vote) { return true }
-        tx.user_id == builder_id(vote.builder)
-          and builders.get(vote.builder)?.organization == vote.organization
-      })
-    })
-
-    kept_own_votes = tx.keeps_rule("a builder votes only in its own name", own_votes)
-    proved require kept_own_votes
-
-    own_withdrawals = tallies.all_changes(before.tallies, (_, was, now) => {
-      earlier = was else return true
-      by_maintainer or earlier.votes.all(vote => {
-        (now is some(tally) and tally.votes.has(vote))
-          or tx.user_id == builder_id(vote.builder)
-          or after.is_revoked(vote.builder)
-      })
-    })
-
-    kept_own_withdrawals = tx.keeps_rule(
-      "a builder withdraws only its own vote, or a revoked builder's",
-      own_withdrawals,
-    )
-    proved require kept_own_withdrawals
-
-    own_builds = builds.all_changes(before.builds, ((_, _, builder), _, now) => {
-      now is none or tx.user_id == builder_id(builder)
-    })
-
-    kept_own_builds = tx.keeps_rule("a builder describes only its own build", own_builds)
-    proved require kept_own_builds
-
-    // A vote for an agreed file can go only if it's late, and its builder has been revoked.
-    lasts = tallies.all_changes(before.tallies, ((version, _), was, now) => {
-      earlier = was else return true
-      tally = now else return not releases.has(version)
-      tally.required == earlier.required and earlier.votes.all(vote => {
-        if tally.votes.has(vote) or not earlier.is_agreed(vote.file) { return true }
-        earlier.is_late(vote) and after.is_revoked(vote.builder)
-      })
-    })
-
-    kept_lasts = tx.keeps_rule("agreement lasts as long as its release", lasts)
-    proved require kept_lasts
-
-    no_help = tallies.all_changes(before.tallies, (_, was, now) => {
-      (some(earlier), some(tally)) = (was, now) else return true
-      earlier.votes.all(vote => {
-        if not after.is_revoked(vote.builder) or earlier.is_agreed(vote.file) { return true }
-        not (tally.votes.has(vote) and tally.is_agreed(vote.file))
-      })
-    })
-
-    kept_no_help = tx.keeps_rule("a revoked builder's vote makes no new agreement", no_help)
-    proved require kept_no_help
-
-    same_build = builds.all_changes(before.builds, ((version, platform, builder), was, now) => {
-      if was is none { return true }
-      tally = tallies.get((version, platform)) else return true
-      earlier = before.tallies.get((version, platform)) else return true
-      not earlier.is_bound(builder)
-        or (now is none and tally.votes.all(vote => vote.builder != builder))
-    })
-
-    kept_same_build = tx.keeps_rule("an agreed vote keeps its environment and time", same_build)
-    proved require kept_same_build
-
-    settled = tallies.all_changes(before.tallies, (_, was, now) => {
-      by_maintainer or was?.settlement == now?.settlement
-    })
-
-    kept_settled = tx.keeps_rule("only a maintainer settles a dispute", settled)
-    proved require kept_settled
-
-    same_bytes = candidates.all_changes(before.candidates, ((_, _, sha256), was, now) => {
-      candidate = now else return true
-      was is none and candidate.file.sha256 == sha256
-    })
-
-    kept_same_bytes = tx.keeps_rule("a candidate's bytes never change", same_bytes)
-    proved require kept_same_bytes
-
-    within_quota = candidates.all_new_values(
-      before.candidates,
-      it => it.first_builder,
-      builder => {
-        candidates.sum_by(it => it.bytes_by_builder, builder) <= max_bytes_per_builder
-      },
-    )
-
-    tx.guard_rule(
-      "a builder stays within its quota",
-      within_quota,
-      message: "Your quota is used up.",
-    )
-
-    if not tx.skips_proof {
-      proved require if before.is_whole() { after.is_whole() }
-      proved require after.has_noted_offers_of(before)
-
-      // A route that reordered the votes could make one late, and then withdraw it.
-      proved require every target: Target {
-        if before.tallies.row(target) is some(earlier) and tallies.row(target) is some(tally) {
-          tally.keeps_lateness_of(earlier)
-        }
-      }
-    }
-  }
 }
