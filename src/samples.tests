@@ -7,7 +7,7 @@ import ./stored_files { File }
 
 pub fn stored(contents: [u8]) -> File {
   var at: Size = 0
-  stored_files.save(contents.size, () => streams.next_from(contents, edit at))
+  stored_files.save(contents.size, () => streams.next_from(contents, edit at)).keep()
 }
 
 // Bytes that compress, but only by about half.

@@ -16,21 +16,24 @@ pub const block_size = 1 << 20
 // main gives this to the handlers.
 pub data Folder { path: Path }
 
-// A file is written once, under a random id, and never changed.
+// A file is written once, and never changed. Its id is random, and is its name in the folder.
 pub data File { id: Text, size: Size, sha256: Text }
 
 fn folder() -> Path { settings.Given<Folder>.get().path }
-fn path_of(id: Str) -> Path { "{folder()}/{id}" }
+fn path_of(name: Str) -> Path { "{folder()}/{name}" }
 
-// A start can't tell a file that was never counted from one that a newer store has. So an upload's
-// id ends with this until it's about to become a candidate, and only such files are thrown away.
-const draft_suffix = ".unfinished"
+// An upload's bytes, until they're kept as the File that has this id. A start can't tell a File
+// that was never counted from one that a newer store has, so it throws away only drafts.
+pub type Draft { pub readonly id: Text, pub readonly size: Size, pub readonly sha256: Text }
 
-// Saves the chunks that `source` returns as a draft, which lasts only until the next start.
-pub fn save(max_bytes: Int, source: fn() -> List<u8>? fails error.Error) -> File {
-  id = codec.hex(Random.bytes(16)) + draft_suffix
+fn draft_name(id: Str) -> Text { "{id}.unfinished" }
+pub fn Draft.name(self) -> Text { draft_name(@id) }
+
+// Saves the chunks that `source` returns.
+pub fn save(max_bytes: Int, source: fn() -> List<u8>? fails error.Error) -> Draft {
+  id = codec.hex(Random.bytes(16))
   var hash = Sha256(), size = 0
-  io.save_with(path_of(id), durable: false, add => {
+  io.save_with(path_of(draft_name(id)), durable: false, add => {
     while source() is some(chunk) {
       size += chunk.size
       if size > max_bytes {
@@ -42,17 +45,17 @@ pub fn save(max_bytes: Int, source: fn() -> List<u8>? fails error.Error) -> File
     }
   })
 
-  File { id, size, sha256: codec.hex(hash.digest()) }
+  Draft { id, size, sha256: codec.hex(hash.digest()) }
 }
 
-// What a draft becomes once it's kept.
-pub fn File.as_kept(self) -> File { File { ..self, id: @id.trim_suffix(draft_suffix) } }
-
 // The file survives a power loss, and any start, once this has returned.
-pub fn keep(file: File) -> File {
-  kept = file.as_kept()
-  if kept != file { io.rename(path_of(file.id), path_of(kept.id)) }
-  kept
+pub fn Draft.keep(self) -> File {
+  io.rename(path_of(@name()), path_of(@id))
+  File { id: @id, size: @size, sha256: @sha256 }
+}
+
+pub fn Draft.is_identical_to(self, file: File) -> Bool {
+  are_identical(file, File { id: @name(), size: @size, sha256: @sha256 })
 }
 
 // This name in the folder is a draft's, or that of the hidden file that `io.save_with` writes
@@ -60,7 +63,7 @@ pub fn keep(file: File) -> File {
 pub fn is_unfinished(name: Str) -> Bool {
   match name.split('.').list() {
     ["", id, ..] => is_id(id) and file_trees.is_unfinished(name)
-    [id, ..] => is_id(id) and name == id + draft_suffix
+    [id, ..] => is_id(id) and name == draft_name(id)
     [] => false
   }
 }
@@ -68,9 +71,9 @@ pub fn is_unfinished(name: Str) -> Bool {
 fn is_id(text: Str) -> Bool { codec.from_hex(text)?.size == 16 }
 
 // This waits for the disk just once, however many files there are.
-pub fn remove(ids: [Text]) {
-  for id in ids {
-    io.remove(path_of(id), durable: false)
+pub fn remove(names: [Text]) {
+  for name in names {
+    io.remove(path_of(name), durable: false)
     _ = tasks.yield_now()  // Freeing a large file takes a while, so let other requests run.
   }
 

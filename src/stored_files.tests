@@ -5,7 +5,7 @@ with Fs, Disk, FileInfo, FileControl = FakeDisk.new()
 
 fn stored(contents: [u8], max_bytes: Int = 2 * block_size) -> File {
   var at: Size = 0
-  save(max_bytes, () => streams.next_from(contents, edit at))
+  save(max_bytes, () => streams.next_from(contents, edit at)).keep()
 }
 
 test "files are identical only if every byte is" {

@@ -12,7 +12,7 @@ import ./names { Name, Version }
 import ./releases { PlatformView }
 import ./revocations
 import ./state { build_key, database, file_key, Build, Candidate, State, Target }
-import ./stored_files { File }
+import ./stored_files { Draft, File }
 
 const max_file_bytes = 256 << 20
 const max_environment_bytes = 16 << 10
@@ -25,6 +25,9 @@ pub fn add_routes(edit router: http.Router<Text>) {
     group.write_stream("PUT /releases/:version/:platform/build", upload)
   })
 }
+
+// All that's counted along with a file. `source` is the release's, as it was when the upload began.
+data Upload { caller: Uploader, target: Target, source: Text, environment: Environment }
 
 fn upload(
   caller: Uploader,
@@ -44,13 +47,21 @@ fn upload(
   }
 
   draft = stored_files.save(max_file_bytes, () => form.next_chunk(() => out.next_chunk(request)))
-  view = count(caller, target, release.source, draft, environment_in(form.finish())) catch failure {
-    // If the change may have been saved, the file has to stay.
-    if failure.had_no_effect() { discard(draft) }
-    fail failure
+  environment = check_form(draft, form.finish()) catch e { fail give_up([draft.name()], e) }
+  view = count(Upload { caller, target, source: release.source, environment }, draft)
+  out.send(http.json_of(200, view))
+}
+
+// Returns the form's environment.
+fn check_form(draft: Draft, fields: multipart.Fields) -> Environment {
+  environment = environment_in(fields)
+
+  // Two builds that failed would otherwise agree.
+  if draft.size == 0 {
+    fail error.bad_request("The file is empty.", code: "empty_file")
   }
 
-  out.send(http.json_of(200, view))
+  environment
 }
 
 fn environment_in(fields: multipart.Fields) -> Environment {
@@ -66,55 +77,76 @@ fn environment_in(fields: multipart.Fields) -> Environment {
   )
 }
 
-// Counts a file as the caller's build of this source, and returns how the platform now stands. Its
-// hash only finds the candidate that it might match, and the two are then compared byte for byte.
-fn count(
-  caller: Uploader,
-  target: Target,
-  source: Str,
-  draft: File,
-  environment: Environment,
-) -> PlatformView {
-  // Two builds that failed would otherwise agree.
-  if draft.size == 0 {
-    fail error.bad_request("The file is empty.", code: "empty_file")
+// Counts a draft as the caller's build, and returns how the platform now stands. One copy of a file
+// is enough, so the draft is kept only if it has no group to join.
+fn count(sent: Upload, draft: Draft) -> PlatformView {
+  joined = join_group(sent, draft.sha256, theirs => draft.is_identical_to(theirs)) catch e {
+    fail give_up([draft.name()], e)
   }
 
-  key = file_key(target, draft.sha256)
-  var file = copy draft
-
-  // A change can't read files, so the comparison comes first. This goes round again if another
-  // request has added or dropped the candidate by the time that's done, or revoked a builder.
-  loop {
-    revocations.clear_target(caller, target)
-    candidate = database.state().candidates.get(key)
-    if candidate is some(earlier) {
-      is_same = stored_files.are_identical(earlier.file, file) catch io.Error(failure) {
-        if database.state().candidates.get(key) != candidate { continue }
-        fail failure.no_effect_error()
-      }
-
-      // Nobody knows two files with the same SHA-256, so the fault is ours and not the builder's.
-      if not is_same { fail earlier.file.report_damage() }
-    } else {
-      file = stored_files.keep(file) catch io.Error(failure) { fail failure.no_effect_error() }
-    }
-
-    counted: PlatformView? = database.change(caller.by, (state, tx) => {
-      if error.found(state.releases.get(target.0)).source != source {
-        fail error.conflict("The release was replaced during the upload.", code: "source_changed")
-      }
-
-      if not revocations.is_clear(state, target) { return none }
-      if state.candidates.get(key) != candidate { return none }
-      build = Build { environment, uploaded_at: tx.now }
-      some(record(edit state, target, access.builder_name(tx), file, build))
-    })
-
-    view = counted else continue
-    if candidate is not none { discard(draft) }  // One copy is enough.
+  if joined is some(view) {
+    discard([draft.name()])
     return view
   }
+
+  file = draft.keep() catch e {
+    // It may have failed before the draft was renamed, or after.
+    fail give_up([draft.name(), draft.id], e.no_effect_error())
+  }
+
+  start_group(sent, file) catch e { fail give_up([file.id], e) }
+}
+
+// Makes the file a candidate. If another upload of the same bytes gets there first, this joins its
+// group instead.
+fn start_group(sent: Upload, file: File) -> PlatformView {
+  loop {
+    if try_to_record(sent, file, none) is some(view) { return view }
+
+    joined = join_group(sent, file.sha256, theirs => stored_files.are_identical(theirs, file))
+    if joined is some(view) {
+      discard([file.id])
+      return view
+    }
+  }
+}
+
+// Returns none if no candidate has this hash. The hash only finds the one that the upload might
+// match, and the two are then compared byte for byte.
+fn join_group(
+  sent: Upload,
+  sha256: Str,
+  is_identical_to: fn(File) -> Bool fails io.Error | error.Error,
+) -> PlatformView? {
+  key = file_key(sent.target, sha256)
+  loop {
+    revocations.clear_target(sent.caller, sent.target)
+    candidate = try database.state().candidates.get(key)
+    is_same = is_identical_to(candidate.file) catch io.Error(failure) {
+      if database.state().candidates.get(key) != candidate { continue }  // It has been dropped.
+      fail failure.no_effect_error()
+    }
+
+    // Nobody knows two files with the same SHA-256, so the fault is ours and not the builder's.
+    if not is_same { fail candidate.file.report_damage() }
+    if try_to_record(sent, candidate.file, candidate) is some(view) { return view }
+  }
+}
+
+// A change can't read files, so it relies on what was found before it. This returns none, and saves
+// nothing, if the file's candidate is no longer the expected one, or a builder has been revoked.
+fn try_to_record(sent: Upload, file: File, expected: Candidate?) -> PlatformView? {
+  Upload { caller, target, source, environment } = sent
+  database.change(caller.by, (state, tx) => {
+    if error.found(state.releases.get(target.0)).source != source {
+      fail error.conflict("The release was replaced during the upload.", code: "source_changed")
+    }
+
+    if not revocations.is_clear(state, target) { return none }
+    if state.candidates.get(file_key(target, file.sha256)) != expected { return none }
+    build = Build { environment, uploaded_at: tx.now }
+    some(record(edit state, target, access.builder_name(tx), file, build))
+  })
 }
 
 pub fn record(
@@ -176,9 +208,15 @@ fn already_agreed() -> error.Error {
   )
 }
 
-// Removes an upload, whether or not it has been kept.
-fn discard(draft: File) {
-  as_cleanup(() => stored_files.remove([draft.id, draft.as_kept().id])) catch failure {
+// Discards a failed upload, and returns its failure. If a change may have been saved, the file has
+// to stay.
+fn give_up(names: [Text], take failure: error.Error) -> error.Error {
+  if failure.had_no_effect() { discard(names) }
+  failure
+}
+
+fn discard(names: [Text]) {
+  as_cleanup(() => stored_files.remove(names)) catch failure {
     Log.line("an unneeded upload couldn't be removed: {failure}")
   }
 }

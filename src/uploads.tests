@@ -130,6 +130,7 @@ test "uploads at the same time are all counted" {
     })
 
     expect statuses.count(status => status == "disputed") == 1
+    expect count_files_containing("file 0") == 1 and count_files_containing("file 1") == 1
     expect refusal(scenes.downloaded()) == "409 disputed"
   })
 }
