@@ -42,7 +42,7 @@ claim before archives.open(_, file) { stored_files.verify(file) returned _ }
 claim never uses stored_files.remove except [
   uploads.discard,
   cleanup.remove_dropped,
-  cleanup.remove_unfinished,
+  cleanup.remove_leftovers,
 ]
 
 fn add_routes(edit router: http.Router<Text>) {
@@ -75,7 +75,7 @@ pub fn main() {
   http_config.validate(host)
   with saved_state.Store = database.open(), settings.Given = settings.give(folder) {
     io.make_private_folders(folder.path)
-    cleanup.remove_unfinished()
+    cleanup.run_at_start()
     cores.each(config.core_count(port), _ => {
       http.serve(
         host,

@@ -81,7 +81,7 @@ pub fn remove(names: [Text]) {
 }
 
 // This includes what an unfinished `save` left, but not a folder, such as a disk's lost+found.
-pub fn ids_on_disk() -> List<Text> {
+pub fn names_on_disk() -> List<Text> {
   entries = io.list(folder())
   entries.filter(entry => entry.stat.kind is not :folder).map(entry => copy entry.name)
 }
