@@ -40,7 +40,7 @@ fn register(caller: Maintainer, request: Request, new: NewBuilder) -> Response {
 
 data BuilderPage is Json { builders: List<BuilderView>, next: Text? }
 
-fn list(_: Maintainer, request: Request, wanted: paging.Wanted) -> BuilderPage {
+fn list(_: Maintainer, request: Request, wanted: paging.PageQuery) -> BuilderPage {
   database.read(request, state => {
     page = state.builders.all().page(wanted.from, wanted.limit, (name, row) => view(name, row))
     BuilderPage { builders: page.items, next: page.next }

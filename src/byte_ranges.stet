@@ -2,7 +2,7 @@
 //
 // Bytes are compared at the same offset. If one file is longer, the ending that the two share is
 // set aside first, so that a single insertion doesn't make all that follows it look different.
-import ./contents { Contents }
+import ./whole_files { WholeFiles }
 
 pub type Side = left | right
 
@@ -34,7 +34,7 @@ spec fn Page.fits(self, search: Search) -> Bool {
 }
 
 // These files have the sizes that were given, and each read so far gave what they have there.
-pub spec fn Search.is_of(self, files: Contents) -> Bool {
+pub spec fn Search.is_of(self, files: WholeFiles) -> Bool {
   files.left.size == @left_size
     and files.right.size == @right_size
     and every read_span(side, span, _) returned bytes {
@@ -44,7 +44,7 @@ pub spec fn Search.is_of(self, files: Contents) -> Bool {
 }
 
 // Each difference from `from` up to `end` is in a range, or else is left for the next page.
-spec fn Page.misses_nothing(self, files: Contents, from: Int, end: Int) -> Bool {
+spec fn Page.misses_nothing(self, files: WholeFiles, from: Int, end: Int) -> Bool {
   every at in from..(@next else end) {
     if files.differ_at(at) {
       any range in @ranges {
@@ -56,7 +56,7 @@ spec fn Page.misses_nothing(self, files: Contents, from: Int, end: Int) -> Bool 
 }
 
 // Each range begins and ends with a difference, and the next page begins with one.
-spec fn Page.is_tight(self, files: Contents) -> Bool {
+spec fn Page.is_tight(self, files: WholeFiles) -> Bool {
   if @next is some(next) and not files.differ_at(next) { return false }
   every range in @ranges {
     files.differ_at(max(range.left.start, range.right.start))
@@ -64,7 +64,7 @@ spec fn Page.is_tight(self, files: Contents) -> Bool {
   }
 }
 
-pub spec fn Page.describes(self, files: Contents, from: Int, end: Int) -> Bool {
+pub spec fn Page.describes(self, files: WholeFiles, from: Int, end: Int) -> Bool {
   @misses_nothing(files, from, end) and @is_tight(files)
 }
 
@@ -84,7 +84,7 @@ fn read_span<E>(side: Side, span: Span, read: fn(Side, Span) -> List<u8> fails E
 
 pub fn find<E>(search: Search, read: fn(Side, Span) -> List<u8> fails E) -> Page {
   claim if succeeds { result.fits(search) and result.makes_progress(search) }
-  claim every files: Contents {
+  claim every files: WholeFiles {
     if succeeds and search.is_of(files) {
       result.describes(files, search.from, max(search.left_size, search.right_size))
     }
@@ -98,7 +98,7 @@ pub fn find<E>(search: Search, read: fn(Side, Span) -> List<u8> fails E) -> Page
   for start in search.from..paired_end by search.block_size {
     invariant page.lies_between(search.from, start)
     invariant page.next is none and page.makes_progress(search)
-    invariant every files: Contents {
+    invariant every files: WholeFiles {
       if search.is_of(files) {
         ending == files.ending() and page.describes(files, search.from, start)
       }
@@ -106,7 +106,7 @@ pub fn find<E>(search: Search, read: fn(Side, Span) -> List<u8> fails E) -> Page
 
     block = Span { start, end: min(start + search.block_size, paired_end) }
     page.compare(start, read_span(:left, block, read), read_span(:right, block, read), search)
-    prove every files: Contents {
+    prove every files: WholeFiles {
       if search.is_of(files) { page.describes(files, search.from, block.end) }
     }
 
@@ -114,7 +114,7 @@ pub fn find<E>(search: Search, read: fn(Side, Span) -> List<u8> fails E) -> Page
   }
 
   prove page.lies_between(search.from, paired_end)
-  prove every files: Contents {
+  prove every files: WholeFiles {
     if search.is_of(files) {
       ending == files.ending() and page.describes(files, search.from, paired_end)
     }
@@ -139,7 +139,7 @@ spec fn Page.lies_between(self, start: Int, end: Int) -> Bool {
 }
 
 // Two blocks differ just where the files do, from this offset on.
-spec fn are_blocks_of(files: Contents, offset: Int, left: [u8], right: [u8]) -> Bool {
+spec fn are_blocks_of(files: WholeFiles, offset: Int, left: [u8], right: [u8]) -> Bool {
   every at in offset..offset + left.size {
     files.differ_at(at) == (left.get(at - offset) != right.get(at - offset))
   }
@@ -150,7 +150,7 @@ fn Page.compare(edit self, offset: Int, left: [u8], right: [u8], search: Search)
   proved require @next is none and @makes_progress(search)
   proved require search.from <= offset and @lies_between(search.from, offset)
   claim @lies_between(search.from, offset + left.size) and @makes_progress(search)
-  claim every files: Contents {
+  claim every files: WholeFiles {
     if are_blocks_of(files, offset, left, right)
         and (old self).describes(files, search.from, offset) {
       @describes(files, search.from, offset + left.size)
@@ -160,7 +160,7 @@ fn Page.compare(edit self, offset: Int, left: [u8], right: [u8], search: Search)
   var at = 0
   while @next is none {
     invariant @lies_between(search.from, offset + at)
-    invariant every files: Contents {
+    invariant every files: WholeFiles {
       if are_blocks_of(files, offset, left, right)
           and (old self).describes(files, search.from, offset) {
         @describes(files, search.from, offset + at)
@@ -195,14 +195,14 @@ fn Page.add(edit self, range: Range, limit: Int) {
 fn shared_ending<E>(search: Search, read: fn(Side, Span) -> List<u8> fails E) -> Int {
   proved require search.left_size != search.right_size
   claim if succeeds { 0 <= result <= min(search.left_size, search.right_size) }
-  claim every files: Contents {
+  claim every files: WholeFiles {
     if succeeds and search.is_of(files) { result == files.ending() }
   }
 
   Search { left_size, right_size, block_size, .. } = search
   shorter = min(left_size, right_size)
   for done in 0..shorter by block_size {
-    invariant every files: Contents {
+    invariant every files: WholeFiles {
       if search.is_of(files) {
         every back in 0..done { files.match_from_end(back) }
       }
@@ -217,10 +217,10 @@ fn shared_ending<E>(search: Search, read: fn(Side, Span) -> List<u8> fails E) ->
       invariant every later in at..size { left.get(later) == right.get(later) }
 
       if left[at] != right[at] {
-        prove every files: Contents {
+        prove every files: WholeFiles {
           if search.is_of(files) { files.ending() == done + size - 1 - at }
         } by {
-          contents.ending_stops_at_mismatch(files, done + size - 1 - at)
+          whole_files.ending_stops_at_mismatch(files, done + size - 1 - at)
         }
 
         return done + size - 1 - at

@@ -1,11 +1,11 @@
 // Describes where two files, or two entries' contents, differ, and what each has there.
 import codec
 import ./byte_ranges { is_in_bounds, Search, Span }
-import ./contents { Contents }
 import ./paging { PageSize }
 import ./readable { Snippet }
 import ./stored_files { block_size }
 import ./unpacking { Content }
+import ./whole_files { WholeFiles }
 
 // A range may be most of the file, so only its start is shown.
 const shown_bytes = 64
@@ -39,7 +39,7 @@ pub fn between(
 
   // Each difference before the next page is in a range, on the side of each file that has that
   // byte.
-  claim every files: Contents {
+  claim every files: WholeFiles {
     if succeeds and left.holds(files.left) and right.holds(files.right) {
       every at in from..(result.1 else max(left.size, right.size)) {
         if files.differ_at(at) {
@@ -52,7 +52,7 @@ pub fn between(
     }
   }
 
-  claim every files: Contents {
+  claim every files: WholeFiles {
     if succeeds and left.holds(files.left) and right.holds(files.right) {
       every range in result.0 {
         range.left.is_from(files.left) and range.right.is_from(files.right)
@@ -61,7 +61,7 @@ pub fn between(
   }
 
   // Two different files are never reported to have no ranges.
-  claim every files: Contents {
+  claim every files: WholeFiles {
     if succeeds
         and left.holds(files.left)
         and right.holds(files.right)
@@ -69,7 +69,7 @@ pub fn between(
       from > 0 or result.0.size > 0
     }
   } by {
-    contents.different_files_differ_somewhere(files)
+    whole_files.different_files_differ_somewhere(files)
   }
 
   claim if succeeds and result.1 is some(next) { next > from and result.0.size == limit }
@@ -80,7 +80,7 @@ pub fn between(
     unpacking.read(if side is :left { left } else { right }, span.start, span.end)
   })
 
-  prove every files: Contents {
+  prove every files: WholeFiles {
     if left.holds(files.left) and right.holds(files.right) { search.is_of(files) }
   }
 
@@ -97,7 +97,7 @@ pub fn between(
       and found[at].right.end == range.right.end
   }
 
-  prove every files: Contents {
+  prove every files: WholeFiles {
     if left.holds(files.left) and right.holds(files.right) {
       page.describes(files, from, max(left.size, right.size))
     }

@@ -4,7 +4,7 @@ import server/http { Anyone, Request }
 import server/verbs { Verbs }
 import ./byte_ranges { Span }
 import ./names { Name, Version }
-import ./range_header { Wanted }
+import ./range_header { RequestedRange }
 import ./state { database, file_key, State, Target }
 import ./stored_files { File }
 
@@ -88,7 +88,7 @@ pub fn download(
 }
 
 // Returns none if the whole file is to be sent, with 200.
-fn wanted_range(request: Request, target: Target, file: File) -> Wanted? {
+fn wanted_range(request: Request, target: Target, file: File) -> RequestedRange? {
   if request.method != "GET" { return none }
 
   // Reading one of these fails if it was sent twice, which makes it malformed.
@@ -105,7 +105,7 @@ fn wanted_range(request: Request, target: Target, file: File) -> Wanted? {
 
 // curl and wget send no If-Range, so they would add a part to whichever file they began here, and
 // end up with one that nobody uploaded. wget does that even if it's sent the whole file.
-fn could_join_two_files(state: State, target: Target, file: File, wanted: Wanted) -> Bool {
+fn could_join_two_files(state: State, target: Target, file: File, wanted: RequestedRange) -> Bool {
   wanted.span_in(file.size) != Span { start: 0, end: file.size }
     and state.has_offered_another(target, file.sha256)
 }

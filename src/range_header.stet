@@ -5,11 +5,11 @@ must only panic explicitly
 import ./byte_ranges { Span }
 
 // These are `bytes=A-`, `bytes=A-B` and `bytes=-N`.
-pub type Wanted = from(Size) | through(Size, Size) | last(Size)
+pub type RequestedRange = from(Size) | through(Size, Size) | last(Size)
 
 // Returns none for a header that's to be ignored. A number that's too large for a Size is read as
 // the largest one, which is past the end of any file too.
-pub fn parse(header: [u8]) -> Wanted? {
+pub fn parse(header: [u8]) -> RequestedRange? {
   (unit, some(range)) = header.cut('=') else return none
   (first, some(last)) = range.cut('-') else return none
   if not unit.equals_no_case_ascii("bytes") { return none }
@@ -26,7 +26,7 @@ fn is_below(a: [u8], b: [u8]) -> Bool {
 }
 
 // A file of this size has a byte at this offset, and it's among those that were asked for.
-pub spec fn Wanted.includes(self, at: Int, size: Int) -> Bool {
+pub spec fn RequestedRange.includes(self, at: Int, size: Int) -> Bool {
   0 <= at < size and match self {
     :from(first) => first <= at
     :through(first, last) => first <= at <= last
@@ -35,7 +35,7 @@ pub spec fn Wanted.includes(self, at: Int, size: Int) -> Bool {
 }
 
 // Returns none if the file has none of the bytes.
-pub fn Wanted.span_in(self, size: Size) -> Span? {
+pub fn RequestedRange.span_in(self, size: Size) -> Span? {
   claim if result is some(span) { 0 <= span.start < span.end <= size }
   claim every at: Int {
     @includes(at, size) == (result is some(span) and span.start <= at < span.end)

@@ -41,5 +41,5 @@ test "a number may have any length" {
 
 test "a header is read as it was written" (a: Size, b: Size) {
   expect parse("bytes={a}-") == :from(a) and parse("bytes=-{b}") == :last(b)
-  expect parse("bytes={a}-{b}") == if a <= b { some(Wanted.through(a, b)) } else { none }
+  expect parse("bytes={a}-{b}") == if a <= b { some(RequestedRange.through(a, b)) } else { none }
 }

@@ -105,7 +105,7 @@ fn declare(caller: Maintainer, request: Request, new: NewRelease) -> Response {
 data ReleasePage is Json { releases: List<ReleaseView>, next: Text? }
 
 // The proofs of privacy stop at `page_of` and `find`, so these handlers should add nothing to them.
-fn list(_: Anyone, request: Request, wanted: paging.Wanted) -> ReleasePage {
+fn list(_: Anyone, request: Request, wanted: paging.PageQuery) -> ReleasePage {
   database.read(request, state => page_of(state, wanted))
 }
 
@@ -113,7 +113,7 @@ fn show(_: Anyone, request: Request, version: Version) -> ReleaseView {
   database.read(request, state => find(state, version))
 }
 
-fn page_of(state: State, wanted: paging.Wanted) -> ReleasePage {
+fn page_of(state: State, wanted: paging.PageQuery) -> ReleasePage {
   // The list says no more of a release's platforms than `find` does.
   claim every item in result.releases {
     if platforms_of(state, item.version) returns shown { item.platforms == shown }

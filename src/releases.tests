@@ -97,9 +97,9 @@ test "a page of large releases ends early, and the next one goes on from there" 
     )
   }
 
-  first = page_of(state, paging.Wanted { limit: 200 })
+  first = page_of(state, paging.PageQuery { limit: 200 })
   expect first.releases.size < 100
-  second = page_of(state, paging.Wanted { from: first.next else "", limit: 200 })
+  second = page_of(state, paging.PageQuery { from: first.next else "", limit: 200 })
   expect second.releases[0].version == "{199 - first.releases.size}"
 }
 

@@ -116,7 +116,7 @@ fn send_candidate(
 }
 
 // `left` and `right` are groups' hashes, and `from` is an offset in their files, or in `entry`.
-data Wanted is http.Query {
+data RangesQuery is http.Query {
   left: Text?,
   right: Text?,
   entry: Text??,
@@ -139,7 +139,7 @@ fn compare(
   request: Request,
   version: Version,
   platform: Name,
-  wanted: Wanted,
+  wanted: RangesQuery,
 ) -> Comparison {
   pair = find_pair(request, (version, platform), wanted.left, wanted.right)
   (ranges, next) = find_ranges(pair, wanted) catch e {
@@ -150,7 +150,7 @@ fn compare(
   Comparison { left: pair.left, right: pair.right, settings: pair.settings, ranges, next }
 }
 
-fn find_ranges(pair: Pair, wanted: Wanted) -> (List<Difference>, Int?) {
+fn find_ranges(pair: Pair, wanted: RangesQuery) -> (List<Difference>, Int?) {
   (left, right) = match wanted.entry {
     none => (unpacking.whole(pair.left_file), unpacking.whole(pair.right_file))
     // A query's empty value is read as none, but an entry's name can be empty.
@@ -161,7 +161,7 @@ fn find_ranges(pair: Pair, wanted: Wanted) -> (List<Difference>, Int?) {
 }
 
 // Here `from` is an entry's name.
-data WantedEntries is http.Query {
+data EntriesQuery is http.Query {
   left: Text?,
   right: Text?,
   differs: Aspect?,
@@ -193,7 +193,7 @@ fn list_entries(
   request: Request,
   version: Version,
   platform: Name,
-  wanted: WantedEntries,
+  wanted: EntriesQuery,
 ) -> EntryList {
   pair = find_pair(request, (version, platform), wanted.left, wanted.right)
   (left, right) = (

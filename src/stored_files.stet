@@ -9,7 +9,7 @@ import sha256 { Sha256 }
 import tasks
 import server/http
 import ./byte_ranges { Span }
-import ./contents { Contents }
+import ./whole_files { WholeFiles }
 
 pub const block_size = 1 << 20
 
@@ -135,7 +135,7 @@ pub spec fn File.holds(self, bytes: [u8]) -> Bool {
 }
 
 pub fn are_identical(left: File, right: File) -> Bool {
-  claim every files: Contents {
+  claim every files: WholeFiles {
     if succeeds and left.holds(files.left) and right.holds(files.right) {
       result == (files.left == files.right)
     }
@@ -143,7 +143,7 @@ pub fn are_identical(left: File, right: File) -> Bool {
 
   if left.size != right.size { return false }
   for at in 0..left.size by block_size {
-    invariant every files: Contents {
+    invariant every files: WholeFiles {
       if left.holds(files.left) and right.holds(files.right) {
         every done in 0..at { files.left.get(done) == files.right.get(done) }
       }
