@@ -11,9 +11,12 @@ import server/saved_state
 import ./access
 import ./archives
 import ./builders
+import ./byte_report
 import ./cleanup
 import ./disputes
 import ./downloads
+import ./entry_report
+import ./groups
 import ./privacy
 import ./releases
 import ./reports
@@ -24,13 +27,13 @@ import ./unpacking
 import ./uploads
 
 // A stored file leaves only as a confirmed download, or for a maintainer.
-claim never uses stored_files.send except [downloads.download, reports.send_candidate]
+claim never uses stored_files.send except [downloads.download, groups.send_file]
 
 // Its bytes are read only to test them for equality, or for a maintainer.
 claim never uses stored_files.read except [
   stored_files.are_identical,
-  reports.compare,
-  reports.list_entries,
+  byte_report.compare,
+  entry_report.compare,
 ]
 
 // It's sent, or looked into for a maintainer, only after it has been checked for damage.
