@@ -1,7 +1,10 @@
 // Changes stored files behind the server's back, as a bad disk would, and then asks for them.
 import server/scenarios { Reply, anonymous, checkpoint }
 import ./samples { app, patched, tar_gz_of, tar_of }
-import ./scenes { hash_of, maintainer, refusal, stored_name, with_pair }
+import ./scenes {
+  chunk, downloaded, get_range, hash_of, inspect, new_builder, refusal, stored_name, with_confirmed,
+  with_pair,
+}
 
 with scenarios
 
@@ -9,9 +12,9 @@ const comparisons = [
   "entries", "differences", "differences?entry=app/run", "differences?entry=nothing",
 ]
 
-fn get(path: Str) -> Reply { maintainer().get("/releases/1.0/linux/{path}") }
-fn group_file(uploaded: [u8]) -> Reply { get("groups/{hash_of(uploaded)}/file") }
+fn group_file(uploaded: [u8]) -> Reply { inspect("groups/{hash_of(uploaded)}/file") }
 
+// Overwrites the stored copy of an upload.
 fn store_as(uploaded: [u8], contents: [u8]) {
   scenarios.write_file("data/files/{stored_name(uploaded)}", contents)
 }
@@ -38,12 +41,12 @@ test "damage doesn't pass for a builder's work" {
 
   with_pair(anns, bos, _ => {
     store_as(anns, damaged)
-    for path in comparisons { expect_noticed([anns], () => get(path)) }
+    for path in comparisons { expect_noticed([anns], () => inspect(path)) }
     expect_noticed([anns], () => group_file(anns))
     expect group_file(bos).bytes() == bos
 
     store_as(anns, anns)
-    listing = get("entries")
+    listing = inspect("entries")
     expect listing.int_at("entries.size") == 1 and listing.text_at("entries.0.name") == "app/run"
   })
 }
@@ -53,39 +56,89 @@ test "the log names a file that's missing, too" {
     scenarios.remove_file("data/files/{stored_name("hello")}")
     since = checkpoint()
     path: Text = each("differences", "groups/{hash_of("hello")}/file")
-    expect get(path).status() == 503
+    expect inspect(path).status() == 503
     expect since.was_logged(stored_name("hello")) and since.was_logged(hash_of("hello"))
   })
 }
 
 test "a download of a missing file gets 503, until the file is put back" {
-  scenes.with_server(() => {
-    scenes.declare_and_upload("a1=0123456789 b1=0123456789")
+  with_confirmed("0123456789", () => {
     name = stored_name("0123456789")
     scenarios.remove_file("data/files/{name}")
     since = checkpoint()
-    expect refusal(scenes.downloaded()) == "503 unavailable"
+    expect refusal(downloaded()) == "503 unavailable"
     expect since.was_logged(name) and since.was_logged(hash_of("0123456789"))
     expect anonymous().get("/releases/1.0").text_at("platforms.0.status") == "confirmed"
 
     store_as("0123456789", "0123456789")
-    restored = scenes.downloaded()
+    restored = downloaded()
     expect restored.status() == 200 and restored.body == "0123456789"
   })
 }
 
 test "a HEAD notices damage too, but a download's 416 or 409 comes first" {
-  scenes.with_server(() => {
-    scenes.declare_and_upload("a1=0123456789 b1=0123456789")
+  with_confirmed("0123456789", () => {
     store_as("0123456789", "X123456789")
-    download = "/releases/1.0/linux/download"
-    expect anonymous().call("HEAD", download, "").status() == 500
-    expect refusal(anonymous().with_header("range", "bytes=9-").get(download)) == "500 internal"
-    expect refusal(anonymous().with_header("range", "bytes=10-").get(download))
-      == "416 range_not_satisfiable"
+    expect anonymous().call("HEAD", scenes.download_path, "").status() == 500
+    expect refusal(get_range("bytes=9-")) == "500 internal"
+    expect refusal(get_range("bytes=10-")) == "416 range_not_satisfiable"
 
-    for name in ["c", "d"] { _ = scenes.status_after(scenes.new_builder(name, name), "B") }
-    expect refusal(scenes.downloaded()) == "409 disputed"
+    for name in ["c", "d"] { _ = scenes.status_after(new_builder(name, name), "B") }
+    expect refusal(downloaded()) == "409 disputed"
+  })
+}
+
+test "a confirmed file that has changed on the disk isn't downloaded" {
+  with_confirmed("good", () => {
+    store_as("good", "evil")
+    since = checkpoint()
+    expect refusal(downloaded()) == "500 internal"
+    expect since.was_logged("is damaged")
+  })
+}
+
+test "however a file is damaged, none of it is sent" {
+  set_time_limit(120s)
+  size = each(1, chunk, 2 * chunk + 1)
+  contents = List.filled_by(size, at => u8(at % 251))
+  with_confirmed(contents, () => {
+    var versions: List<List<u8>> = [concat([contents, "more"])]
+    for at in [0, size / 2, size - 1] {
+      versions.push(contents[..at])
+      versions.push(concat([contents[..at], [~contents[at]], contents[at + 1..]]))
+    }
+
+    for damaged in versions {
+      store_as(contents, damaged)
+      expect refusal(downloaded()) == "500 internal"
+    }
+
+    store_as(contents, contents)  // An operator puts it right.
+    expect downloaded().status() == 200 and downloaded().bytes() == contents
+  })
+}
+
+test "no range of a damaged file is sent, wherever the damage is" {
+  set_time_limit(120s)
+  contents = samples.noise(2 * chunk + 1)
+  with_confirmed(contents, () => {
+    at = each(0, chunk, 2 * chunk)
+    store_as(contents, each(copy contents[..at], patched(contents, at, "x")))
+    for range in ["bytes=0-0", "bytes=0-{chunk - 1}", "bytes=1-", "bytes={chunk}-", "bytes=-1"] {
+      expect refusal(get_range(range)) == "500 internal"
+    }
+  })
+}
+
+// Nobody knows two files with the same SHA-256, so this changes the first one on the disk.
+test "a matching hash isn't enough to join a group, and the builder isn't blamed" {
+  scenes.with_server(() => {
+    scenes.declare_and_upload("a1=the-tool")
+    store_as("the-tool", "the-fool")
+    since = checkpoint()
+    expect scenes.upload(new_builder("b1", "b"), "the-tool").status() == 500
+    expect since.was_logged("is damaged")
+    expect refusal(downloaded()) == "409 pending"
   })
 }
 
@@ -130,20 +183,20 @@ test "no route sends or compares a damaged file, until it's put right" (
   }
 
   with_pair(anns, bos, _ => {
-    expect scenes.status_after(scenes.new_builder("cy", "cygnus"), anns) == "confirmed"
-    answers = comparisons.map(path => get(path).body)
+    expect scenes.status_after(new_builder("cy", "cygnus"), anns) == "confirmed"
+    answers = comparisons.map(path => inspect(path).body)
 
     for file in damaged { store_as(file, damage.applied_to(file)) }
-    for path in comparisons { expect_noticed(damaged, () => get(path)) }
+    for path in comparisons { expect_noticed(damaged, () => inspect(path)) }
     for file in [anns, bos] {
       expect_sent_unless(damaged.has(file), file, () => group_file(file))
     }
 
-    expect_sent_unless(damaged.has(anns), anns, () => scenes.downloaded())
+    expect_sent_unless(damaged.has(anns), anns, () => downloaded())
 
     for file in damaged { store_as(file, file) }
-    expect comparisons.map(path => get(path).body) == answers
-    expect scenes.downloaded().bytes() == anns and group_file(bos).bytes() == bos
+    expect comparisons.map(path => inspect(path).body) == answers
+    expect downloaded().bytes() == anns and group_file(bos).bytes() == bos
   })
 }
 

@@ -51,37 +51,3 @@ test "downloads stop when a second file reaches agreement, and more votes don't 
     expect refusal(downloaded()) == "409 disputed"
   })
 }
-
-test "a confirmed file that has changed on the disk isn't downloaded" {
-  with_server(() => {
-    scenes.declare_and_upload("a1=good b1=good")
-    scenes.damage_stored_file("evil")
-    since = scenarios.checkpoint()
-    expect refusal(downloaded()) == "500 internal"
-    expect since.was_logged("is damaged")
-  })
-}
-
-test "however a file is damaged, none of it is sent" {
-  set_time_limit(120s)
-  with_server(() => {
-    _ = declare("1.0")
-    size = each(1, 1 << 16, (1 << 17) + 1)  // A file is sent in chunks of 64 KiB.
-    contents = List.filled_by(size, at => u8(at % 251))
-    for name in ["a", "b"] { _ = status_after(new_builder(name, name), contents) }
-
-    var versions: List<List<u8>> = [concat([contents, "more"])]
-    for at in [0, size / 2, size - 1] {
-      versions.push(contents[..at])
-      versions.push(concat([contents[..at], [~contents[at]], contents[at + 1..]]))
-    }
-
-    for damaged in versions {
-      scenes.damage_stored_file(damaged)
-      expect refusal(downloaded()) == "500 internal"
-    }
-
-    scenes.damage_stored_file(contents)  // An operator puts it right.
-    expect downloaded().status() == 200 and downloaded().bytes() == contents
-  })
-}

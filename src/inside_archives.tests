@@ -2,13 +2,11 @@
 import tasks
 import server/scenarios { Reply, anonymous }
 import ./samples { app, item, long_name, pax, tar_gz_of, tar_of, zip_of, Item }
-import ./scenes { hash_of, maintainer, new_builder, refusal, with_pair }
+import ./scenes { hash_of, inspect, maintainer, new_builder, refusal, with_pair }
 
 with scenarios
 
 const linux = "/releases/1.0/linux"
-
-fn get(path: Str) -> Reply { maintainer().get("{linux}/{path}") }
 
 // Lists a page's entries, as in `app/run["content"]`.
 fn changes(listing: Reply) -> Text {
@@ -26,7 +24,7 @@ fn flags(listing: Reply) -> Text {
 
 // Gives the count of differing bytes, and where each side begins and ends.
 fn only_range(query: Str) -> Text {
-  report = get("differences?{query}")
+  report = inspect("differences?{query}")
   expect report.int_at("ranges.size") == 1
   sides = ["left", "right"].map(side => {
     "{report.int_at("ranges.0.{side}.start")}..{report.int_at("ranges.0.{side}.end")}"
@@ -47,7 +45,7 @@ test "a listing has just the entry that changed, in each format" {
   format = each("tar.gz", "tar", "zip")
   left = pack(format, app())
   with_pair(left, pack(format, app("built at 13:00")), bo => {
-    listing = get("entries")
+    listing = inspect("entries")
     expect listing.text_at("left.sha256") == hash_of(left)
     expect listing.text_at("left.format") == format and listing.text_at("right.format") == format
     expect changes(listing) == `app/run["content"]` and flags(listing) == ""
@@ -77,7 +75,7 @@ test "V7 tars are listed like others, with an empty user and group" {
   })
 
   with_pair(archives[0], archives[1], _ => {
-    listing = get("entries")
+    listing = inspect("entries")
     expect changes(listing) == `app/run["content"]` and listing.int_at("counts.same") == 1
     for side in ["left", "right"] {
       expect listing.text_at("{side}.format") == format
@@ -92,11 +90,11 @@ test "V7 tars are listed like others, with an empty user and group" {
 test "a listing shows an extra entry, other details and another order" {
   readme = Item { ..app()[1], mode: 0o755, mtime: 1_700_000_060 }
   with_pair(tar_gz_of(app()), tar_gz_of([readme, app()[0], item("app/Extra", "")]), _ => {
-    listing = get("entries")
+    listing = inspect("entries")
     expect changes(listing) == `app/Extra["presence"] app/README["mode","modified"]`
     expect listing.json_at("entries.0.left") == "null" and flags(listing) == "order_differs"
     for name in ["app/Extra", "./app/run", ""] {
-      expect refusal(get("differences?entry={name}")) == "404 no_entry"
+      expect refusal(inspect("differences?entry={name}")) == "404 no_entry"
     }
   })
 }
@@ -104,19 +102,19 @@ test "a listing shows an extra entry, other details and another order" {
 test "archives that differ only in their packaging don't agree" {
   left = tar_gz_of(app())
   with_pair(left, tar_of(app()), _ => {
-    listing = get("entries")
+    listing = inspect("entries")
     expect listing.text_at("left.format") == "tar.gz" and listing.text_at("right.format") == "tar"
     expect changes(listing) == "" and listing.int_at("counts.same") == 2
-    expect flags(listing) == "packaging_only" and get("groups").int_at("groups.size") == 2
-    expect flags(get("entries?left={hash_of(left)}&right={hash_of(left)}")) == ""
+    expect flags(listing) == "packaging_only" and inspect("groups").int_at("groups.size") == 2
+    expect flags(inspect("entries?left={hash_of(left)}&right={hash_of(left)}")) == ""
   })
 }
 
 test "a tar's entries differ from a zip's in their owners" {
   with_pair(tar_gz_of(app()), zip_of(app()), _ => {
-    expect changes(get("entries")) == `app/README["owner"] app/run["owner"]`
-    expect changes(get("entries?differs=content")) == ""
-      and flags(get("entries?differs=content")) == ""
+    expect changes(inspect("entries")) == `app/README["owner"] app/run["owner"]`
+    expect changes(inspect("entries?differs=content")) == ""
+      and flags(inspect("entries?differs=content")) == ""
   })
 }
 
@@ -125,9 +123,9 @@ test "a listing is paged and filtered, but always counts the whole archives" {
   var right = left.map(entry => Item { ..entry, mtime: 1 })
   right[250].content = "changed".bytes
   with_pair(tar_gz_of(left), tar_gz_of(right), _ => {
-    first = get("entries?limit=200")
-    second = get("entries?limit=200&from={first.text_at("next")}")
-    filtered = get("entries?differs=content")
+    first = inspect("entries?limit=200")
+    second = inspect("entries?limit=200&from={first.text_at("next")}")
+    filtered = inspect("entries?differs=content")
     expect first.int_at("entries.size") == 200 and second.int_at("entries.size") == 100
     expect changes(filtered) == `f250["content","modified"]`
     expect not second.contains(`"next"`) and not filtered.contains(`"next"`)
@@ -137,7 +135,7 @@ test "a listing is paged and filtered, but always counts the whole archives" {
     }
 
     for query in ["differs=color", "differs=same", "limit=201"] {
-      expect get("entries?{query}").status() == 400
+      expect inspect("entries?{query}").status() == 400
     }
   })
 }
@@ -147,7 +145,7 @@ test "a symlink's long name is paired across GNU's format and pax" {
   link = Item { name, typeflag: '2', target: "lib.so.1" }
   left = tar_gz_of([long_name(name), link])
   with_pair(left, tar_gz_of([pax(["path={name}"]), Item { ..link, target: "lib.so.2" }]), _ => {
-    listing = get("entries")
+    listing = inspect("entries")
     expect changes(listing) == name + `["content"]`
     expect listing.text_at("entries.0.left.kind") == "symlink"
     expect listing.int_at("entries.0.right.size") == 8
@@ -159,13 +157,13 @@ test "an entry's ranges refer to its unpacked contents, whatever the two formats
   left = pack(each("tar.gz", "tar", "zip"), app())
   with_pair(left, pack(each("tar.gz", "tar", "zip"), app("built at 13:00")), _ => {
     expect only_range("entry=app/run") == "1 in 10..11 and 10..11"
-    report = get("differences?entry=app/run")
+    report = inspect("differences?entry=app/run")
     expect report.text_at("left.sha256") == hash_of(left)
     expect report.json_at("ranges.0.left")
       == `{"start":10,"end":11,"hex":"32","nearby_text":[{"offset":0,"text":"built at 12:00"}]}`
     expect report.json_at("ranges.0.right")
       == `{"start":10,"end":11,"hex":"33","nearby_text":[{"offset":0,"text":"built at 13:00"}]}`
-    expect get("differences?entry=app/README").json_at("ranges") == "[]"
+    expect inspect("differences?entry=app/README").json_at("ranges") == "[]"
   })
 }
 
@@ -178,10 +176,10 @@ test "an entry may be empty" {
 
 test "an entry's name may be empty" {
   with_pair(tar_of([item("", "built at 12:00")]), tar_of([item("", "built at 13:00")]), _ => {
-    listing = get("entries")
+    listing = inspect("entries")
     expect listing.text_at("entries.0.name") == "" and changes(listing) == `["content"]`
     expect only_range("entry=") == "1 in 10..11 and 10..11"
-    report = get("differences?entry=")
+    report = inspect("differences?entry=")
     expect report.text_at("ranges.0.left.hex") == "32"
     expect report.text_at("ranges.0.right.hex") == "33"
   })
@@ -189,7 +187,7 @@ test "an entry's name may be empty" {
 
 fn expect_refusal(code: Str, side: Str) {
   for path in ["entries", "differences?entry=app/run", "differences?entry=absent"] {
-    reply = get(path)
+    reply = inspect(path)
     expect refusal(reply) == "422 {code}"
     expect reply.text_at("message").starts_with("The {side} file ")
   }
@@ -207,7 +205,7 @@ test "a file that can't be looked into is still compared by its bytes" {
     ] {
       expect scenes.upload(bo, right).status() == 200
       expect_refusal(code, "right")
-      expect get("differences").int_at("ranges.size") > 0
+      expect inspect("differences").int_at("ranges.size") > 0
     }
   })
 }
@@ -216,7 +214,7 @@ test "two pax headers can't hide a line of a script" {
   script = item("app/run", "echo hello\necho evil\n")
   comments = tar_of([pax(["comment=x"], 'g'), pax(["comment=y"], 'g'), script])
   with_pair(tar_of([item("app/run", "echo hello\n")]), comments, bo => {
-    expect changes(get("entries")) == `app/run["content"]`
+    expect changes(inspect("entries")) == `app/run["content"]`
 
     typeflag: u8 = each('x', 'g')
     hiding = tar_of([pax(["size=11"], typeflag), pax(["comment=x"], typeflag), script])
@@ -234,7 +232,7 @@ test "Unicode Path fields can't swap two files unseen" {
   (run, notes) = (item("run", "echo hello\n"), item("notes", "echo evil\n"))
   honest = zip_of([also_named(run, "run"), also_named(notes, "notes")])
   with_pair(zip_of([run, notes]), honest, bo => {
-    expect changes(get("entries")) == "" and flags(get("entries")) == "packaging_only"
+    expect changes(inspect("entries")) == "" and flags(inspect("entries")) == "packaging_only"
 
     swapped = zip_of([also_named(run, "notes"), also_named(notes, "run")])
     expect scenes.upload(bo, swapped).status() == 200
@@ -249,8 +247,8 @@ test "the left file's refusal comes first" {
 test "a listing needs two groups that exist" {
   scenes.with_server(() => {
     scenes.declare_and_upload("a1=x b1=x")
-    expect refusal(get("entries")) == "409 no_disagreement"
-    expect get("entries?left={hash_of("y")}").status() == 404
+    expect refusal(inspect("entries")) == "409 no_disagreement"
+    expect inspect("entries?left={hash_of("y")}").status() == 404
   })
 }
 
@@ -270,7 +268,7 @@ test "both routes leave late uploads out of their settings" {
 
     // Cy still counts in the groups' order, so its file is on the left.
     for path in ["entries", "differences"] {
-      expect get(path).json_at("settings") == `[{"name":"TZ","left":["CET"],"right":["UTC"]}]`
+      expect inspect(path).json_at("settings") == `[{"name":"TZ","left":["CET"],"right":["UTC"]}]`
     }
   })
 }
@@ -278,9 +276,9 @@ test "both routes leave late uploads out of their settings" {
 test "a look inside is whole or refused, if its release is deleted at the same time" {
   path = each("entries", "differences?entry=app/run")
   with_pair(tar_gz_of(app()), zip_of(app("built at 13:00")), _ => {
-    whole = get(path).body
+    whole = inspect(path).body
     (reply, _) = simulate(only: [], () => {
-      tasks.all(() => get(path), () => maintainer().delete("/releases/1.0"))
+      tasks.all(() => inspect(path), () => maintainer().delete("/releases/1.0"))
     })
 
     expect reply.status() == 404 or reply.body == whole

@@ -44,9 +44,9 @@ fn platform(field: Str) -> Text {
   anonymous().get("/releases/1.0").json_at("platforms.0.{field}")
 }
 
-fn groups() -> Reply { maintainer().get("/releases/1.0/linux/groups") }
+fn groups() -> Reply { scenes.inspect("groups") }
 
-fn comparison() -> Reply { maintainer().get("/releases/1.0/linux/differences") }
+fn comparison() -> Reply { scenes.inspect("differences") }
 
 // Lists a group's builders, as in "ann, bo, cy (late)".
 fn builds_in(group: Int) -> Text {

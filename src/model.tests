@@ -172,7 +172,7 @@ fn expect_public_replies(model: Model) {
 fn expect_stored_files(model: Model) {
   wait(15s)  // The cleanup runs every 10 s.
   for file in File.all {
-    reply = maintainer().get("/releases/1.0/linux/groups/{hash_of(file.contents)}/file")
+    reply = scenes.inspect("groups/{hash_of(file.contents)}/file")
     if model.backers(file).is_empty() {
       expect reply.status() == 404 and count_files_containing(file.contents) == 0
     } else {
@@ -182,7 +182,7 @@ fn expect_stored_files(model: Model) {
 }
 
 fn expect_groups(model: Model) {
-  groups = maintainer().get("/releases/1.0/linux/groups")
+  groups = scenes.inspect("groups")
   expect groups.body.count(`"environment"`) == model.uploads.size
 
   files = Set.of(model.uploads.map(upload => upload.1)).keys()

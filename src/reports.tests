@@ -1,7 +1,9 @@
 import codec
 import tasks
 import server/scenarios { Reply, anonymous }
-import ./scenes { declare_and_upload, hash_of, maintainer, new_builder, refusal, with_server }
+import ./scenes {
+  declare_and_upload, hash_of, inspect, maintainer, new_builder, refusal, with_pair, with_server,
+}
 
 with scenarios
 
@@ -11,7 +13,7 @@ test "identical files are grouped, and the most organizations come first" {
   with_server(() => {
     declare_and_upload("a1=odd a2=odd a3=odd b1=good")
     _ = scenes.upload(new_builder("c1", "c"), "good", `{"cc":"gcc 13","user":"josé"}`)
-    report = maintainer().get("{linux}/groups")
+    report = inspect("groups")
     expect report.int_at("groups.size") == 2
     expect report.text_at("groups.0.sha256") == hash_of("good")
     expect report.int_at("groups.0.size") == 4 and report.json_at("groups.0.is_agreed") == "true"
@@ -27,8 +29,8 @@ test "identical files are grouped, and the most organizations come first" {
 test "a maintainer can fetch a candidate" {
   with_server(() => {
     declare_and_upload("a1=odd")
-    expect maintainer().get("{linux}/groups/{hash_of("odd")}/file").body == "odd"
-    expect maintainer().get("{linux}/groups/{hash_of("other")}/file").status() == 404
+    expect inspect("groups/{hash_of("odd")}/file").body == "odd"
+    expect inspect("groups/{hash_of("other")}/file").status() == 404
   })
 }
 
@@ -67,7 +69,7 @@ test "a comparison has the differing ranges, the text near them and the separati
       _ = scenes.upload(new_builder(name, name), contents, environment)
     }
 
-    report = maintainer().get("{linux}/differences")
+    report = inspect("differences")
     expect report.json_at("left.organizations") == `["a","b"]`
     expect report.json_at("right.organizations") == `["c"]`
     expect report.int_at("settings.size") == 2 and report.int_at("ranges.size") == 2
@@ -79,24 +81,17 @@ test "a comparison has the differing ranges, the text near them and the separati
     expect report.int_at("ranges.1.left.end") == 323 and report.int_at("ranges.1.right.end") == 326
     expect report.text_at("ranges.1.right.nearby_text.0.text") == "/home/robert/tool.c"
 
-    expect maintainer().get("{linux}/differences?limit=1").int_at("next") == 320
-    expect maintainer().get("{linux}/differences?from=320").json_at("ranges.0")
-      == report.json_at("ranges.1")
+    expect inspect("differences?limit=1").int_at("next") == 320
+    expect inspect("differences?from=320").json_at("ranges.0") == report.json_at("ranges.1")
   })
 }
 
 // "line 0000" to "line 0099", each followed by a zero byte.
 const records = List.filled_by(100, number => "line {number.zero_pad(4)}\0").join("")
 
-fn upload_pair(left: Str, right: Str) {
-  _ = scenes.declare("1.0")
-  _ = scenes.upload(new_builder("a", "a"), left)
-  _ = scenes.upload(new_builder("b", "b"), right)
-}
-
 // Expects the comparison to have exactly one range from that offset on.
 fn last_range(from: Int) -> Reply {
-  report = maintainer().get("{linux}/differences?from={from}")
+  report = inspect("differences?from={from}")
   expect report.int_at("ranges.size") == 1 and not report.contains(`"next"`)
   report
 }
@@ -106,11 +101,10 @@ fn span_of(report: Reply, side: Str) -> (Int, Int) {
 }
 
 test "`from` looks further into the bytes that only one file has" {
-  with_server(() => {
-    (short, long) = ("HEADTAIL", "HEAD{records}TAIL")
-    (shorter, longer) = each(("left", "right"), ("right", "left"))
-    if shorter == "left" { upload_pair(short, long) } else { upload_pair(long, short) }
-
+  (short, long): (Str, Str) = ("HEADTAIL", "HEAD{records}TAIL")
+  (shorter, longer) = each(("left", "right"), ("right", "left"))
+  (left, right) = if shorter == "left" { (short, long) } else { (long, short) }
+  with_pair(left, right, _ => {
     for (from, start, count) in [(0, 4, 1_000), (4, 4, 1_000), (504, 504, 500), (1_003, 1_003, 1)] {
       report = last_range(from)
       expect span_of(report, longer) == (start, 1_004)
@@ -124,14 +118,13 @@ test "`from` looks further into the bytes that only one file has" {
     expect middle.json_at("ranges.0.{longer}").contains(`{"offset":504,"text":"line 0050"}`)
     expect last_range(from: 1_003).text_at("ranges.0.{longer}.hex") == "00"
 
-    past = maintainer().get("{linux}/differences?from=1004")
+    past = inspect("differences?from=1004")
     expect past.int_at("ranges.size") == 0 and not past.contains(`"next"`)
   })
 }
 
 test "the shorter file shows its text, even if `from` is beyond its end" {
-  with_server(() => {
-    upload_pair("HEAD", "HEAD{records}")
+  with_pair("HEAD", "HEAD{records}", _ => {
     report = last_range(from: 904)
     expect span_of(report, "right") == (904, 1_004)
     expect report.int_at("ranges.0.differing_bytes") == 100
@@ -142,8 +135,7 @@ test "the shorter file shows its text, even if `from` is beyond its end" {
 }
 
 test "`from` moves through changed bytes, and on into the extra ones" {
-  with_server(() => {
-    upload_pair("HEAD{"x".repeat(100)}TAIL", "HEAD{records}TAIL")
+  with_pair("HEAD{"x".repeat(100)}TAIL", "HEAD{records}TAIL", _ => {
     changed = last_range(from: 54)
     expect span_of(changed, "left") == (54, 104) and span_of(changed, "right") == (54, 1_004)
     expect changed.int_at("ranges.0.differing_bytes") == 950
@@ -163,7 +155,7 @@ test "a maintainer chooses which groups to compare" {
       ("left={hash_of("z")}&right={hash_of("y")}", "7a 79"),
     )
 
-    report = maintainer().get("{linux}/differences?{query}")
+    report = inspect("differences?{query}")
     expect "{report.text_at("ranges.0.left.hex")} {report.text_at("ranges.0.right.hex")}" == sides
   })
 }
@@ -171,9 +163,9 @@ test "a maintainer chooses which groups to compare" {
 test "a comparison needs two groups that exist" {
   with_server(() => {
     declare_and_upload("a1=x b1=x")
-    expect refusal(maintainer().get("{linux}/differences")) == "409 no_disagreement"
-    expect maintainer().get("{linux}/differences?left={hash_of("y")}").status() == 404
-    expect maintainer().get("{linux}/differences?from=-1").status() == 400
+    expect refusal(inspect("differences")) == "409 no_disagreement"
+    expect inspect("differences?left={hash_of("y")}").status() == 404
+    expect inspect("differences?from=-1").status() == 400
   })
 }
 
@@ -181,10 +173,7 @@ test "a comparison is whole or refused, if its release is deleted at the same ti
   with_server(() => {
     declare_and_upload("a1=x b1=y")
     (report, _) = simulate(only: [], () => {
-      tasks.all(
-        () => maintainer().get("{linux}/differences"),
-        () => maintainer().delete("/releases/1.0"),
-      )
+      tasks.all(() => inspect("differences"), () => maintainer().delete("/releases/1.0"))
     })
 
     expect report.status() == 404 or report.text_at("ranges.0.right.hex") == "79"

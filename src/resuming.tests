@@ -1,35 +1,22 @@
 // Asks the download route for ranges of a file.
 import tasks
-import server/scenarios { Reply, TestClient, anonymous }
+import server/scenarios { Reply, TestClient }
 import ./samples
-import ./scenes { maintainer, new_builder, refusal }
+import ./scenes {
+  asking, chunk, download_path, get_range, maintainer, new_builder, refusal, with_confirmed,
+}
 
 with scenarios
 
-const download = "/releases/1.0/linux/download"
 const all_a = "AAAAAAAAAA"
 const all_b = "BBBBBBBBBB"
 const ten = "0123456789"
 const tag = `"84d89877f0d4041efb6bf91a16f0248f2fd573e6af05c19f96bedb9f882f7882"`
 
-// A file is sent in chunks of this size.
-const chunk = 1 << 16
-
-fn with_confirmed(contents: [u8], scene: fn()) {
-  scenes.with_server(() => {
-    _ = scenes.declare("1.0")
-    _ = scenes.status_after(new_builder("ann", "acme"), contents)
-    expect scenes.status_after(new_builder("bo", "borealis"), contents) == "confirmed"
-    scene()
-  })
-}
-
 fn tag_of(contents: Str) -> Text { "\"{scenes.hash_of(contents)}\"" }
-fn asking(range: Str) -> TestClient { anonymous().with_header("range", range) }
-fn get(range: Str) -> Reply { asking(range).get(download) }
 
 fn get_if(range: Str, if_range: Str) -> Reply {
-  asking(range).with_header("if-range", if_range).get(download)
+  asking(range).with_header("if-range", if_range).get(download_path)
 }
 
 fn expect_all_ten(reply: Reply) {
@@ -56,7 +43,7 @@ test "a range gets just its bytes, and the headers of a whole download" {
       ("bytes=0-", ten, "bytes 0-9/10"),
       ("bytes=-11", ten, "bytes 0-9/10"),
     ] {
-      reply = get(range)
+      reply = get_range(range)
       expect reply.status() == 206 and reply.body == bytes
       expect reply.header("content-range") == named
       expect reply.header("content-length") == "{bytes.size}"
@@ -68,7 +55,7 @@ test "a range gets just its bytes, and the headers of a whole download" {
 test "a range that has none of the file's bytes is refused" {
   with_confirmed(ten, () => {
     for range in ["bytes=10-", "bytes=10-12", "bytes=-0"] {
-      reply = get(range)
+      reply = get_range(range)
       expect refusal(reply) == "416 range_not_satisfiable"
       expect reply.header("content-range") == "bytes */10"
     }
@@ -78,10 +65,10 @@ test "a range that has none of the file's bytes is refused" {
 test "a range that can't be used is ignored" {
   with_confirmed(ten, () => {
     for range in ["bytes=5-2", "bytes=12-11", "bytes=0-1,4-5", "bytes=x-", "bytes=-", "lines=1-2"] {
-      expect_all_ten(get(range))
+      expect_all_ten(get_range(range))
     }
 
-    head = asking("bytes=4-").call("HEAD", download, "")
+    head = asking("bytes=4-").call("HEAD", download_path, "")
     expect head.status() == 200 and head.header("content-length") == "10"
   })
 }
@@ -113,7 +100,7 @@ fn expect_parts_to_join(cuts: [Int]) {
   with_confirmed(contents, () => {
     var joined = List<u8>()
     for end in Set.of(cuts + [contents.size]).keys().sorted() {
-      reply = get("bytes={joined.size}-{end - 1}")
+      reply = get_range("bytes={joined.size}-{end - 1}")
       expect reply.header("content-range") == "bytes {joined.size}-{end - 1}/{contents.size}"
       joined += reply.bytes()
     }
@@ -131,55 +118,43 @@ test "the parts join to give the file, if it's split at the edges of chunks" {
   expect_parts_to_join([1, chunk - 1, chunk, chunk + 1, 2 * chunk, 2 * chunk + 8])
 }
 
-test "no range of a damaged file is sent, wherever the damage is" {
-  set_time_limit(120s)
-  contents = samples.noise(2 * chunk + 1)
-  with_confirmed(contents, () => {
-    at = each(0, chunk, 2 * chunk)
-    scenes.damage_stored_file(each(copy contents[..at], samples.patched(contents, at, "x")))
-    for range in ["bytes=0-0", "bytes=0-{chunk - 1}", "bytes=1-", "bytes={chunk}-", "bytes=-1"] {
-      expect refusal(get(range)) == "500 internal"
-    }
-  })
-}
-
 test "a range tells nothing of a file that isn't on offer" {
   scenes.with_server(() => {
     scenes.declare_and_upload("a1=good")
     ranges = ["bytes=1-", "bytes=99-"]
-    for range in ranges { expect refusal(get(range)) == "409 pending" }
+    for range in ranges { expect refusal(get_range(range)) == "409 pending" }
 
     for (name, contents) in [("b", "good"), ("c", "evil"), ("d", "evil")] {
       _ = scenes.status_after(new_builder(name, name), contents)
     }
 
-    for range in ranges { expect refusal(get(range)) == "409 disputed" }
+    for range in ranges { expect refusal(get_range(range)) == "409 disputed" }
   })
 }
 
 // Only a client that says which file it began gets a part of this one.
 fn expect_to_need_tag(contents: Str) {
   for range in ["bytes=5-", "bytes=0-4", "bytes=12-", "bytes=-1", "bytes=-0"] {
-    reply = get(range)
+    reply = get_range(range)
     expect refusal(reply) == "409 file_changed" and reply.text_at("message").contains("start again")
   }
 
   for (range, status) in [("bytes=0-", 206), ("bytes=-10", 206), ("bytes=x-", 200)] {
-    reply = get(range)
+    reply = get_range(range)
     expect reply.status() == status and reply.body == contents
   }
 
   part = get_if("bytes=5-", tag_of(contents))
   expect part.status() == 206 and part.body == contents[5..]
   expect get_if("bytes=12-", tag_of(contents)).status() == 416
-  expect asking("bytes=5-").call("HEAD", download, "").status() == 200
+  expect asking("bytes=5-").call("HEAD", download_path, "").status() == 200
 }
 
 test "a download can still be resumed if a dispute is settled for its file" {
   scenes.with_server(() => {
     scenes.declare_and_upload("a1=good b1=good c1=evil d1=evil")
     expect scenes.settle(maintainer(), "good", ["evil"]).status() == 200
-    expect get("bytes=2-").body == "od"
+    expect get_range("bytes=2-").body == "od"
   })
 }
 
@@ -202,7 +177,7 @@ test "a release that's declared again resumes only the file that it had" {
     scenes.declare_and_upload("a1={all_a} b1={all_a}")
     expect maintainer().delete("/releases/1.0").status() == 204
     scenes.declare_and_upload("a2={all_a} b2={all_a}")
-    expect get("bytes=5-").body == "AAAAA"
+    expect get_range("bytes=5-").body == "AAAAA"
 
     expect maintainer().delete("/releases/1.0").status() == 204
     scenes.declare_and_upload("a3={all_b} b3={all_b}")
@@ -220,7 +195,7 @@ test "a release that's declared again resumes only the file that it had" {
 // What a client saves if it has `begun`, sends no If-Range, and makes do with any reply that it
 // can, as wget does. Returns none if it has to report a failure.
 fn resumed(begun: Str) -> Text? {
-  reply = get("bytes={begun.size}-")
+  reply = get_range("bytes={begun.size}-")
   match reply.status() {
     206 => begun + reply.body
     200 => begun + reply.body[min(begun.size, reply.body.size)..]
@@ -294,7 +269,7 @@ test "a range isn't taken from a file that's chosen at the same time" {
       tasks.all(
         () => {
           scenarios.wait(delay)
-          get("bytes=2-")
+          get_range("bytes=2-")
         },
         () => scenes.settle(maintainer(), "good", ["evil"]),
       )

@@ -5,9 +5,9 @@ import random
 import streams
 import ./stored_files { File }
 
-pub fn stored(contents: [u8]) -> File {
+pub fn stored(contents: [u8], max_bytes: Int? = none) -> File {
   var at: Size = 0
-  stored_files.save(contents.size, () => streams.next_from(contents, edit at)).keep()
+  stored_files.save(max_bytes else contents.size, () => streams.next_from(contents, edit at)).keep()
 }
 
 // Bytes that compress, but only by about half.

@@ -86,6 +86,16 @@ pub fn with_pair(left: [u8], right: [u8], scene: fn(TestClient)) {
   })
 }
 
+// Ann and Bo both upload this file.
+pub fn with_confirmed(contents: [u8], scene: fn()) {
+  with_server(() => {
+    _ = declare("1.0")
+    _ = status_after(new_builder("ann", "acme"), contents)
+    expect status_after(new_builder("bo", "borealis"), contents) == "confirmed"
+    scene()
+  })
+}
+
 // The files are given by their contents.
 pub fn settle(
   client: TestClient,
@@ -102,14 +112,17 @@ pub fn settle(
   client.put("/releases/{target}/settlement", decision.finish())
 }
 
-pub fn downloaded() -> Reply { anonymous().get("/releases/1.0/linux/download") }
+// Asks, as the maintainer, for one of the reports on 1.0 for linux, such as "groups".
+pub fn inspect(path: Str) -> Reply { maintainer().get("/releases/1.0/linux/{path}") }
 
-// Changes the only stored file behind the server's back, as a bad disk or a bad restore would.
-pub fn damage_stored_file(contents: [u8]) {
-  [row] = scenarios.stored_rows("candidates") else panic("the scene should have one file")
-  id = json.parse(row.value).at("file").at("id").text() catch _ { panic("a candidate has a file") }
-  scenarios.write_file("data/files/{id}", contents)
-}
+pub const download_path = "/releases/1.0/linux/download"
+
+// A file is sent in chunks of this size.
+pub const chunk = 1 << 16
+
+pub fn downloaded() -> Reply { anonymous().get(download_path) }
+pub fn asking(range: Str) -> TestClient { anonymous().with_header("range", range) }
+pub fn get_range(range: Str) -> Reply { asking(range).get(download_path) }
 
 // The name in files/ under which an upload is stored.
 pub fn stored_name(contents: [u8]) -> Text {

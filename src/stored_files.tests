@@ -1,12 +1,7 @@
-import streams
 import system { FakeDisk }
+import ./samples { stored }
 
 with Fs, Disk, FileInfo, FileControl = FakeDisk.new()
-
-fn stored(contents: [u8], max_bytes: Int = 2 * block_size) -> File {
-  var at: Size = 0
-  save(max_bytes, () => streams.next_from(contents, edit at)).keep()
-}
 
 test "files are identical only if every byte is" {
   with settings.Given = settings.give(Folder { path: "." }) {

@@ -26,18 +26,6 @@ test "uploads that differ at all don't agree" {
   })
 }
 
-// Nobody knows two files with the same SHA-256, so this changes the first one on the disk.
-test "a matching hash isn't enough to join a group, and the builder isn't blamed" {
-  with_server(() => {
-    scenes.declare_and_upload("a1=the-tool")
-    scenes.damage_stored_file("the-fool")
-    since = scenarios.checkpoint()
-    expect scenes.upload(new_builder("b1", "b"), "the-tool").status() == 500
-    expect since.was_logged("is damaged")
-    expect refusal(scenes.downloaded()) == "409 pending"
-  })
-}
-
 test "an upload counts only for its own version and platform" {
   with_server(() => {
     for version in ["1.0", "2.0"] { _ = declare(version) }
