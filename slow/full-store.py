@@ -10,7 +10,7 @@ import sys
 import time
 
 sys.path.insert(0, "test")
-from archive_server import call, post, running, upload
+from harness import call, post, running, upload
 
 PLATFORMS = [f"{number:0100}" for number in range(100)]
 

@@ -13,7 +13,8 @@ import time
 import zipfile
 
 sys.path.insert(0, "test")
-from archive_server import GIB, MIB, TAR_ENDING, call, get, gzipped, header, running, zeros
+from archive_pairs import GIB, MIB, TAR_ENDING, get, gzipped, header, new_server, zeros
+from harness import call
 
 # Each case makes one side's file, given b"0" or b"1". This much fits in an upload.
 ROOM = 255 * MIB
@@ -135,7 +136,7 @@ for make, on_listing, on_entry in CASES:
     label = make.__name__
     if sys.argv[1:] and label not in sys.argv:
         continue
-    with running() as server:
+    with new_server() as server:
         server.upload(make(b"0"), make(b"1"))
         if not all([is_harmless(server, label, on_listing, "entries"),
                     is_harmless(server, label, on_entry, "differences", entry="a")]):

@@ -8,7 +8,7 @@ import tarfile
 import tempfile
 import zipfile
 
-from archive_server import GIB, TAR_ENDING, get, gzipped, header, running, tar_info, zeros
+from archive_pairs import GIB, TAR_ENDING, get, gzipped, header, new_server, tar_info, zeros
 
 NAME = "é" * 40 + "/a b+c&" + "n" * 80
 CONTENT = b"built at 12:00"
@@ -41,7 +41,7 @@ def v7_tar_of(content):
         return subprocess.check_output(command.split(), cwd=folder)
 
 
-with running() as server:
+with new_server() as server:
     server.upload(v7_tar_of(CONTENT), v7_tar_of(b"built at 13:00"))
     listing = get("entries")
     [only] = listing["entries"]
@@ -50,7 +50,7 @@ with running() as server:
         assert (listing[side]["format"], only[side]["kind"], only[side]["owner"]) == ("tar.gz", "file", "0:0::")
 
 for tar_format in [tarfile.USTAR_FORMAT, tarfile.GNU_FORMAT, tarfile.PAX_FORMAT]:
-    with running() as server:
+    with new_server() as server:
         server.upload(tar_of(tar_format), zip_of([CONTENT]))
         assert get("entries")["entries"] == [{
             "name": NAME, "differs": ["owner"],
@@ -59,7 +59,7 @@ for tar_format in [tarfile.USTAR_FORMAT, tarfile.GNU_FORMAT, tarfile.PAX_FORMAT]
         assert get("differences", entry=NAME)["ranges"] == []
 
 # The sizes differ, so these are compared from their ends, against the way that they unpack.
-with running() as server:
+with new_server() as server:
     rest = gzipped(zeros(GIB - 5))
     largest = gzipped([header(NAME, size=GIB), b"stamp"]) + rest + gzipped([TAR_ENDING])
     server.upload(largest, zip_of(zeros(GIB - 5)))
@@ -72,7 +72,7 @@ with running() as server:
         assert reply == {"error": "archive_too_large", "message": "The right file unpacks to over 1 GiB."}
     assert get("differences")["ranges"]
 
-with running() as server:
+with new_server() as server:
     others = gzipped(header(f"f{number}") for number in range(99_999))
     most = others + gzipped([header("last"), TAR_ENDING])
     server.upload(most, others + gzipped([header("last", mtime=1), TAR_ENDING]))

@@ -14,7 +14,7 @@ import tempfile
 import zipfile
 import zlib
 
-from archive_server import TAR_ENDING, get, header, running
+from archive_pairs import TAR_ENDING, get, header, new_server
 
 SCRIPT = b"echo hello\necho evil\n"
 RECORDS = [b"", b"13 comment=x\n", b"11 size=11\n", b"14 path=notes\n"]
@@ -55,7 +55,7 @@ if not shutil.which("unzip"):
     pathlib.Path(os.environ["SKIP_FILE"]).write_text("UnZip isn't installed")
     sys.exit()
 
-with running() as server:
+with new_server() as server:
     for command, make in [(["tar", "xf"], tars), (["unzip", "-q"], zips)]:
         for count in range(4):
             readable = 0
