@@ -43,22 +43,31 @@ fn error_for(side: Side, refusal: Refusal) -> error.Error {
   }
 }
 
-// A tar begins with a name, which could look like any format. So a tar's checksum decides first.
 fn read(file: File) -> Archive {
   plain = Packed { start: 0, end: file.size }
-  head = first_block(file, plain)
-  if tar.is_header(head) {
-    return Archive { format: :tar, entries: tar.read(file, plain) }
+  gzipped = Packed { ..plain, compression: :gzip }
+  format = format_of(first_block(file, plain), () => first_block(file, gzipped))
+  found = match format {
+    :tar => tar.read(file, plain)
+    :tar_gz => tar.read(file, gzipped)
+    :zip => zip.read(file)
   }
 
-  if head.starts_with([0x1f, 0x8b]) {
-    gzipped = Packed { ..plain, compression: :gzip }
-    if not tar.could_begin_with(first_block(file, gzipped)) { fail Refusal.not_an_archive }
-    Archive { format: :tar_gz, entries: tar.read(file, gzipped) }
-  } else if tar.could_begin_with(head) and not zip.has_signature(head) {
-    Archive { format: :tar, entries: tar.read(file, plain) }
-  } else {
-    Archive { format: :zip, entries: zip.read(file) }
+  Archive { format, entries: found }
+}
+
+// Decides how to read a file that begins with `head`. The first arm that matches wins.
+fn format_of<E>(head: [u8], unpacked_head: fn() -> List<u8> fails E) -> Format {
+  match tar.likeness(head) {
+    // A tar begins with a name, which could look like any format, so its checksum decides first.
+    :intact_header => :tar
+    _ if head.starts_with([0x1f, 0x8b]) => {
+      if tar.likeness(unpacked_head()) is :unlike { fail Refusal.not_an_archive }
+      :tar_gz
+    }
+    :possible if not zip.has_signature(head) => :tar
+    // A zip may have anything in front of it, so only reading its end can rule that out.
+    else => :zip
   }
 }
 

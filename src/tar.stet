@@ -55,23 +55,23 @@ type Globals = absent | only_comments | more_than_comments
 fn sparse() -> Refusal { :unreadable("has a sparse file") }
 fn malformed() -> Refusal { :unreadable("has a malformed tar header") }
 
-// The bytes begin with a header whose checksum holds. GNU's volume label has no magic.
-pub fn is_header(bytes: [u8]) -> Bool {
-  (has_magic(bytes) or has_octal_fields(bytes) or bytes.get(Field.typeflag.start) == 'V')
-    and bytes.size >= block_size
-    and Header { block: bytes[..block_size], offset: 0 }.is_intact()
-}
+// How much a block looks like the start of a tar. One that's `possible` may begin a tar that's
+// damaged, or that has nothing but the zeros that end it.
+pub type Likeness = intact_header | possible | unlike
 
-// A tar may be damaged, or have nothing but the zeros that end it.
-pub fn could_begin_with(bytes: [u8]) -> Bool {
-  is_header(bytes) or has_magic(bytes) or looks_like_v7(bytes) or is_zero_block(bytes)
-}
+pub fn likeness(block: [u8]) -> Likeness {
+  is_ustar = has_magic(block)
+  is_octal = has_octal_fields(block)
+  is_volume_label = block.get(Field.typeflag.start) == 'V'  // GNU gives this no magic.
+  if (is_ustar or is_octal or is_volume_label)
+      and block.size >= block_size
+      and Header { block: block[..block_size], offset: 0 }.is_intact() {
+    return :intact_header
+  }
 
-// Text can have digits in the right places too, but not zeros in place of the magic.
-fn looks_like_v7(bytes: [u8]) -> Bool {
-  has_octal_fields(bytes)
-    and Field.magic.bytes_in(bytes) is some(magic)
-    and magic.all(it => it == 0)
+  // Text can have digits in the right places too, but not zeros in place of the magic.
+  is_v7 = is_octal and Field.magic.bytes_in(block) is some(magic) and magic.all(it => it == 0)
+  if is_ustar or is_v7 or is_zero_block(block) { :possible } else { :unlike }
 }
 
 // V7 has no magic, and a checksum alone could hold by chance, as where it's blank.
@@ -274,7 +274,7 @@ fn read_ending(edit reader: Reader, found: Collector) {
   while not reader.is_at_end() {
     block = reader.peek(block_size)
     if not has_headers and not is_zero_block(block) { fail Refusal.not_an_archive }
-    if is_header(block) { fail Refusal.unreadable("has entries after its ending") }
+    if likeness(block) is :intact_header { fail Refusal.unreadable("has entries after its ending") }
     reader.skip(block.size)
     check_overhead(reader, found)
   }

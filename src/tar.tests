@@ -169,7 +169,7 @@ test "a long name needs an entry, and can't fill the memory" {
 
 test "a tar may begin with GNU's volume label" {
   tar = with_field(tar_of([Item { name: "label", typeflag: 'V' }] + app()), 257, [0; 8])
-  expect is_header(tar) and first_of(tar).kind == :other
+  expect likeness(tar) == :intact_header and first_of(tar).kind == :other
 }
 
 test "a V7 entry has no user, group or prefix, whatever the rest of its block holds" {
