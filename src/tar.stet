@@ -38,19 +38,16 @@ data Header { block: List<u8>, offset: Size } where block.size == block_size
 // A field's value, and where that is in the tar.
 data Value { bytes: List<u8>, offset: Int }
 
-// What earlier headers give in place of the next entry's fields. As in GNU tar, the first has
-// priority.
-type Extensions {
-  pax: Map<Field, Value> = Map(),
-  global_pax: Map<Field, Value> = Map(),
-  long_names: Map<Field, Value> = Map(),
-  awaits_entry: Bool = false,
-  has_pax: Bool = false,
-  globals: Globals = :absent,
-}
+// The fields that a pax header replaces.
+data Pax { values: Map<Field, Value>, has_only_comments: Bool }
 
-// What the global pax headers so far have held.
-type Globals = absent | only_comments | more_than_comments
+// The headers that apply to just the next entry.
+data EntryHeaders { pax: Pax? = none, long_names: Map<Field, Value> = Map() }
+
+fn EntryHeaders.is_empty(self) -> Bool { @pax is none and @long_names.is_empty() }
+
+// What earlier headers give in place of an entry's fields. `global` lasts for the rest of the tar.
+data Extensions { own: EntryHeaders = EntryHeaders {}, global: Pax? = none }
 
 fn sparse() -> Refusal { :unreadable("has a sparse file") }
 fn malformed() -> Refusal { :unreadable("has a malformed tar header") }
@@ -99,7 +96,7 @@ pub fn read(file: File, packed: Packed) -> Entries {
     } else {
       (name, entry) = read_entry(header, extensions, edit reader, edit found, packed)
       found.add(name, entry)
-      extensions.end_entry()
+      extensions.own = EntryHeaders {}
       _ = tasks.yield_now()  // A global header can give each entry a long target to hash.
     }
 
@@ -107,7 +104,7 @@ pub fn read(file: File, packed: Packed) -> Entries {
     check_overhead(reader, found)
   }
 
-  if extensions.awaits_entry { fail malformed() }
+  if not extensions.own.is_empty() { fail malformed() }
   read_ending(edit reader, found)
   found.finish()
 }
@@ -165,48 +162,33 @@ fn Extensions.read(edit self, header: Header, edit reader: Reader) {
   offset = reader.position()
   bytes = reader.bytes(size)
   match header.typeflag() {
-    'g' => return @add_global_pax(bytes, offset)
-    'x' => @add_pax(bytes, offset)
+    // Given a second pax header of the same kind, some tools forget the first, and others merge the
+    // two. So one is refused, unless both are global and hold just comments.
+    'g' => {
+      pax = parse_pax(bytes, offset)
+      if @global is some(earlier) and not (earlier.has_only_comments and pax.has_only_comments) {
+        fail Refusal.unreadable("has several global pax headers")
+      }
+
+      @global = pax
+    }
+    'x' => {
+      if @own.pax is not none {
+        fail Refusal.unreadable("has several pax headers for one entry")
+      }
+
+      @own.pax = parse_pax(bytes, offset)
+    }
     else => {
       field: Field = if header.typeflag() == 'L' { :path } else { :linkpath }
-      @long_names[field] = Value { bytes: bytes.cut(0).0, offset }
+      @own.long_names[field] = Value { bytes: bytes.cut(0).0, offset }
     }
   }
-
-  @awaits_entry = true
 }
 
-// Given a second pax header of the same kind, some tools forget the first, and others merge the
-// two.
-fn Extensions.add_pax(edit self, records: [u8], offset: Size) {
-  if @has_pax {
-    fail Refusal.unreadable("has several pax headers for one entry")
-  }
-
-  _ = add_pax_records(edit @pax, records, offset)
-  @has_pax = true
-}
-
-fn Extensions.add_global_pax(edit self, records: [u8], offset: Size) {
-  are_comments = add_pax_records(edit @global_pax, records, offset)
-  @globals = match (@globals, are_comments) {
-    (:absent | :only_comments, true) => :only_comments
-    (:absent, false) => :more_than_comments
-    else => fail Refusal.unreadable("has several global pax headers")
-  }
-}
-
-fn Extensions.end_entry(edit self) {
-  @pax.clear()
-  @long_names.clear()
-  @awaits_entry = false
-  @has_pax = false
-}
-
-// Each record is like "12 path=app\n", and begins with its own size. Returns whether they're all
-// comments.
-fn add_pax_records(edit values: Map<Field, Value>, records: [u8], offset: Size) -> Bool {
-  var at = 0, are_comments = true
+// Each record is like "12 path=app\n", and begins with its own size.
+fn parse_pax(records: [u8], offset: Size) -> Pax {
+  var at = 0, values = Map<Field, Value>(), has_only_comments = true
   while at < records.size {
     rest = records[at..]
     digits = rest.cut(' ').0
@@ -214,7 +196,7 @@ fn add_pax_records(edit values: Map<Field, Value>, records: [u8], offset: Size) 
     record = rest.slice(digits.size + 1, size)?.strip_suffix("\n") else fail malformed()
     (keyword, some(bytes)) = record.cut('=') else fail malformed()
     if keyword.starts_with("GNU.sparse.") { fail sparse() }
-    if keyword != "comment".bytes { are_comments = false }
+    if keyword != "comment".bytes { has_only_comments = false }
 
     at += size
     if keyword.utf8() is some(name) and Field.from_name(name) is some(field) {
@@ -222,11 +204,12 @@ fn add_pax_records(edit values: Map<Field, Value>, records: [u8], offset: Size) 
     }
   }
 
-  are_comments
+  Pax { values, has_only_comments }
 }
 
+// As in GNU tar, an entry's own pax header outranks a global one, which outranks a long name.
 fn Extensions.get(self, field: Field) -> read Value? {
-  @pax.get(field) else @global_pax.get(field) else @long_names.get(field)
+  @own.pax?.values.get(field) else @global?.values.get(field) else @own.long_names.get(field)
 }
 
 fn Extensions.text(self, field: Field, header: Header) -> [u8] {

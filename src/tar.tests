@@ -120,6 +120,12 @@ test "a global header applies to every later entry that doesn't have its own" {
     == "a:20 b:02 c:01"
 }
 
+test "an entry's own pax header outranks a global one, which outranks a long name" {
+  (own, global, long) = (pax(["path=own"]), pax(["path=global"], 'g'), long_name("long"))
+  expect entries_of(tar_of([own, global, long, item("a", "")])).key_at(0) == "own"
+  expect entries_of(tar_of([global, long, item("a", "")])).key_at(0) == "global"
+}
+
 test "an entry has only one pax header, whatever they hold and whatever comes between" {
   header = each(pax([]), pax(["comment=x"]), pax(["mtime=1"]))
   between: List<Item> = each([], [long_name("a")], [pax(["comment=x"], 'g')])
