@@ -14,7 +14,7 @@ import server/verbs { Verbs }
 import ./access { Maintainer, Uploader }
 import ./agreement { Tally, Vote }
 import ./names { Name }
-import ./state { database, FileKey, State, Target }
+import ./state { database, BuildKey, FileKey, State, Target }
 
 pub fn add_routes(edit router: http.Router<Text>) {
   // Having a time limit makes `cpu` apply to each batch, and not to them all.
@@ -157,6 +157,7 @@ fn withdraw_between(edit state: State, builder: Str, start: Target, end: Target?
   }
 
   claim state.has_noted_offers_of(old state)
+  claim keeps_other_builds(state, old state) and keeps_lateness(state, old state)
 
   targets = state.tallies.all().from(start).before(end).keys()
   for done, target in targets {
@@ -170,6 +171,7 @@ fn withdraw_between(edit state: State, builder: Str, start: Target, end: Target?
     }
 
     invariant if (old state).is_whole() { state.is_whole() }
+    invariant keeps_other_builds(state, old state) and keeps_lateness(state, old state)
     invariant every at in done..targets.size {
       state.tallies.row(targets[at]) == (old state).tallies.row(targets[at])
     }
@@ -193,6 +195,22 @@ spec fn has_withdrawn(state: State, builder: Str, target: Target, before: State)
         tally.votes.has(vote) == (vote.builder != builder or earlier.made_agreement(vote))
       }
     (was, now) => was is none and now is none
+  }
+}
+
+// No build is added or edited, and one goes only if it no longer has a vote.
+spec fn keeps_other_builds(state: State, before: State) -> Bool {
+  every key: BuildKey {
+    identical(state.builds.row(key), before.builds.row(key))
+      or (state.builds.row(key) is none and not state.has_vote_by(key))
+  }
+}
+
+spec fn keeps_lateness(state: State, before: State) -> Bool {
+  every target: Target {
+    if before.tallies.row(target) is some(earlier) and state.tallies.row(target) is some(tally) {
+      tally.keeps_lateness_of(earlier)
+    }
   }
 }
 

@@ -111,7 +111,7 @@ spec fn State.has_vote_for(self, key: FileKey) -> Bool {
     and any vote in tally.votes { vote.file == sha256_of(key) }
 }
 
-spec fn State.has_vote_by(self, key: BuildKey) -> Bool {
+pub spec fn State.has_vote_by(self, key: BuildKey) -> Bool {
   @tallies.row(target_of(key)) is some(tally)
     and any vote in tally.votes { vote.builder == builder_of(key) }
 }
