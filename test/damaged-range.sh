@@ -14,7 +14,9 @@ stored=$(echo data/files/*)
 
 # The pipe holds the download up after its first byte.
 {
-  curl -fs -r 0-$((64 * mib - 1)) -D headers "$URL$linux/download" || echo "curl ended with $?." >ended
+  code=0
+  curl -fs -r 0-$((64 * mib - 1)) -D headers "$URL$linux/download" || code=$?
+  echo "curl ended with $code." >ended
 } | {
   dd bs=1 count=1 status=none
   damage "$stored" $((100 * mib))
